@@ -1,0 +1,91 @@
+// What the solver is given and what it answers with, and the arithmetic of one timing.
+import json { Json }
+
+// ## The question
+// The upper limits here are far beyond any real panel's. They bound the time that a search takes.
+
+pub type ReferenceHz = Int where 1 <= it <= 10_000_000_000
+pub type Divider = Int where 1 <= it <= 65_535
+pub type Dividers = List<Divider> where 1 <= it.size <= 256
+
+// Pixels on the horizontal axis, and lines on the vertical one.
+pub type Length = Int where 0 <= it <= 65_535
+pub type ActiveLength = Int where 1 <= it <= 65_535
+
+pub type Thousandths = Decimal(3)
+pub type TargetHz = Thousandths where 1 <= it <= 10_000
+
+pub data AxisMinimums is Json { front_porch: Length, sync: Length, back_porch: Length }
+pub data Minimums is Json { horizontal: AxisMinimums, vertical: AxisMinimums }
+
+// Each divider gives one pixel clock, which is the reference divided by it.
+pub data Chip is Json { reference_hz: ReferenceHz, dividers: Dividers, minimums: Minimums }
+
+pub data Target is Json { width: ActiveLength, height: ActiveLength, refresh_hz: TargetHz }
+
+// ## The answer
+
+pub data Axis is Json { active: Int, front_porch: Int, sync: Int, back_porch: Int, total: Int }
+pub data Ratio is Json { numerator: Int, denominator: Int }
+
+pub data Timing is Json {
+  divider: Int,
+  horizontal: Axis,
+  vertical: Axis,
+  refresh_hz: Ratio,
+  error_millihertz: Thousandths,
+}
+
+pub fn AxisMinimums.least_total(self, active: ActiveLength) -> Int {
+  active + @front_porch + @sync + @back_porch
+}
+
+// Only the total affects the refresh, so any split of the spare length is as good as another. The
+// porches share it, which keeps the sync pulse as the team specified it.
+pub fn AxisMinimums.fill(self, active: ActiveLength, total: Int) -> Axis {
+  require total >= @least_total(active)
+  claim result.total == total and keeps_minimums(result, active, self)
+
+  spare = total - @least_total(active)
+  Axis {
+    active,
+    front_porch: @front_porch + spare / 2,
+    sync: @sync,
+    back_porch: @back_porch + (spare - spare / 2),
+    total,
+  }
+}
+
+// Returns how far the refresh is from the target. It's rounded up, so only an exact match has 0.
+pub fn error_millihertz(refresh_hz: Ratio, target: TargetHz) -> Thousandths {
+  require 1 <= refresh_hz.numerator <= 10_000_000_000, refresh_hz.denominator >= 1
+  claim is_rounded_up_error(result, refresh_hz, target)
+
+  actual = refresh_hz.numerator * 1_000_000
+  wanted = target.units * 1_000
+  above = actual.ceil_div(refresh_hz.denominator) - wanted
+  below = wanted - actual / refresh_hz.denominator
+  Thousandths.units(max(above, below))
+}
+
+// ## The rules, in the spec's words
+
+pub spec fn keeps_minimums(axis: Axis, active: Int, minimums: AxisMinimums) -> Bool {
+  axis.active == active
+    and axis.front_porch >= minimums.front_porch
+    and axis.sync >= minimums.sync
+    and axis.back_porch >= minimums.back_porch
+    and axis.total == axis.active + axis.front_porch + axis.sync + axis.back_porch
+}
+
+// The exact error in millihertz is this, divided by the refresh's denominator.
+pub spec fn error_numerator(numerator: Int, denominator: Int, target: TargetHz) -> Int {
+  difference = numerator * 1_000 - target.units * denominator
+  max(difference, -difference)
+}
+
+// The error is at least the exact one, and less than a thousandth of a millihertz above it.
+pub spec fn is_rounded_up_error(error: Thousandths, refresh_hz: Ratio, target: TargetHz) -> Bool {
+  exact = error_numerator(refresh_hz.numerator, refresh_hz.denominator, target) * 1_000
+  (error.units - 1) * refresh_hz.denominator < exact <= error.units * refresh_hz.denominator
+}
