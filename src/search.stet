@@ -3,7 +3,9 @@
 // A frame lasts divider × horizontal total × vertical total ticks of the reference, and the refresh
 // is the reference divided by that. So the error grows as a frame's ticks move away from the ideal
 // number in either direction, and the best frame is the nearest one on one side of it or the other.
-import ./timing { Divider, Dividers, ReferenceHz, TargetHz }
+part proofs/search
+
+import ./timing { Divider, Dividers, ReferenceHz, TargetHz, has_smaller_error }
 
 // The horizontal total is counted in blocks, so that it's always a whole number of them.
 pub const block_pixels = 8
@@ -15,22 +17,58 @@ pub fn Frame.ticks(self) -> Int { @divider * block_pixels * @blocks * @lines }
 // The smallest totals that a frame may have.
 pub data Least { blocks: Int, lines: Int } where 1 <= blocks <= 1 << 15, 1 <= lines <= 1 << 18
 
+pub spec fn ticks_of(frame: Frame) -> Int { frame.divider * 8 * frame.blocks * frame.lines }
+
+pub spec fn is_allowed(frame: Frame, dividers: [Divider], least: Least) -> Bool {
+  (any divider in dividers { divider == frame.divider }) and is_big_enough(frame, least)
+}
+
+pub spec fn is_big_enough(frame: Frame, least: Least) -> Bool {
+  frame.blocks >= least.blocks and frame.lines >= least.lines
+}
+
 pub fn best_frame(
   reference_hz: ReferenceHz,
   dividers: Dividers,
   least: Least,
   target: TargetHz,
 ) -> Frame {
-  var bracket = Bracket { ideal_ticks: reference_hz * 1_000 / target.units }
-  for divider in dividers { bracket.search(divider, least) }
+  claim is_allowed(result, dividers, least) and ticks_of(result) <= 1 << 54
+  claim every rival: Frame {
+    if is_allowed(rival, dividers, least) {
+      not has_smaller_error(reference_hz, ticks_of(rival), ticks_of(result), target)
+    }
+  }
+
+  ideal_ticks = reference_hz * 1_000 / target.units
+  var bracket = Bracket { ideal_ticks }
+  for at, divider in dividers {
+    invariant bracket.ideal_ticks == ideal_ticks
+    invariant if at > 0 { bracket.longer is not none }
+    invariant keeps_only_allowed(bracket, dividers, least)
+    invariant every rival: Frame {
+      if is_allowed(rival, dividers[..at], least) { covers(bracket, ticks_of(rival)) }
+    }
+
+    bracket.search(divider, least)
+  }
 
   longer = bracket.longer else panic("totals have no maximum, so some frame is too long")
-  shorter = bracket.shorter else return longer
-  if is_shorter_as_close(reference_hz, shorter.ticks(), longer.ticks(), target) {
-    shorter
-  } else {
-    longer
+  var best = longer
+  if bracket.shorter is some(shorter)
+      and is_shorter_as_close(reference_hz, shorter.ticks(), longer.ticks(), target) {
+    best = shorter
   }
+
+  prove every rival: Frame {
+    if is_allowed(rival, dividers, least) {
+      not has_smaller_error(reference_hz, ticks_of(rival), ticks_of(best), target)
+    }
+  } by {
+    nearest_is_best(reference_hz, target, bracket, ticks_of(best), ticks_of(rival))
+  }
+
+  best
 }
 
 // The shorter frame is too fast by reference / shorter - target, and the longer one is too slow by
@@ -41,6 +79,9 @@ fn is_shorter_as_close(
   longer: Int,
   target: TargetHz,
 ) -> Bool {
+  proved require 1 <= shorter <= reference_hz * 1_000 / target.units < longer
+  claim result == not has_smaller_error(reference_hz, longer, shorter, target)
+
   reference = i128(reference_hz) * 1_000
   too_fast = reference - i128(target.units) * shorter
   too_slow = i128(target.units) * longer - reference
@@ -49,30 +90,102 @@ fn is_shorter_as_close(
 
 // The nearest frames so far on each side of the ideal. One that lasts `ideal_ticks` is `shorter`,
 // since the ideal is rounded down.
-type Bracket { ideal_ticks: Int, shorter: Frame? = none, longer: Frame? = none }
+type Bracket { ideal_ticks: IdealTicks, shorter: Frame? = none, longer: Frame? = none }
+  claim if @shorter is some(frame) { is_in_range(frame) and ticks_of(frame) <= @ideal_ticks }
+  claim if @longer is some(frame) { is_in_range(frame) and ticks_of(frame) > @ideal_ticks }
+
+// This is longest at a target of 1 Hz, when it's the whole reference.
+type IdealTicks = Int where 0 <= it <= 10_000_000_000
 
 // Offers every frame with this divider that could be the nearest on its side.
 fn Bracket.search(edit self, divider: Divider, least: Least) {
-  ideal_area = @ideal_ticks / (divider * block_pixels)
+  claim only_improves(old self, self, divider, least) and @longer is not none
+  claim every rival: Frame {
+    if rival.divider == divider and is_big_enough(rival, least) { covers(self, ticks_of(rival)) }
+  }
 
   // If both of a frame's totals are past the square root, it's too long, and a smaller frame is
   // nearer. So it's enough to take each total that far, and to work the other one out.
-  past_root = ideal_area.isqrt() + 1
+  past_root = (@ideal_ticks / (divider * block_pixels)).isqrt() + 1
+  most_blocks = max(least.blocks, past_root)
+  most_lines = max(least.lines, past_root)
 
-  for blocks in least.blocks..max(least.blocks, past_root) + 1 {
-    lines = ideal_area / blocks
-    @offer(Frame { divider, blocks, lines: max(lines, least.lines) })
-    @offer(Frame { divider, blocks, lines: max(lines + 1, least.lines) })
+  for blocks in least.blocks..most_blocks + 1 {
+    invariant only_improves(old self, self, divider, least)
+    invariant if blocks > least.blocks { @longer is not none }
+    invariant every rival: Frame {
+      if rival.divider == divider and is_big_enough(rival, least) and rival.blocks < blocks {
+        covers(self, ticks_of(rival))
+      }
+    }
+
+    @fit_lines(divider, blocks, least)
   }
 
-  for lines in least.lines..max(least.lines, past_root) + 1 {
-    blocks = ideal_area / lines
-    @offer(Frame { divider, blocks: max(blocks, least.blocks), lines })
-    @offer(Frame { divider, blocks: max(blocks + 1, least.blocks), lines })
+  for lines in least.lines..most_lines + 1 {
+    invariant only_improves(old self, self, divider, least) and @longer is not none
+    invariant every rival: Frame {
+      if rival.divider == divider
+          and is_big_enough(rival, least)
+          and (rival.blocks <= most_blocks or rival.lines < lines) {
+        covers(self, ticks_of(rival))
+      }
+    }
+
+    @fit_blocks(divider, lines, least)
+  }
+
+  spec corner = Frame { divider, blocks: most_blocks, lines: most_lines }
+  prove ticks_of(corner) > @ideal_ticks by {
+    past_root_is_too_long(@ideal_ticks, past_root, corner)
+  }
+
+  prove covers(self, ticks_of(corner))
+  prove every rival: Frame {
+    if rival.divider == divider and rival.blocks > most_blocks and rival.lines > most_lines {
+      ticks_of(rival) >= ticks_of(corner)
+    }
+  } by {
+    larger_is_longer(corner, rival)
   }
 }
 
+// Offers the nearest frame on each side that has this horizontal total.
+fn Bracket.fit_lines(edit self, divider: Divider, blocks: Int, least: Least) {
+  proved require least.blocks <= blocks <= 1 << 16
+  claim only_improves(old self, self, divider, least) and @longer is not none
+  claim every rival: Frame {
+    if rival.divider == divider and rival.blocks == blocks and rival.lines >= least.lines {
+      covers(self, ticks_of(rival))
+    }
+  }
+
+  lines = @ideal_ticks / (divider * block_pixels * blocks)
+  @offer(Frame { divider, blocks, lines: max(lines, least.lines) })
+  @offer(Frame { divider, blocks, lines: max(lines + 1, least.lines) })
+}
+
+// Offers the nearest frame on each side that has this vertical total.
+fn Bracket.fit_blocks(edit self, divider: Divider, lines: Int, least: Least) {
+  proved require least.lines <= lines <= 1 << 18
+  claim only_improves(old self, self, divider, least)
+  claim every rival: Frame {
+    if rival.divider == divider and rival.lines == lines and rival.blocks >= least.blocks {
+      covers(self, ticks_of(rival))
+    }
+  }
+
+  blocks = @ideal_ticks / (divider * block_pixels * lines)
+  @offer(Frame { divider, blocks: max(blocks, least.blocks), lines })
+  @offer(Frame { divider, blocks: max(blocks + 1, least.blocks), lines })
+}
+
 fn Bracket.offer(edit self, frame: Frame) {
+  proved require is_in_range(frame)
+  claim covers(self, ticks_of(frame)) and is_as_near(self, old self)
+  claim @shorter == old @shorter or @shorter == frame
+  claim @longer == old @longer or @longer == frame
+
   if frame.ticks() <= @ideal_ticks {
     if @shorter is some(best) and (best.ticks() > frame.ticks() or wins_tie(best, frame)) { return }
     @shorter = frame

@@ -89,3 +89,15 @@ pub spec fn is_rounded_up_error(error: Thousandths, refresh_hz: Ratio, target: T
   exact = error_numerator(refresh_hz.numerator, refresh_hz.denominator, target) * 1_000
   (error.units - 1) * refresh_hz.denominator < exact <= error.units * refresh_hz.denominator
 }
+
+// Whether a refresh of reference_hz / ticks is strictly nearer to the target than one of
+// reference_hz / other_ticks. Both errors are multiplied by both denominators.
+pub spec fn has_smaller_error(
+  reference_hz: Int,
+  ticks: Int,
+  other_ticks: Int,
+  target: TargetHz,
+) -> Bool {
+  error_numerator(reference_hz, ticks, target) * other_ticks
+    < error_numerator(reference_hz, other_ticks, target) * ticks
+}

@@ -1,0 +1,104 @@
+// Why the search misses nothing.
+part of search
+
+// No frame of this many ticks is nearer to the ideal than the one that's kept on its side.
+spec fn covers(bracket: Bracket, ticks: Int) -> Bool {
+  if ticks <= bracket.ideal_ticks {
+    bracket.shorter is some(kept) and ticks_of(kept) >= ticks
+  } else {
+    bracket.longer is some(kept) and ticks_of(kept) <= ticks
+  }
+}
+
+spec fn is_as_near(after: Bracket, before: Bracket) -> Bool {
+  after.ideal_ticks == before.ideal_ticks
+    and (if before.shorter is some(was) {
+      after.shorter is some(now) and ticks_of(now) >= ticks_of(was)
+    })
+    and (if before.longer is some(was) {
+      after.longer is some(now) and ticks_of(now) <= ticks_of(was)
+    })
+}
+
+// Neither side gets worse, and any new frame has this divider and is big enough.
+spec fn only_improves(before: Bracket, after: Bracket, divider: Int, least: Least) -> Bool {
+  is_as_near(after, before)
+    and (after.shorter == before.shorter or is_candidate(after.shorter, divider, least))
+    and (after.longer == before.longer or is_candidate(after.longer, divider, least))
+}
+
+spec fn is_candidate(kept: Frame?, divider: Int, least: Least) -> Bool {
+  kept is some(frame) and frame.divider == divider and is_big_enough(frame, least)
+}
+
+spec fn keeps_only_allowed(bracket: Bracket, dividers: [Divider], least: Least) -> Bool {
+  (if bracket.shorter is some(frame) { is_allowed(frame, dividers, least) })
+    and (if bracket.longer is some(frame) { is_allowed(frame, dividers, least) })
+}
+
+// The frame's ticks can be counted without overflow.
+spec fn is_in_range(frame: Frame) -> Bool {
+  frame.divider >= 1 and frame.blocks >= 1 and frame.lines >= 1 and 1 <= ticks_of(frame) <= 1 << 54
+}
+
+proof fn larger_is_longer(small: Frame, large: Frame) {
+  require small.divider == large.divider >= 1
+  require 1 <= small.blocks <= large.blocks, 1 <= small.lines <= large.lines
+  claim ticks_of(small) <= ticks_of(large)
+}
+
+proof fn past_root_is_too_long(ideal_ticks: Int, past_root: Int, frame: Frame) {
+  require ideal_ticks >= 0, frame.divider >= 1
+  require past_root * past_root > ideal_ticks / (frame.divider * 8)
+  require frame.blocks >= past_root >= 1, frame.lines >= past_root
+  claim ticks_of(frame) > ideal_ticks
+}
+
+// A frame that does as well as both of those that were kept does as well as any that they cover.
+proof fn nearest_is_best(
+  reference_hz: ReferenceHz,
+  target: TargetHz,
+  bracket: Bracket,
+  best: Int,
+  rival: Int,
+) {
+  require bracket.ideal_ticks == reference_hz * 1_000 / target.units
+  require rival >= 1, best >= 1, covers(bracket, rival)
+  require if bracket.shorter is some(kept) {
+    not has_smaller_error(reference_hz, ticks_of(kept), best, target)
+  }
+
+  require if bracket.longer is some(kept) {
+    not has_smaller_error(reference_hz, ticks_of(kept), best, target)
+  }
+
+  claim not has_smaller_error(reference_hz, rival, best, target)
+
+  nearest = if rival <= bracket.ideal_ticks { bracket.shorter } else { bracket.longer }
+  if nearest is some(kept) {
+    further_is_worse(reference_hz, target, ticks_of(kept), rival)
+    ratios_are_ordered(
+      timing.error_numerator(reference_hz, best, target),
+      best,
+      timing.error_numerator(reference_hz, ticks_of(kept), target),
+      ticks_of(kept),
+      timing.error_numerator(reference_hz, rival, target),
+      rival,
+    )
+  }
+}
+
+proof fn further_is_worse(reference_hz: ReferenceHz, target: TargetHz, near: Int, far: Int) {
+  require 1 <= far <= near <= reference_hz * 1_000 / target.units
+    or reference_hz * 1_000 / target.units < near <= far
+  claim not has_smaller_error(reference_hz, far, near, target)
+}
+
+// If a / b <= c / d <= e / f, then a / b <= e / f.
+proof fn ratios_are_ordered(a: Int, b: Int, c: Int, d: Int, e: Int, f: Int) {
+  require b >= 1, d >= 1, f >= 1, a * d <= c * b, c * f <= e * d
+  claim a * f <= e * b
+
+  mul_monotonic(a * d, c * b, f)
+  mul_monotonic(c * f, e * d, b)
+}
