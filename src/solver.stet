@@ -1,8 +1,37 @@
 // Solves one target for one chip.
-import ./search { Least, block_pixels }
-import ./timing { Chip, Ratio, Target, Timing }
+import ./search { Frame, Least, block_pixels }
+import ./timing {
+  Chip, Ratio, Target, Timing, has_smaller_error, is_rounded_up_error, keeps_minimums,
+}
 
-pub fn solve(chip: Chip, target: Target) -> Timing {
+// It uses no port, so its answer depends on nothing but the chip and the target.
+pub fn solve(chip: Chip, target: Target) -> Timing uses nothing {
+  claim never panics
+  claim terminates
+  claim is_admissible(result, chip, target)
+
+  // The total leaves room for the picture and all of the blanking.
+  spec across = chip.minimums.horizontal
+  claim result.horizontal.total
+    >= target.width + across.front_porch + across.sync + across.back_porch
+
+  // The refresh is exact, and the error is never understated.
+  claim result.refresh_hz.numerator == chip.reference_hz
+  claim result.refresh_hz.denominator == ticks_per_frame(result)
+  claim is_rounded_up_error(result.error_millihertz, result.refresh_hz, target.refresh_hz)
+
+  // No other admissible choice has a strictly smaller error.
+  claim every rival: Timing {
+    if is_admissible(rival, chip, target) {
+      not has_smaller_error(
+        chip.reference_hz,
+        ticks_per_frame(rival),
+        ticks_per_frame(result),
+        target.refresh_hz,
+      )
+    }
+  }
+
   (horizontal, vertical) = (chip.minimums.horizontal, chip.minimums.vertical)
   least = Least {
     blocks: horizontal.least_total(target.width).ceil_div(block_pixels),
@@ -10,6 +39,13 @@ pub fn solve(chip: Chip, target: Target) -> Timing {
   }
 
   frame = search.best_frame(chip.reference_hz, chip.dividers, least, target.refresh_hz)
+  prove every rival: Timing {
+    if is_admissible(rival, chip, target) {
+      search.is_allowed(frame_of(rival), chip.dividers, least)
+        and search.ticks_of(frame_of(rival)) == ticks_per_frame(rival)
+    }
+  }
+
   refresh_hz = Ratio { numerator: chip.reference_hz, denominator: frame.ticks() }
   Timing {
     divider: frame.divider,
@@ -17,5 +53,24 @@ pub fn solve(chip: Chip, target: Target) -> Timing {
     vertical: vertical.fill(target.height, frame.lines),
     refresh_hz,
     error_millihertz: timing.error_millihertz(refresh_hz, target.refresh_hz),
+  }
+}
+
+spec fn is_admissible(choice: Timing, chip: Chip, target: Target) -> Bool {
+  (any divider in chip.dividers { divider == choice.divider })
+    and choice.horizontal.total % 8 == 0
+    and keeps_minimums(choice.horizontal, target.width, chip.minimums.horizontal)
+    and keeps_minimums(choice.vertical, target.height, chip.minimums.vertical)
+}
+
+spec fn ticks_per_frame(choice: Timing) -> Int {
+  choice.divider * choice.horizontal.total * choice.vertical.total
+}
+
+spec fn frame_of(choice: Timing) -> Frame {
+  Frame {
+    divider: choice.divider,
+    blocks: choice.horizontal.total / 8,
+    lines: choice.vertical.total,
   }
 }
