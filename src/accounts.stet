@@ -1,20 +1,50 @@
-// Engineers' accounts.
+// Engineers' accounts and sessions.
+import json { Json }
+import server/account { Password }
 import server/auth
-import server/http { Anyone, NoLimit, Request }
+import server/http { Anyone, NoLimit, Request, Response, SignedIn }
 import server/members
 import server/members_sql
 import server/verbs { Verbs }
 import ./database
 
 pub fn add_routes(edit router: http.Router<Text>) {
-  // server/members limits sign-ups itself.
-  router.with(members.slow, group => group.write("POST /join", join))
+  // server/members limits sign-ups and wrong passwords itself.
+  router.with(members.slow, group => {
+    group.write("POST /join", join)
+    group.write("POST /login", log_in)
+    group.write("POST /password", change_password)
+  })
+
+  router.write("POST /logout", log_out)
 }
 
 pub fn identify(request: http.SignInRequest) -> auth.SignIn<Text> {
   members_sql.identify_caller(request, database.accounts)
 }
 
-fn join(_: Anyone<NoLimit>, request: Request) -> http.Response {
+fn join(_: Anyone<NoLimit>, request: Request) -> Response {
   members.sign_up_by_name(request, database.accounts)
+}
+
+fn log_in(_: Anyone<NoLimit>, request: Request) -> Response {
+  members.log_in_by_name(request, database.accounts)
+}
+
+fn log_out(caller: SignedIn<Text>, request: Request) -> Response {
+  members.log_out(request, caller, database.accounts)
+}
+
+data PasswordChange is Json { old_password: Password, new_password: Password }
+
+// This ends the caller's sessions, and replies with a new one.
+fn change_password(caller: SignedIn<Text>, request: Request, change: PasswordChange) -> Response {
+  members.new_password(
+    request,
+    caller,
+    change.old_password,
+    change.new_password,
+    database.accounts,
+    (_, member) => member.to_response(),
+  )
 }

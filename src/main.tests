@@ -1,24 +1,0 @@
-// These tests run the real server beside an empty database, on a simulated network and clock.
-import json
-import keys { FakeKeys }
-import server/db { Schema }
-import server/scenarios { Reply, anonymous }
-import server/test_db
-
-with scenarios
-
-// The test database accepts any client, so its password is empty.
-with Keys, KeyChecks = FakeKeys.with_keys([("DATABASE_URL", "".bytes)])
-
-fn with_server(scene: fn()) { test_db.run(main, database.Migrations.steps, scene) }
-
-fn login_of(name: Str) -> Text {
-  json.object().put("name", name).put("password", "{name}'s long password").finish()
-}
-
-test "a name can be taken only once" {
-  with_server(() => {
-    expect anonymous().post("/join", login_of("ann")).text_at("name") == "ann"
-    expect anonymous().post("/join", login_of("ann")).status() == 409
-  })
-}

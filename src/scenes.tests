@@ -1,0 +1,24 @@
+// Helpers for tests that run the real server beside an empty database, on a simulated network and
+// clock.
+import json
+import keys { FakeKeys }
+import server/db { Schema }
+import server/scenarios { TestClient, anonymous, as_user }
+import server/test_db
+import ./database
+import ./main
+
+// The test database accepts any client, so its password is empty.
+pub fn database_keys() -> FakeKeys { FakeKeys.with_keys([("DATABASE_URL", "".bytes)]) }
+
+pub fn with_server(scene: fn()) { test_db.run(main.main, database.Migrations.steps, scene) }
+
+pub fn password_of(name: Str) -> Text { "{name} has a long password" }
+
+pub fn login_of(name: Str) -> Text {
+  json.object().put("name", name).put("password", password_of(name)).finish()
+}
+
+pub fn join(name: Str) -> TestClient {
+  as_user(name).with_login(anonymous().post("/join", login_of(name)))
+}
