@@ -2,6 +2,7 @@
 import server/db
 import server/idempotency_sql
 import server/members_sql
+import server/owned
 import server/session_sql
 
 pub const accounts: members_sql.Accounts = members_sql.Accounts {}
@@ -16,5 +17,10 @@ pub Migrations is db.Schema {
     members_sql.create_table,
     session_sql.create_table,
     idempotency_sql.create_table,
+    owned.create_memberships_table,
+    db.step(
+      "create_team",
+      "create table team (id text primary key, name text not null, created_by text not null)",
+    ),
   ]
 }

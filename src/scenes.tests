@@ -22,3 +22,8 @@ pub fn login_of(name: Str) -> Text {
 pub fn join(name: Str) -> TestClient {
   as_user(name).with_login(anonymous().post("/join", login_of(name)))
 }
+
+// Returns the new team's path.
+pub fn add_team(owner: TestClient, name: Str) -> Text {
+  "/teams/{owner.post("/teams", json.object().put("name", name).finish()).text_at("id")}"
+}
