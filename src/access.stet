@@ -1,13 +1,16 @@
 // Who is calling, and which rows they may reach. A statement takes each table from one of these
 // functions, and the library adds the team's condition, so a handler can't forget it.
 
+import error
 import json { Json }
 import sql { Row }
 import server/db { Tx }
 import server/http { SignedIn }
+import server/members_sql
 import server/owned
 import server/row_ids
 import server/tables { Admits, OfTenant }
+import server/verbs
 
 // ## Callers
 
@@ -17,6 +20,30 @@ pub Role is Row
 
 data Membership is Row { role: Role }
 type Members = tables.Seats<Membership>
+
+data InTeam { team: Text }
+
+// A person in the team that the path names. Anyone else gets 404, as if there were no such team.
+pub check Engineer { team: owned.Tenant }
+
+pub Engineer is verbs.Caller<Text> {
+  checks = ["member"]
+  fn admit(take by: SignedIn<Text>, given: InTeam, edit tx: Tx) -> Engineer {
+    Engineer { team: Members.admit_in(edit tx, by.owner(), given.team).0 }
+  }
+}
+
+// An engineer who may also say who is in the team.
+pub check Owner { team: owned.Tenant, pub readonly id: Text }
+
+pub Owner is verbs.Caller<Text> {
+  checks = ["member", "owner"]
+  fn admit(take by: SignedIn<Text>, given: InTeam, edit tx: Tx) -> Owner {
+    (team, membership) = Members.admit_in(edit tx, by.owner(), given.team)
+    if membership.role is not :owner { fail error.forbidden() }
+    Owner { team, id: by.id }
+  }
+}
 
 // ## Tables
 
@@ -39,3 +66,14 @@ pub fn teams_of(caller: SignedIn<Text>) -> sql.Rows<Teams> {
 pub fn new_team(edit tx: Tx, caller: SignedIn<Text>) -> sql.Writable<Teams> {
   Teams.writable(owned.create_tenant(edit tx, caller.owner(), Role.owner.name))
 }
+
+pub data Teammate is Json, Row { id: Text, name: Text, role: Role }
+
+pub fn teammates(engineer: Engineer) -> sql.Rows<Teammate> {
+  """
+    select account.id, account.name, seat.role from {Members.readable(engineer.team)} seat
+    join {members_sql.member_names()} account on account.id = seat.who
+    """
+}
+
+pub fn editable_members(owner: Owner) -> sql.Writable<Members> { Members.writable(owner.team) }

@@ -22,5 +22,9 @@ pub Migrations is db.Schema {
       "create_team",
       "create table team (id text primary key, name text not null, created_by text not null)",
     ),
+    db.step(
+      "seats_belong_to_accounts",
+      "alter table st_seat add constraint seat_has_account foreign key (who) references st_member on delete cascade",
+    ),
   ]
 }

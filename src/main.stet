@@ -11,11 +11,13 @@ import server/session
 import server/session_sql
 import ./accounts
 import ./database
+import ./roster
 import ./teams
 
 fn add_routes(edit router: http.Router<Text>) {
   accounts.add_routes(edit router)
   teams.add_routes(edit router)
+  roster.add_routes(edit router)
   router.health("/healthz", () => true)
 }
 

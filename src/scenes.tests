@@ -27,3 +27,11 @@ pub fn join(name: Str) -> TestClient {
 pub fn add_team(owner: TestClient, name: Str) -> Text {
   "/teams/{owner.post("/teams", json.object().put("name", name).finish()).text_at("id")}"
 }
+
+// Signs someone up, and has `owner` add them to the team. Returns them and their membership's path.
+pub fn add_teammate(owner: TestClient, team: Str, name: Str, role: Str) -> (TestClient, Text) {
+  joined = anonymous().post("/join", login_of(name))
+  membership = "{team}/members/{joined.text_at("id")}"
+  expect owner.put(membership, json.object().put("role", role).finish()).status() == 204
+  (as_user(name).with_login(joined), membership)
+}
