@@ -77,3 +77,13 @@ pub fn teammates(engineer: Engineer) -> sql.Rows<Teammate> {
 }
 
 pub fn editable_members(owner: Owner) -> sql.Writable<Members> { Members.writable(owner.team) }
+
+pub type Chips {}
+
+Chips is tables.OfTenant {
+  name = "chip"
+  tenant_column = "team_id"
+}
+
+pub fn chips(engineer: Engineer) -> sql.Rows<Chips> { Chips.readable(engineer.team) }
+pub fn editable_chips(engineer: Engineer) -> sql.Writable<Chips> { Chips.writable(engineer.team) }

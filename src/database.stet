@@ -26,5 +26,17 @@ pub Migrations is db.Schema {
       "seats_belong_to_accounts",
       "alter table st_seat add constraint seat_has_account foreign key (who) references st_member on delete cascade",
     ),
+    db.step(
+      "create_chip",
+      """
+        create table chip (
+          team_id text not null references team,
+          name text not null,
+          reference_hz bigint not null,
+          dividers bigint[] not null,
+          minimums jsonb not null,
+          primary key (team_id, name))
+        """,
+    ),
   ]
 }

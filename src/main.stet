@@ -11,6 +11,7 @@ import server/session
 import server/session_sql
 import ./accounts
 import ./database
+import ./chips
 import ./roster
 import ./teams
 
@@ -18,6 +19,7 @@ fn add_routes(edit router: http.Router<Text>) {
   accounts.add_routes(edit router)
   teams.add_routes(edit router)
   roster.add_routes(edit router)
+  chips.add_routes(edit router)
   router.health("/healthz", () => true)
 }
 

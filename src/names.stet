@@ -1,7 +1,8 @@
 // The names of teams, chips and boards. They appear in paths and in the names of downloaded files,
 // so they're kept to characters that need no escaping in either.
 
-pub type Name = Text where is_name(it), "must be 1 to 64 of a-z, 0-9, - and _"
+pub type TeamName = Text where is_name(it), "must be 1 to 64 of a-z, 0-9, - and _"
+pub type ChipName = Text where is_name(it), "must be 1 to 64 of a-z, 0-9, - and _"
 
 const name_characters = ascii_set_where(c => c is 'a'..='z' | '0'..='9' | '-' | '_')
 

@@ -35,3 +35,6 @@ pub fn add_teammate(owner: TestClient, team: Str, name: Str, role: Str) -> (Test
   expect owner.put(membership, json.object().put("role", role).finish()).status() == 204
   (as_user(name).with_login(joined), membership)
 }
+
+// A chip that can drive 1080p60 exactly, with its standard totals of 2200 by 1125.
+pub const sample_chip: Str = `{"reference_hz":594000000,"dividers":[4,8,22],"minimums":{"horizontal":{"front_porch":88,"sync":44,"back_porch":48},"vertical":{"front_porch":4,"sync":5,"back_porch":6}}}`

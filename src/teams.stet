@@ -9,7 +9,7 @@ import server/row
 import server/row_ids { Id }
 import server/verbs { Verbs }
 import ./access { Teams }
-import ./names { Name }
+import ./names { TeamName }
 
 const max_teams_created = 20
 
@@ -18,7 +18,7 @@ pub fn add_routes(edit router: http.Router<Text>) {
   router.read("GET /teams", list_teams)
 }
 
-data NewTeam is Json { name: Name }
+data NewTeam is Json { name: TeamName }
 data Team is Json, Row { id: Id<Teams>, name: Text }
 
 fn add_team(caller: SignedIn<Text>, edit tx: Tx, new: NewTeam) -> Created<Team> {

@@ -1,0 +1,68 @@
+// A team's chips. Each has a reference clock, a divider table and porch minimums.
+import error
+import json { Json }
+import sql { Row }
+import server/db { Page, Tx }
+import server/http
+import server/owned
+import server/row
+import server/verbs { Verbs }
+import ./access { Chips, Engineer }
+import ./names { ChipName }
+import ./timing { Chip, Dividers, Minimums, ReferenceHz }
+
+const max_chips_per_team = 200
+
+pub fn add_routes(edit router: http.Router<Text>) {
+  router.read("GET /teams/:team/chips", list_chips)
+  router.query("GET /teams/:team/chips/:chip", show_chip)
+  router.change("PUT /teams/:team/chips/:chip", save_chip)
+  router.change("DELETE /teams/:team/chips/:chip", delete_chip)
+}
+
+data StoredChip is Row {
+  reference_hz: ReferenceHz,
+  dividers: Dividers,
+  minimums: json.AsText<Minimums>,
+}
+
+// Fails with 404 if there's no such chip.
+pub fn load(edit tx: Tx, chips: sql.Rows<Chips>, name: Str) -> Chip {
+  stored = error.found(tx.one<StoredChip>("select * from {chips} where name = {name}"))
+  Chip {
+    reference_hz: stored.reference_hz,
+    dividers: stored.dividers,
+    minimums: stored.minimums.value,
+  }
+}
+
+data ListedChip is Json, Row { name: Text }
+
+fn list_chips(engineer: Engineer, paging: owned.Wanted<100>) -> Page<ListedChip> {
+  db.page<ListedChip>(access.chips(engineer), "name", paging.page())
+}
+
+fn show_chip(engineer: Engineer, edit tx: Tx, chip: ChipName) -> Chip {
+  load(edit tx, access.chips(engineer), chip)
+}
+
+fn save_chip(engineer: Engineer, edit tx: Tx, chip: ChipName, new: Chip) {
+  chips = access.editable_chips(engineer)
+  others = row.required(tx.one<Int>("select count(*) from {chips} where name <> {chip}"))
+  if others >= max_chips_per_team { fail error.conflict(code: "too_many_chips") }
+
+  // A repeated divider would only repeat its search.
+  var dividers = new.dividers.sorted()
+  dividers.dedup()
+
+  tx.execute("""
+    insert into {chips} (name, reference_hz, dividers, minimums)
+    values ({chip}, {new.reference_hz}, {dividers}::bigint[], {json.AsText(new.minimums)})
+    on conflict (team_id, name) do update
+    set reference_hz = excluded.reference_hz, dividers = excluded.dividers, minimums = excluded.minimums
+    """)
+}
+
+fn delete_chip(engineer: Engineer, edit tx: Tx, chip: ChipName) {
+  tx.must_change("delete from {access.editable_chips(engineer)} where name = {chip}")
+}
