@@ -87,3 +87,16 @@ Chips is tables.OfTenant {
 
 pub fn chips(engineer: Engineer) -> sql.Rows<Chips> { Chips.readable(engineer.team) }
 pub fn editable_chips(engineer: Engineer) -> sql.Writable<Chips> { Chips.writable(engineer.team) }
+
+pub type Boards {}
+
+Boards is tables.OfTenant {
+  name = "board"
+  tenant_column = "team_id"
+}
+
+pub fn boards(engineer: Engineer) -> sql.Rows<Boards> { Boards.readable(engineer.team) }
+
+pub fn editable_boards(engineer: Engineer) -> sql.Writable<Boards> {
+  Boards.writable(engineer.team)
+}

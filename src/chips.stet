@@ -64,5 +64,10 @@ fn save_chip(engineer: Engineer, edit tx: Tx, chip: ChipName, new: Chip) {
 }
 
 fn delete_chip(engineer: Engineer, edit tx: Tx, chip: ChipName) {
+  if tx.one<Text>("select name from {access.boards(engineer)} where chip = {chip} limit 1")
+      is not none {
+    fail error.conflict("A board still uses that chip.", code: "chip_in_use")
+  }
+
   tx.must_change("delete from {access.editable_chips(engineer)} where name = {chip}")
 }

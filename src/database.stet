@@ -38,5 +38,17 @@ pub Migrations is db.Schema {
           primary key (team_id, name))
         """,
     ),
+    db.step(
+      "create_board",
+      """
+        create table board (
+          team_id text not null references team,
+          name text not null,
+          chip text not null,
+          primary key (team_id, name),
+          foreign key (team_id, chip) references chip);
+        create index board_by_chip on board (team_id, chip)
+        """,
+    ),
   ]
 }

@@ -11,6 +11,7 @@ import server/session
 import server/session_sql
 import ./accounts
 import ./database
+import ./boards
 import ./chips
 import ./roster
 import ./teams
@@ -20,6 +21,7 @@ fn add_routes(edit router: http.Router<Text>) {
   teams.add_routes(edit router)
   roster.add_routes(edit router)
   chips.add_routes(edit router)
+  boards.add_routes(edit router)
   router.health("/healthz", () => true)
 }
 

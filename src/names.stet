@@ -3,6 +3,7 @@
 
 pub type TeamName = Text where is_name(it), "must be 1 to 64 of a-z, 0-9, - and _"
 pub type ChipName = Text where is_name(it), "must be 1 to 64 of a-z, 0-9, - and _"
+pub type BoardName = Text where is_name(it), "must be 1 to 64 of a-z, 0-9, - and _"
 
 const name_characters = ascii_set_where(c => c is 'a'..='z' | '0'..='9' | '-' | '_')
 

@@ -38,3 +38,10 @@ pub fn add_teammate(owner: TestClient, team: Str, name: Str, role: Str) -> (Test
 
 // A chip that can drive 1080p60 exactly, with its standard totals of 2200 by 1125.
 pub const sample_chip: Str = `{"reference_hz":594000000,"dividers":[4,8,22],"minimums":{"horizontal":{"front_porch":88,"sync":44,"back_porch":48},"vertical":{"front_porch":4,"sync":5,"back_porch":6}}}`
+
+// Saves the sample chip as dc1, and a board that uses it. Returns the board's path.
+pub fn add_board(engineer: TestClient, team: Str, name: Str) -> Text {
+  expect engineer.put("{team}/chips/dc1", sample_chip).status() == 204
+  expect engineer.put("{team}/boards/{name}", `{"chip":"dc1"}`).status() == 204
+  "{team}/boards/{name}"
+}

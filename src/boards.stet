@@ -1,0 +1,45 @@
+// A team's boards. Each is built around one of its chips.
+import error
+import json { Json }
+import sql { Row }
+import server/db { Page, Tx }
+import server/http
+import server/owned
+import server/row
+import server/verbs { Verbs }
+import ./access { Engineer }
+import ./names { BoardName, ChipName }
+
+const max_boards_per_team = 1_000
+
+pub fn add_routes(edit router: http.Router<Text>) {
+  router.read("GET /teams/:team/boards", list_boards)
+  router.change("PUT /teams/:team/boards/:board", save_board)
+  router.change("DELETE /teams/:team/boards/:board", delete_board)
+}
+
+data Board is Json, Row { name: Text, chip: Text }
+
+fn list_boards(engineer: Engineer, paging: owned.Wanted<100>) -> Page<Board> {
+  db.page<Board>(access.boards(engineer), "name", paging.page())
+}
+
+data NewBoard is Json { chip: ChipName }
+
+fn save_board(engineer: Engineer, edit tx: Tx, board: BoardName, new: NewBoard) {
+  chip = tx.one<Text>("select name from {access.chips(engineer)} where name = {new.chip}")
+  _ = error.check_field("chip", chip, "isn't one of the team's chips")
+
+  boards = access.editable_boards(engineer)
+  others = row.required(tx.one<Int>("select count(*) from {boards} where name <> {board}"))
+  if others >= max_boards_per_team { fail error.conflict(code: "too_many_boards") }
+
+  tx.execute("""
+    insert into {boards} (name, chip) values ({board}, {new.chip})
+    on conflict (team_id, name) do update set chip = excluded.chip
+    """)
+}
+
+fn delete_board(engineer: Engineer, edit tx: Tx, board: BoardName) {
+  tx.must_change("delete from {access.editable_boards(engineer)} where name = {board}")
+}

@@ -1,0 +1,50 @@
+import keys
+import tasks
+import server/scenarios
+import ./scenes { add_board, add_team, join, sample_chip, with_server }
+
+with scenarios
+with Keys, keys.KeyChecks = scenes.database_keys()
+
+test "a board uses one of its own team's chips" {
+  with_server(() => {
+    ann = join("ann")
+    (team, other_team) = (add_team(ann, "displays"), add_team(ann, "cameras"))
+    board = add_board(ann, team, "kiosk")
+    expect ann.put("{other_team}/chips/dc2", sample_chip).status() == 204
+    expect ann.put(board, `{"chip":"dc2"}`).status() == 400
+
+    expect ann.put("{team}/chips/dc2", sample_chip).status() == 204
+    expect ann.put(board, `{"chip":"dc2"}`).status() == 204
+    expect ann.get("{team}/boards").json_at("items") == `[{"name":"kiosk","chip":"dc2"}]`
+  })
+}
+
+test "a chip can't be deleted until its boards are" {
+  with_server(() => {
+    ann = join("ann")
+    team = add_team(ann, "displays")
+    board = add_board(ann, team, "kiosk")
+    expect ann.delete("{team}/chips/dc1").status() == 409
+    expect ann.delete(board).status() == 204
+    expect ann.delete(board).status() == 404
+    expect ann.delete("{team}/chips/dc1").status() == 204
+  })
+}
+
+test "a board never loses its chip to a race" {
+  with_server(() => {
+    ann = join("ann")
+    team = add_team(ann, "displays")
+    expect ann.put("{team}/chips/dc1", sample_chip).status() == 204
+    statuses = tasks.map_index(2, i => {
+      if i == 0 {
+        ann.put("{team}/boards/kiosk", `{"chip":"dc1"}`).status()
+      } else {
+        ann.delete("{team}/chips/dc1").status()
+      }
+    })
+
+    expect statuses == [204, 409] or statuses == [400, 204]
+  })
+}
