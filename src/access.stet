@@ -100,3 +100,12 @@ pub fn boards(engineer: Engineer) -> sql.Rows<Boards> { Boards.readable(engineer
 pub fn editable_boards(engineer: Engineer) -> sql.Writable<Boards> {
   Boards.writable(engineer.team)
 }
+
+pub type Modes {}
+
+Modes is tables.OfTenant {
+  name = "mode"
+  tenant_column = "team_id"
+}
+
+pub fn modes(engineer: Engineer) -> sql.Writable<Modes> { Modes.writable(engineer.team) }

@@ -8,7 +8,9 @@ import server/owned
 import server/row
 import server/verbs { Verbs }
 import ./access { Engineer }
+import ./chips
 import ./names { BoardName, ChipName }
+import ./timing { Chip }
 
 const max_boards_per_team = 1_000
 
@@ -16,6 +18,13 @@ pub fn add_routes(edit router: http.Router<Text>) {
   router.read("GET /teams/:team/boards", list_boards)
   router.change("PUT /teams/:team/boards/:board", save_board)
   router.change("DELETE /teams/:team/boards/:board", delete_board)
+}
+
+// Fails with 404 if there's no such board.
+pub fn chip_of(edit tx: Tx, engineer: Engineer, board: BoardName) -> Chip {
+  chip =
+    error.found(tx.one<Text>("select chip from {access.boards(engineer)} where name = {board}"))
+  chips.load(edit tx, access.chips(engineer), chip)
 }
 
 data Board is Json, Row { name: Text, chip: Text }

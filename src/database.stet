@@ -50,5 +50,18 @@ pub Migrations is db.Schema {
         create index board_by_chip on board (team_id, chip)
         """,
     ),
+    db.step(
+      "create_mode",
+      """
+        create table mode (
+          team_id text not null references team,
+          board text not null,
+          width bigint not null,
+          height bigint not null,
+          refresh_hz numeric(8, 3) not null,
+          primary key (team_id, board, width, height, refresh_hz),
+          foreign key (team_id, board) references board on delete cascade)
+        """,
+    ),
   ]
 }

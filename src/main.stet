@@ -11,6 +11,7 @@ import server/session
 import server/session_sql
 import ./accounts
 import ./database
+import ./modes
 import ./boards
 import ./chips
 import ./roster
@@ -22,6 +23,7 @@ fn add_routes(edit router: http.Router<Text>) {
   roster.add_routes(edit router)
   chips.add_routes(edit router)
   boards.add_routes(edit router)
+  modes.add_routes(edit router)
   router.health("/healthz", () => true)
 }
 

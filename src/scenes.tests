@@ -45,3 +45,5 @@ pub fn add_board(engineer: TestClient, team: Str, name: Str) -> Text {
   expect engineer.put("{team}/boards/{name}", `{"chip":"dc1"}`).status() == 204
   "{team}/boards/{name}"
 }
+
+pub const full_hd: Str = `{"width":1920,"height":1080,"refresh_hz":60}`

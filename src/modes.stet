@@ -1,0 +1,54 @@
+// The modes that have been solved for a board.
+//
+// Only a mode's target is stored. Its timing is worked out from the board's chip as that is now, so
+// no timing can outlive the table or the minimums that it was solved for.
+import error
+import server/db { Tx }
+import server/http
+import server/row
+import server/verbs { Verbs }
+import ./access { Engineer }
+import ./boards
+import ./names { BoardName }
+import ./solver
+import ./timing { ActiveLength, Target, TargetHz, Timing }
+
+const max_modes_per_board = 250
+
+pub fn add_routes(edit router: http.Router<Text>) {
+  router.write("POST /teams/:team/boards/:board/modes", solve_mode)
+  router.change("DELETE /teams/:team/boards/:board/modes", delete_mode)
+}
+
+// A board has each target once, so this is safe to repeat. The search runs after the commit, so
+// that it holds no connection to the database.
+fn solve_mode(engineer: Engineer, board: BoardName, target: Target) -> Timing {
+  chip = db.transaction(tx => {
+    current = boards.chip_of(edit tx, engineer, board)
+    add_mode(edit tx, engineer, board, target)
+    current
+  })
+
+  solver.solve(chip, target)
+}
+
+fn add_mode(edit tx: Tx, engineer: Engineer, board: BoardName, target: Target) {
+  modes = access.modes(engineer)
+  tx.execute("""
+    insert into {modes} (board, width, height, refresh_hz)
+    values ({board}, {target.width}, {target.height}, {target.refresh_hz})
+    on conflict (team_id, board, width, height, refresh_hz) do nothing
+    """)
+
+  count = row.required(tx.one<Int>("select count(*) from {modes} where board = {board}"))
+  if count > max_modes_per_board { fail error.conflict(code: "too_many_modes") }
+}
+
+data WhichMode is http.Query { width: ActiveLength, height: ActiveLength, refresh_hz: TargetHz }
+
+fn delete_mode(engineer: Engineer, edit tx: Tx, board: BoardName, mode: WhichMode) {
+  tx.must_change("""
+    delete from {access.modes(engineer)} where board = {board}
+    and width = {mode.width} and height = {mode.height} and refresh_hz = {mode.refresh_hz}
+    """)
+}
