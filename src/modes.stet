@@ -3,13 +3,16 @@
 // Only a mode's target is stored. Its timing is worked out from the board's chip as that is now, so
 // no timing can outlive the table or the minimums that it was solved for.
 import error
+import tasks
 import server/db { Tx }
 import server/http
 import server/row
+import server/sheets
 import server/verbs { Verbs }
 import ./access { Engineer }
 import ./boards
 import ./names { BoardName }
+import ./sheet
 import ./solver
 import ./timing { ActiveLength, Target, TargetHz, Timing }
 
@@ -18,6 +21,7 @@ const max_modes_per_board = 250
 pub fn add_routes(edit router: http.Router<Text>) {
   router.write("POST /teams/:team/boards/:board/modes", solve_mode)
   router.change("DELETE /teams/:team/boards/:board/modes", delete_mode)
+  router.read("GET /teams/:team/boards/:board/modes.csv", download_modes)
 }
 
 // A board has each target once, so this is safe to repeat. The search runs after the commit, so
@@ -51,4 +55,24 @@ fn delete_mode(engineer: Engineer, edit tx: Tx, board: BoardName, mode: WhichMod
     delete from {access.modes(engineer)} where board = {board}
     and width = {mode.width} and height = {mode.height} and refresh_hz = {mode.refresh_hz}
     """)
+}
+
+// The chip and the targets are read at one moment, so a sheet never mixes two versions of a table.
+fn download_modes(engineer: Engineer, board: BoardName) -> http.Response {
+  (chip, targets) = db.snapshot(
+    tx => (
+      boards.chip_of(edit tx, engineer, board),
+      tx.all<Target>(
+        "select * from {access.modes(engineer)} where board = {board} order by width, height, refresh_hz"
+      ),
+    )
+  )
+
+  var rows = sheet.begin()
+  for target in targets {
+    if not tasks.yield_now() { fail error.stopped("the download was canceled") }
+    rows.write_row(sheet.row_for(target, solver.solve(chip, target)))
+  }
+
+  sheets.download("{board}-modes.csv", rows)
 }

@@ -1,5 +1,6 @@
 // What the solver is given and what it answers with, and the arithmetic of one timing.
 import json { Json }
+import sql { Row }
 
 // ## The question
 // The upper limits here are far beyond any real panel's. They bound the time that a search takes.
@@ -21,7 +22,7 @@ pub data Minimums is Json { horizontal: AxisMinimums, vertical: AxisMinimums }
 // Each divider gives one pixel clock, which is the reference divided by it.
 pub data Chip is Json { reference_hz: ReferenceHz, dividers: Dividers, minimums: Minimums }
 
-pub data Target is Json { width: ActiveLength, height: ActiveLength, refresh_hz: TargetHz }
+pub data Target is Json, Row { width: ActiveLength, height: ActiveLength, refresh_hz: TargetHz }
 
 // ## The answer
 
