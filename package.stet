@@ -6,5 +6,5 @@ limits src/main.stet
   may connect to $DATABASE_URL
 
   // One file says which rows a statement can reach. Plain SQL could reach any.
-  only src/access may use server/tables
+  only src/access may use server/tables, api_keys_sql.tenant
   nobody may use db.unchecked

@@ -4,6 +4,7 @@
 import error
 import json { Json }
 import sql { Row }
+import server/api_keys_sql
 import server/db { Tx }
 import server/http { SignedIn }
 import server/members_sql
@@ -24,12 +25,12 @@ type Members = tables.Seats<Membership>
 data InTeam { team: Text }
 
 // A person in the team that the path names. Anyone else gets 404, as if there were no such team.
-pub check Engineer { team: owned.Tenant }
+pub check Engineer { team: owned.Tenant, pub readonly session: SignedIn<Text> }
 
 pub Engineer is verbs.Caller<Text> {
   checks = ["member"]
   fn admit(take by: SignedIn<Text>, given: InTeam, edit tx: Tx) -> Engineer {
-    Engineer { team: Members.admit_in(edit tx, by.owner(), given.team).0 }
+    Engineer { team: Members.admit_in(edit tx, by.owner(), given.team).0, session: by }
   }
 }
 
@@ -44,6 +45,26 @@ pub Owner is verbs.Caller<Text> {
     Owner { team, id: by.id }
   }
 }
+
+// An engineer, or a build script with one of the team's keys. It can read the team's chips and
+// boards, and solve modes.
+pub check Builder { team: owned.Tenant }
+
+pub const key_scope: Str = "solve"
+
+// A route takes keys only under these options. Its handler then has to begin with `admit_builder`,
+// since nothing else checks a key's team and scope.
+pub const builder_routes: http.Options = http.Options { caller_kinds: ["_", "scoped"] }
+
+// The library looks a key up outside any transaction, so this can't be a `verbs.Caller`'s `admit`.
+pub fn admit_builder(caller: SignedIn<Text>, team: Str) -> Builder {
+  Builder { team: api_keys_sql.tenant<Membership>(caller, team, key_scope).0 }
+}
+
+pub fn Engineer.as_builder(self) -> Builder { Builder { team: @team } }
+
+// The library keeps a team's keys, and its functions take the team itself.
+pub fn key_holder(engineer: Engineer) -> owned.Tenant { engineer.team }
 
 // ## Tables
 
@@ -85,7 +106,7 @@ Chips is tables.OfTenant {
   tenant_column = "team_id"
 }
 
-pub fn chips(engineer: Engineer) -> sql.Rows<Chips> { Chips.readable(engineer.team) }
+pub fn chips(builder: Builder) -> sql.Rows<Chips> { Chips.readable(builder.team) }
 pub fn editable_chips(engineer: Engineer) -> sql.Writable<Chips> { Chips.writable(engineer.team) }
 
 pub type Boards {}
@@ -95,7 +116,7 @@ Boards is tables.OfTenant {
   tenant_column = "team_id"
 }
 
-pub fn boards(engineer: Engineer) -> sql.Rows<Boards> { Boards.readable(engineer.team) }
+pub fn boards(builder: Builder) -> sql.Rows<Boards> { Boards.readable(builder.team) }
 
 pub fn editable_boards(engineer: Engineer) -> sql.Writable<Boards> {
   Boards.writable(engineer.team)
@@ -108,4 +129,4 @@ Modes is tables.OfTenant {
   tenant_column = "team_id"
 }
 
-pub fn modes(engineer: Engineer) -> sql.Writable<Modes> { Modes.writable(engineer.team) }
+pub fn modes(builder: Builder) -> sql.Writable<Modes> { Modes.writable(builder.team) }

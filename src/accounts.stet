@@ -1,6 +1,7 @@
 // Engineers' accounts and sessions.
 import json { Json }
 import server/account { Password }
+import server/api_keys_sql
 import server/auth
 import server/http { Anyone, NoLimit, Request, Response, SignedIn }
 import server/members
@@ -19,8 +20,11 @@ pub fn add_routes(edit router: http.Router<Text>) {
   router.write("POST /logout", log_out)
 }
 
+// Sessions and keys are both bearer tokens.
 pub fn identify(request: http.SignInRequest) -> auth.SignIn<Text> {
-  members_sql.identify_caller(request, database.accounts)
+  by_session = members_sql.identify_caller(request, database.accounts)
+  if by_session is not :unknown { return by_session }
+  api_keys_sql.by_api_key(request.bearer(), members_sql.account_of)
 }
 
 fn join(_: Anyone<NoLimit>, request: Request) -> Response {
@@ -37,7 +41,7 @@ fn log_out(caller: SignedIn<Text>, request: Request) -> Response {
 
 data PasswordChange is Json { old_password: Password, new_password: Password }
 
-// This ends the caller's sessions, and replies with a new one.
+// This ends the caller's sessions and keys, and replies with a new session.
 fn change_password(caller: SignedIn<Text>, request: Request, change: PasswordChange) -> Response {
   members.new_password(
     request,

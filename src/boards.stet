@@ -3,11 +3,11 @@ import error
 import json { Json }
 import sql { Row }
 import server/db { Page, Tx }
-import server/http
+import server/http { SignedIn }
 import server/owned
 import server/row
 import server/verbs { Verbs }
-import ./access { Engineer }
+import ./access { Builder, Engineer }
 import ./chips
 import ./names { BoardName, ChipName }
 import ./timing { Chip }
@@ -15,28 +15,32 @@ import ./timing { Chip }
 const max_boards_per_team = 1_000
 
 pub fn add_routes(edit router: http.Router<Text>) {
-  router.read("GET /teams/:team/boards", list_boards)
+  router.with(
+    access.builder_routes,
+    group => group.read_with_access("GET /teams/:team/boards", list_boards),
+  )
   router.change("PUT /teams/:team/boards/:board", save_board)
   router.change("DELETE /teams/:team/boards/:board", delete_board)
 }
 
 // Fails with 404 if there's no such board.
-pub fn chip_of(edit tx: Tx, engineer: Engineer, board: BoardName) -> Chip {
-  chip =
-    error.found(tx.one<Text>("select chip from {access.boards(engineer)} where name = {board}"))
-  chips.load(edit tx, access.chips(engineer), chip)
+pub fn chip_of(edit tx: Tx, builder: Builder, board: BoardName) -> Chip {
+  chip = error.found(tx.one<Text>("select chip from {access.boards(builder)} where name = {board}"))
+  chips.load(edit tx, access.chips(builder), chip)
 }
 
 data Board is Json, Row { name: Text, chip: Text }
 
-fn list_boards(engineer: Engineer, paging: owned.Wanted<100>) -> Page<Board> {
-  db.page<Board>(access.boards(engineer), "name", paging.page())
+fn list_boards(caller: SignedIn<Text>, team: Text, paging: owned.Wanted<100>) -> Page<Board> {
+  builder = access.admit_builder(caller, team)
+  db.page<Board>(access.boards(builder), "name", paging.page())
 }
 
 data NewBoard is Json { chip: ChipName }
 
 fn save_board(engineer: Engineer, edit tx: Tx, board: BoardName, new: NewBoard) {
-  chip = tx.one<Text>("select name from {access.chips(engineer)} where name = {new.chip}")
+  chip =
+    tx.one<Text>("select name from {access.chips(engineer.as_builder())} where name = {new.chip}")
   _ = error.check_field("chip", chip, "isn't one of the team's chips")
 
   boards = access.editable_boards(engineer)

@@ -3,7 +3,7 @@ import error
 import json { Json }
 import sql { Row }
 import server/db { Page, Tx }
-import server/http
+import server/http { SignedIn }
 import server/owned
 import server/row
 import server/verbs { Verbs }
@@ -14,8 +14,11 @@ import ./timing { Chip, Dividers, Minimums, ReferenceHz }
 const max_chips_per_team = 200
 
 pub fn add_routes(edit router: http.Router<Text>) {
-  router.read("GET /teams/:team/chips", list_chips)
-  router.query("GET /teams/:team/chips/:chip", show_chip)
+  router.with(access.builder_routes, group => {
+    group.read_with_access("GET /teams/:team/chips", list_chips)
+    group.read_with_access("GET /teams/:team/chips/:chip", show_chip)
+  })
+
   router.change("PUT /teams/:team/chips/:chip", save_chip)
   router.change("DELETE /teams/:team/chips/:chip", delete_chip)
 }
@@ -38,12 +41,14 @@ pub fn load(edit tx: Tx, chips: sql.Rows<Chips>, name: Str) -> Chip {
 
 data ListedChip is Json, Row { name: Text }
 
-fn list_chips(engineer: Engineer, paging: owned.Wanted<100>) -> Page<ListedChip> {
-  db.page<ListedChip>(access.chips(engineer), "name", paging.page())
+fn list_chips(caller: SignedIn<Text>, team: Text, paging: owned.Wanted<100>) -> Page<ListedChip> {
+  builder = access.admit_builder(caller, team)
+  db.page<ListedChip>(access.chips(builder), "name", paging.page())
 }
 
-fn show_chip(engineer: Engineer, edit tx: Tx, chip: ChipName) -> Chip {
-  load(edit tx, access.chips(engineer), chip)
+fn show_chip(caller: SignedIn<Text>, team: Text, chip: ChipName) -> Chip {
+  builder = access.admit_builder(caller, team)
+  db.snapshot(tx => load(edit tx, access.chips(builder), chip))
 }
 
 fn save_chip(engineer: Engineer, edit tx: Tx, chip: ChipName, new: Chip) {
@@ -64,8 +69,9 @@ fn save_chip(engineer: Engineer, edit tx: Tx, chip: ChipName, new: Chip) {
 }
 
 fn delete_chip(engineer: Engineer, edit tx: Tx, chip: ChipName) {
-  if tx.one<Text>("select name from {access.boards(engineer)} where chip = {chip} limit 1")
-      is not none {
+  if tx.one<Text>(
+    "select name from {access.boards(engineer.as_builder())} where chip = {chip} limit 1"
+  ) is not none {
     fail error.conflict("A board still uses that chip.", code: "chip_in_use")
   }
 

@@ -1,4 +1,5 @@
 // The tables, and where accounts are kept.
+import server/api_keys_sql
 import server/db
 import server/idempotency_sql
 import server/members_sql
@@ -63,5 +64,7 @@ pub Migrations is db.Schema {
           foreign key (team_id, board) references board on delete cascade)
         """,
     ),
+    api_keys_sql.create_table,
+    api_keys_sql.membership_foreign_key,
   ]
 }

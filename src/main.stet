@@ -11,6 +11,7 @@ import server/session
 import server/session_sql
 import ./accounts
 import ./database
+import ./script_keys
 import ./modes
 import ./boards
 import ./chips
@@ -24,6 +25,7 @@ fn add_routes(edit router: http.Router<Text>) {
   chips.add_routes(edit router)
   boards.add_routes(edit router)
   modes.add_routes(edit router)
+  script_keys.add_routes(edit router)
   router.health("/healthz", () => true)
 }
 

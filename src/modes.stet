@@ -5,11 +5,11 @@
 import error
 import tasks
 import server/db { Tx }
-import server/http
+import server/http { SignedIn }
 import server/row
 import server/sheets
 import server/verbs { Verbs }
-import ./access { Engineer }
+import ./access { Builder, Engineer }
 import ./boards
 import ./names { BoardName }
 import ./sheet
@@ -19,25 +19,29 @@ import ./timing { ActiveLength, Target, TargetHz, Timing }
 const max_modes_per_board = 250
 
 pub fn add_routes(edit router: http.Router<Text>) {
-  router.write("POST /teams/:team/boards/:board/modes", solve_mode)
+  router.with(access.builder_routes, group => {
+    group.write("POST /teams/:team/boards/:board/modes", solve_mode)
+    group.read_with_access("GET /teams/:team/boards/:board/modes.csv", download_modes)
+  })
+
   router.change("DELETE /teams/:team/boards/:board/modes", delete_mode)
-  router.read("GET /teams/:team/boards/:board/modes.csv", download_modes)
 }
 
 // A board has each target once, so this is safe to repeat. The search runs after the commit, so
 // that it holds no connection to the database.
-fn solve_mode(engineer: Engineer, board: BoardName, target: Target) -> Timing {
+fn solve_mode(caller: SignedIn<Text>, team: Text, board: BoardName, target: Target) -> Timing {
+  builder = access.admit_builder(caller, team)
   chip = db.transaction(tx => {
-    current = boards.chip_of(edit tx, engineer, board)
-    add_mode(edit tx, engineer, board, target)
+    current = boards.chip_of(edit tx, builder, board)
+    add_mode(edit tx, builder, board, target)
     current
   })
 
   solver.solve(chip, target)
 }
 
-fn add_mode(edit tx: Tx, engineer: Engineer, board: BoardName, target: Target) {
-  modes = access.modes(engineer)
+fn add_mode(edit tx: Tx, builder: Builder, board: BoardName, target: Target) {
+  modes = access.modes(builder)
   tx.execute("""
     insert into {modes} (board, width, height, refresh_hz)
     values ({board}, {target.width}, {target.height}, {target.refresh_hz})
@@ -52,18 +56,19 @@ data WhichMode is http.Query { width: ActiveLength, height: ActiveLength, refres
 
 fn delete_mode(engineer: Engineer, edit tx: Tx, board: BoardName, mode: WhichMode) {
   tx.must_change("""
-    delete from {access.modes(engineer)} where board = {board}
+    delete from {access.modes(engineer.as_builder())} where board = {board}
     and width = {mode.width} and height = {mode.height} and refresh_hz = {mode.refresh_hz}
     """)
 }
 
 // The chip and the targets are read at one moment, so a sheet never mixes two versions of a table.
-fn download_modes(engineer: Engineer, board: BoardName) -> http.Response {
+fn download_modes(caller: SignedIn<Text>, team: Text, board: BoardName) -> http.Response {
+  builder = access.admit_builder(caller, team)
   (chip, targets) = db.snapshot(
     tx => (
-      boards.chip_of(edit tx, engineer, board),
+      boards.chip_of(edit tx, builder, board),
       tx.all<Target>(
-        "select * from {access.modes(engineer)} where board = {board} order by width, height, refresh_hz"
+        "select * from {access.modes(builder)} where board = {board} order by width, height, refresh_hz"
       ),
     )
   )

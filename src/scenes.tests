@@ -47,3 +47,15 @@ pub fn add_board(engineer: TestClient, team: Str, name: Str) -> Text {
 }
 
 pub const full_hd: Str = `{"width":1920,"height":1080,"refresh_hz":60}`
+
+// Returns a build script with a new key, and the key's path.
+pub fn add_script(engineer: TestClient, team: Str) -> (TestClient, Text) {
+  body = json.object()
+    .put("label", "{engineer.name}'s build")
+    .put("password", password_of(engineer.name))
+    .finish()
+  key = engineer.post("{team}/keys", body)
+  script =
+    as_user("{engineer.name}'s script").with_header("authorization", "Bearer {key.text_at("key")}")
+  (script, "{team}/keys/{key.text_at("id")}")
+}

@@ -1,0 +1,74 @@
+import keys
+import server/scenarios
+import ./scenes {
+  add_board, add_script, add_team, add_teammate, full_hd, join, sample_chip, with_server,
+}
+
+with scenarios
+with Keys, keys.KeyChecks = scenes.database_keys()
+
+test "a key solves and downloads for its own team, and not for its maker's other one" {
+  with_server(() => {
+    ann = join("ann")
+    (team, other_team) = (add_team(ann, "displays"), add_team(ann, "cameras"))
+    (board, other_board) = (add_board(ann, team, "kiosk"), add_board(ann, other_team, "kiosk"))
+    (script, _) = add_script(ann, team)
+
+    expect script.get("{team}/chips/dc1").body == sample_chip
+    expect script.post("{board}/modes", full_hd).int_at("horizontal.total") == 2200
+    expect script.get("{board}/modes.csv").body.lines().size == 2
+
+    expect script.get("{other_team}/chips/dc1").status() == 404
+    expect script.post("{other_board}/modes", full_hd).status() == 404
+    expect script.get("{other_board}/modes.csv").status() == 404
+  })
+}
+
+test "a key can't change a table, delete anything or manage the team" {
+  with_server(() => {
+    ann = join("ann")
+    team = add_team(ann, "displays")
+    board = add_board(ann, team, "kiosk")
+    (script, key) = add_script(ann, team)
+
+    expect script.put("{team}/chips/dc1", sample_chip).status() == 401
+    expect script.delete("{board}/modes?width=1920&height=1080&refresh_hz=60").status() == 401
+    expect script.delete(board).status() == 401 and script.delete(key).status() == 401
+    expect script.get("{team}/members").status() == 401
+    expect script.post("/teams", `{"name":"mine"}`).status() == 401
+  })
+}
+
+test "making a key takes the password, and the key is shown only once" {
+  with_server(() => {
+    ann = join("ann")
+    team = add_team(ann, "displays")
+    expect ann.post("{team}/keys", `{"label":"ci","password":"a wrong guess"}`).status() == 403
+
+    key = ann.post("{team}/keys", `{"label":"ci","password":"ann has a long password"}`)
+      .text_at("key")
+    listed = ann.get("{team}/keys")
+    expect listed.int_at("items.size") == 1 and not listed.contains(key)
+  })
+}
+
+test "a key ends when it's revoked, or when its maker is removed" {
+  with_server(() => {
+    ann = join("ann")
+    team = add_team(ann, "displays")
+    (bo, bos_membership) = add_teammate(ann, team, "bo", "engineer")
+    (anns_script, anns_key) = add_script(ann, team)
+    (bos_script, _) = add_script(bo, team)
+
+    expect bo.delete(anns_key).status() == 204
+    expect anns_script.get("{team}/chips").status() == 401
+    expect bos_script.get("{team}/chips").status() == 200
+
+    expect ann.delete(bos_membership).status() == 204
+    expect bos_script.get("{team}/chips").status() == 401
+
+    // It stays ended if they come back.
+    expect ann.put(bos_membership, `{"role":"engineer"}`).status() == 204
+    expect bos_script.get("{team}/chips").status() == 401
+  })
+}
