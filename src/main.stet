@@ -10,12 +10,13 @@ import server/http
 import server/session
 import server/session_sql
 import ./accounts
-import ./database
-import ./script_keys
-import ./modes
 import ./boards
 import ./chips
+import ./database
+import ./modes
 import ./roster
+import ./script_keys
+import ./solutions
 import ./teams
 
 fn add_routes(edit router: http.Router<Text>) {
@@ -45,8 +46,11 @@ fn main() {
   var opened = db.open_from_settings(db.all_serializable())
   opened.migrate<database.Migrations>()
 
+  cache = solutions.new_cache()
   cores.each(config.core_count(port), _ => {
-    with Db = opened, session.Sessions = session_sql.in_db() {
+    with Db = opened,
+        session.Sessions = session_sql.in_db(),
+        settings.Given = settings.give(cache) {
       http.serve(host, port, http_config, accounts.identify, http.json_errors, add_routes)
     }
   })

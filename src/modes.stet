@@ -13,7 +13,7 @@ import ./access { Builder, Engineer }
 import ./boards
 import ./names { BoardName }
 import ./sheet
-import ./solver
+import ./solutions
 import ./timing { ActiveLength, Target, TargetHz, Timing }
 
 const max_modes_per_board = 250
@@ -37,7 +37,7 @@ fn solve_mode(caller: SignedIn<Text>, team: Text, board: BoardName, target: Targ
     current
   })
 
-  solver.solve(chip, target)
+  solutions.timing_for(chip, target)
 }
 
 fn add_mode(edit tx: Tx, builder: Builder, board: BoardName, target: Target) {
@@ -76,7 +76,7 @@ fn download_modes(caller: SignedIn<Text>, team: Text, board: BoardName) -> http.
   var rows = sheet.begin()
   for target in targets {
     if not tasks.yield_now() { fail error.stopped("the download was canceled") }
-    rows.write_row(sheet.row_for(target, solver.solve(chip, target)))
+    rows.write_row(sheet.row_for(target, solutions.timing_for(chip, target)))
   }
 
   sheets.download("{board}-modes.csv", rows)
