@@ -6,5 +6,5 @@ limits src/main.stet
   may connect to $DATABASE_URL
 
   // One file says which rows a statement can reach. Plain SQL could reach any.
-  only src/access may use server/tables, api_keys_sql.tenant
+  only src/access may use server/tables, api_keys_sql.tenant, owned.owner_by_row_in
   nobody may use db.unchecked

@@ -3,13 +3,15 @@
 
 import error
 import json { Json }
+import sha256
 import sql { Row }
 import server/api_keys_sql
 import server/db { Tx }
 import server/http { SignedIn }
 import server/members_sql
 import server/owned
-import server/row_ids
+import server/row
+import server/row_ids { Id }
 import server/tables { Admits, OfTenant }
 import server/verbs
 
@@ -98,6 +100,30 @@ pub fn teammates(engineer: Engineer) -> sql.Rows<Teammate> {
 }
 
 pub fn editable_members(owner: Owner) -> sql.Writable<Members> { Members.writable(owner.team) }
+
+pub type Invitations {}
+
+Invitations is tables.OfTenant {
+  name = "invitation"
+  tenant_column = "team_id"
+}
+
+pub fn invitations(owner: Owner) -> sql.Writable<Invitations> { Invitations.writable(owner.team) }
+
+// Uses up the invitation that has this code, and adds the caller to its team, whose id it returns.
+// Fails with 404 if the code is unknown, used or expired.
+pub fn join_by_invitation(edit tx: Tx, caller: SignedIn<Text>, code: Str) -> Id<Teams> {
+  hash = sha256.sha256(code)
+  team = error.found(owned.owner_by_row_in(edit tx, Invitations.whole(), "code_hash", hash))
+  tx.must_change(
+    "delete from {Invitations.writable(team)} where code_hash = {hash} and expires_at > now()"
+  )
+  tx.execute("""
+    insert into {Members.writable(team)} (who, role) values ({caller.id}, {Role.engineer})
+    on conflict (tenant, who) do nothing
+    """)
+  row.required(tx.one<Id<Teams>>("select id from {Teams.readable(team)}"))
+}
 
 pub type Chips {}
 

@@ -66,5 +66,15 @@ pub Migrations is db.Schema {
     ),
     api_keys_sql.create_table,
     api_keys_sql.membership_foreign_key,
+    db.step(
+      "create_invitation",
+      """
+        create table invitation (
+          code_hash bytea primary key,
+          team_id text not null references team,
+          expires_at timestamptz not null);
+        create index invitation_by_team on invitation (team_id)
+        """,
+    ),
   ]
 }

@@ -1,8 +1,8 @@
 import keys
 import tasks
-import server/scenarios
+import server/scenarios { kill, start, wait }
 import server/test_db
-import ./scenes { add_team, add_teammate, join, with_server }
+import ./scenes { add_team, add_teammate, invitation_from, join, with_server }
 
 with scenarios
 with Keys, keys.KeyChecks = scenes.database_keys()
@@ -14,9 +14,10 @@ test "only an owner adds and removes people" {
     (bo, bos_membership) = add_teammate(ann, team, "bo", "engineer")
     expect bo.get("{team}/members").text_at("items.1.name") == "bo"
     expect bo.put(bos_membership, `{"role":"owner"}`).status() == 403
+    expect bo.post("{team}/invitations", "").status() == 403
 
-    expect ann.put("{team}/members/nobody", `{"role":"engineer"}`).status() == 409
     expect ann.delete(bos_membership).status() == 204
+    expect ann.put(bos_membership, `{"role":"engineer"}`).status() == 404
     expect bo.get("{team}/members").status() == 404
   })
 }
@@ -42,5 +43,43 @@ test "when two owners remove each other at once, one stays" {
     statuses = tasks.map_index(2, i => removals[i].0.delete(removals[i].1).status())
     expect statuses.sorted() == [204, 404]
     expect test_db.rows("select role from st_seat").size == 1
+  })
+}
+
+test "when two people accept one invitation at once, one gets in" {
+  with_server(() => {
+    (ann, guests) = (join("ann"), [join("bo"), join("cy")])
+    team = add_team(ann, "displays")
+    invitation = invitation_from(ann, team)
+    statuses = tasks.map_index(2, i => guests[i].post("/invitations/accept", invitation).status())
+    expect statuses.sorted() == [200, 404]
+    expect ann.get("{team}/members").int_at("items.size") == 2
+  })
+}
+
+test "an invitation ends after a week" {
+  with_server(() => {
+    (ann, bo) = (join("ann"), join("bo"))
+    invitation = invitation_from(ann, add_team(ann, "displays"))
+    kill()
+    wait(7 * 24h + 1m)
+    start([])
+    expect bo.post("/invitations/accept", invitation).status() == 404
+  })
+}
+
+test "an owner who is demoted or removed can't use an invitation that they kept" {
+  with_server(() => {
+    (ann, friend) = (join("ann"), join("cy"))
+    team = add_team(ann, "displays")
+    (bo, bos_membership) = add_teammate(ann, team, "bo", "owner")
+    kept = invitation_from(bo, team)
+    if each(true, false) {
+      _ = ann.delete(bos_membership)
+    } else {
+      _ = ann.put(bos_membership, `{"role":"engineer"}`)
+    }
+
+    expect friend.post("/invitations/accept", kept).status() == 404
   })
 }

@@ -28,12 +28,20 @@ pub fn add_team(owner: TestClient, name: Str) -> Text {
   "/teams/{owner.post("/teams", json.object().put("name", name).finish()).text_at("id")}"
 }
 
-// Signs someone up, and has `owner` add them to the team. Returns them and their membership's path.
+// Returns the body that accepts a new invitation.
+pub fn invitation_from(owner: TestClient, team: Str) -> Text {
+  json.object().put("code", owner.post("{team}/invitations", "").text_at("code")).finish()
+}
+
+// Signs someone up, and has `owner` invite them. Returns them and their membership's path.
 pub fn add_teammate(owner: TestClient, team: Str, name: Str, role: Str) -> (TestClient, Text) {
   joined = anonymous().post("/join", login_of(name))
+  teammate = as_user(name).with_login(joined)
+  expect teammate.post("/invitations/accept", invitation_from(owner, team)).status() == 200
+
   membership = "{team}/members/{joined.text_at("id")}"
   expect owner.put(membership, json.object().put("role", role).finish()).status() == 204
-  (as_user(name).with_login(joined), membership)
+  (teammate, membership)
 }
 
 // A chip that can drive 1080p60 exactly, with its standard totals of 2200 by 1125.

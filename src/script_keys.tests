@@ -68,7 +68,7 @@ test "a key ends when it's revoked, or when its maker is removed" {
     expect bos_script.get("{team}/chips").status() == 401
 
     // It stays ended if they come back.
-    expect ann.put(bos_membership, `{"role":"engineer"}`).status() == 204
+    expect bo.post("/invitations/accept", scenes.invitation_from(ann, team)).status() == 200
     expect bos_script.get("{team}/chips").status() == 401
   })
 }
