@@ -8,3 +8,6 @@ limits src/main.stet
   // One file says which rows a statement can reach. Plain SQL could reach any.
   only src/access may use server/tables, api_keys_sql.tenant, owned.owner_by_row_in
   nobody may use db.unchecked
+
+  // Its entries are shared by all teams.
+  only src/solutions may use cached.any_answer

@@ -16,7 +16,6 @@ import ./database
 import ./modes
 import ./roster
 import ./script_keys
-import ./solutions
 import ./teams
 
 fn add_routes(edit router: http.Router<Text>) {
@@ -46,11 +45,8 @@ fn main() {
   var opened = db.open_from_settings(db.all_serializable())
   opened.migrate<database.Migrations>()
 
-  cache = solutions.new_cache()
   cores.each(config.core_count(port), _ => {
-    with Db = opened,
-        session.Sessions = session_sql.in_db(),
-        settings.Given = settings.give(cache) {
+    with Db = opened, session.Sessions = session_sql.in_db() {
       http.serve(host, port, http_config, accounts.identify, http.json_errors, add_routes)
     }
   })

@@ -3,7 +3,6 @@
 // Only a mode's target is stored. Its timing is worked out from the board's chip as that is now, so
 // no timing can outlive the table or the minimums that it was solved for.
 import error
-import tasks
 import server/db { Tx }
 import server/http { SignedIn }
 import server/row
@@ -18,10 +17,16 @@ import ./timing { ActiveLength, Target, TargetHz, Timing }
 
 const max_modes_per_board = 250
 
+// With nothing cached, a full board of the widest searches takes over ten seconds.
+const sheet_limits = http.Options { time_limit: 120s }
+
 pub fn add_routes(edit router: http.Router<Text>) {
   router.with(access.builder_routes, group => {
     group.write("POST /teams/:team/boards/:board/modes", solve_mode)
-    group.read_with_access("GET /teams/:team/boards/:board/modes.csv", download_modes)
+    group.with(
+      sheet_limits,
+      slow => slow.read_with_access("GET /teams/:team/boards/:board/modes.csv", download_modes),
+    )
   })
 
   router.change("DELETE /teams/:team/boards/:board/modes", delete_mode)
@@ -75,7 +80,6 @@ fn download_modes(caller: SignedIn<Text>, team: Text, board: BoardName) -> http.
 
   var rows = sheet.begin()
   for target in targets {
-    if not tasks.yield_now() { fail error.stopped("the download was canceled") }
     rows.write_row(sheet.row_for(target, solutions.timing_for(chip, target)))
   }
 
