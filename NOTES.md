@@ -9,6 +9,8 @@
   new table as another chip.
 - **Can a divider be a fraction?** We take an entry to be a whole number, and the pixel clock to be
   the reference divided by it. For half steps, double the reference and every entry.
+- **Who may sign up?** Anyone who can reach the service can make an account and a team of their own.
+  Accounts have no email address, so a forgotten password can't be reset.
 
 ## Rules that must always hold
 1. My horizontal total is a multiple of eight, and is never less than the active width plus the
@@ -20,3 +22,20 @@
 5. The same request against the same table always gives me the same timing.
 6. Nobody outside my team sees or changes our tables and boards, and a build script's key reaches
    only the team that it was made for.
+
+## Other rules
+- If timings tie on error, the faster refresh wins, then the larger divider, then the fewer lines.
+- A sync width is always its minimum. The porches share the rest of the blanking equally, and the
+  back porch gets any odd pixel or line.
+- Minimums are saved with each chip, so a team can have different ones for different chips.
+- A table is kept in ascending order, without repeats.
+- A board has each target once, and its sheet is in order of width, height and refresh.
+- A chip can't be deleted while a board uses it.
+- Someone outside a team gets 404 from its routes. So does a path with a name that isn't allowed.
+- A key is shown once. It ends when any engineer of its team revokes it, or when its maker is removed
+  from the team or changes their password. It gets 401 from a route that doesn't take keys.
+- An invitation works once, for seven days. Removing someone, or setting their role to `engineer`,
+  cancels all of the team's unused ones.
+- An owner can't remove or demote themselves, so a team always has one.
+- An account can create 20 teams. A team can have 200 chips, 1,000 boards, 1,000 keys and 100 unused
+  invitations, and a board can have 250 modes. One more gets 409.

@@ -1,4 +1,106 @@
 # Mode-Line Timing Solver
 
-An HTTP service on Postgres that fits porches and sync widths to a resolution and a refresh rate,
-using the pixel clocks that a chip's divider table allows.
+An HTTP service on Postgres for bringing up display controllers. A team saves its chip's divider
+table and porch minimums. A build script posts a resolution and a refresh rate, and gets the divider,
+porches and sync widths with the smallest refresh error. A board's modes download as one CSV sheet.
+
+## Running it
+
+Build it with `stet build`, and give it a database on Postgres 14 or later. It creates its own tables.
+
+    DATABASE_URL=postgres://localhost/modelines tmp/main
+
+It listens on `HOST` and `PORT`, which default to 127.0.0.1 and 8080. Once it's deployed, list the
+names that it's called by in `HOSTS`. Any number of copies can share the database.
+
+## An example
+
+An engineer signs up, and sets up a team, a chip, a board and a key.
+
+```sh
+url=http://127.0.0.1:8080
+field() { python3 -c "import json, sys; print(json.load(sys.stdin)['$1'])"; }
+
+me="Authorization: Bearer $(curl -s $url/join --json '{"name": "ann", "password": "a long password"}' | field token)"
+team=$url/teams/$(curl -s $url/teams -H "$me" --json '{"name": "displays"}' | field id)
+curl -s -X PUT $team/chips/dc1 -H "$me" --json '{
+  "reference_hz": 594000000,
+  "dividers": [4, 8, 22],
+  "minimums": {
+    "horizontal": {"front_porch": 16, "sync": 32, "back_porch": 16},
+    "vertical": {"front_porch": 3, "sync": 5, "back_porch": 6}}}'
+curl -s -X PUT $team/boards/kiosk -H "$me" --json '{"chip": "dc1"}'
+key="Authorization: Bearer $(curl -s $team/keys -H "$me" --json '{"label": "ci", "password": "a long password"}' | field key)"
+```
+
+The build script solves a mode, and downloads the sheet.
+
+```sh
+curl -s $team/boards/kiosk/modes -H "$key" --json '{"width": 1366, "height": 768, "refresh_hz": 59.94}'
+curl -s $team/boards/kiosk/modes.csv -H "$key"
+```
+
+The first reply is:
+
+```json
+{"divider": 4,
+ "horizontal": {"active": 1366, "front_porch": 329, "sync": 32, "back_porch": 329, "total": 2056},
+ "vertical": {"active": 768, "front_porch": 214, "sync": 5, "back_porch": 218, "total": 1205},
+ "refresh_hz": {"numerator": 594000000, "denominator": 9909920},
+ "error_millihertz": 0.062}
+```
+
+The pixel clock is `reference_hz` / `divider`. `refresh_hz` is the exact ratio of `reference_hz` to
+divider × horizontal total × vertical total. `error_millihertz` is its distance from the target,
+rounded up to three places, so 0 means an exact match. A chip that's too slow for a target still gets
+its best timing, so have your script check the error. Totals have no maximum, so a fast clock can win
+with a lot of blanking, as it does here.
+
+## Routes
+
+Bodies are JSON, and callers send a bearer token. `…` stands for `/teams/:team`. A list comes in
+pages, so pass its `next` as `?after=` for the rest.
+
+| Route | Who | What it does |
+|-|-|-|
+| `POST /join`, `POST /login` | Anyone | Take `name` and `password`, and return a session's `token` |
+| `POST /logout`, `POST /password` | Signed in | The second takes `old_password` and `new_password` |
+| `POST /teams`, `GET /teams` | Signed in | Create a team from its `name` and own it, or list yours |
+| `POST /invitations/accept` | Signed in | Join a team as an engineer, by an invitation's `code` |
+| `POST`, `DELETE …/invitations` | Owner | Make a `code`, or cancel all the unused ones |
+| `PUT`, `DELETE …/members/:account` | Owner | Set someone's `role` to `owner` or `engineer`, or remove them |
+| `GET …/members` | Engineer | List the team's people |
+| `POST`, `GET …/keys`, `DELETE …/keys/:id` | Engineer | Make a key from a `label` and your `password`, list or revoke |
+| `PUT`, `DELETE …/chips/:chip` | Engineer | Save or delete a chip |
+| `PUT`, `DELETE …/boards/:board` | Engineer | Save a board with its `chip`, or delete it with its modes |
+| `GET …/chips`, `…/chips/:chip`, `…/boards` | Engineer or key | Read them |
+| `POST …/boards/:board/modes` | Engineer or key | Solve a target, and keep it as one of the board's modes |
+| `GET …/boards/:board/modes.csv` | Engineer or key | Download the board's modes |
+| `DELETE …/boards/:board/modes?width=&height=&refresh_hz=` | Engineer | Take a mode off the board |
+| `GET /healthz` | Anyone | Say whether the server is up |
+
+An owner is an engineer too. Names of teams, chips and boards have 1 to 64 of `a-z`, `0-9`, `-` and
+`_`. A reference is up to 10 GHz, and a table has 1 to 256 dividers. A divider, width or height is 1
+to 65,535, and a minimum is 0 to 65,535. A target is 1 to 10,000 Hz, with up to three decimal places.
+
+## What's proved, and what's tested
+
+These are **proved** of the solver, in src/solver.stet, for every chip and target in those ranges:
+- It always finishes with a timing, whose divider is in the table.
+- The horizontal total is a multiple of eight, and at least the width plus the minimums.
+- Every porch and sync width meets its minimum, and with the active length they add up to the total.
+- No other timing that meets those rules has a strictly smaller error.
+- The refresh is the exact ratio, and the error is the exact one, rounded up by less than 0.001 mHz.
+
+The solver can read nothing but its chip and its target, so the same ones always give the same
+timing. The compiler checks that.
+
+These are only **tested**:
+- How ties are broken, against a model that tries every total, and how the porches share spare length.
+- That the solver is given the board's present chip, and that its answer reaches the reply and the
+  sheet unchanged, through the cache and across restarts.
+- That teams are kept apart, and what each role, key and invitation allows, with callers that race.
+- The largest table and board, on the built program. Its widest search takes about 40 ms, and a full
+  sheet of those takes 10 to 15 s when nothing is cached.
+
+Ranges and quotas are checked at run time, as each request comes in.
