@@ -43,7 +43,6 @@ pub fn best_frame(
   ideal_ticks = reference_hz * 1_000 / target.units
   var bracket = Bracket { ideal_ticks }
   for at, divider in dividers {
-    invariant bracket.ideal_ticks == ideal_ticks
     invariant if at > 0 { bracket.longer is not none }
     invariant keeps_only_allowed(bracket, dividers, least)
     invariant every rival: Frame {
@@ -111,8 +110,6 @@ fn Bracket.search(edit self, divider: Divider, least: Least) {
   most_lines = max(least.lines, past_root)
 
   for blocks in least.blocks..most_blocks + 1 {
-    invariant only_improves(old self, self, divider, least)
-    invariant if blocks > least.blocks { @longer is not none }
     invariant every rival: Frame {
       if rival.divider == divider and is_big_enough(rival, least) and rival.blocks < blocks {
         covers(self, ticks_of(rival))
@@ -123,7 +120,6 @@ fn Bracket.search(edit self, divider: Divider, least: Least) {
   }
 
   for lines in least.lines..most_lines + 1 {
-    invariant only_improves(old self, self, divider, least) and @longer is not none
     invariant every rival: Frame {
       if rival.divider == divider
           and is_big_enough(rival, least)
@@ -135,6 +131,7 @@ fn Bracket.search(edit self, divider: Divider, least: Least) {
     @fit_blocks(divider, lines, least)
   }
 
+  // The frames that neither loop reached are all longer than this one, which is too long already.
   spec corner = Frame { divider, blocks: most_blocks, lines: most_lines }
   prove ticks_of(corner) > @ideal_ticks by {
     past_root_is_too_long(@ideal_ticks, past_root, corner)
@@ -145,8 +142,6 @@ fn Bracket.search(edit self, divider: Divider, least: Least) {
     if rival.divider == divider and rival.blocks > most_blocks and rival.lines > most_lines {
       ticks_of(rival) >= ticks_of(corner)
     }
-  } by {
-    larger_is_longer(corner, rival)
   }
 }
 

@@ -41,12 +41,6 @@ spec fn is_in_range(frame: Frame) -> Bool {
   frame.divider >= 1 and frame.blocks >= 1 and frame.lines >= 1 and 1 <= ticks_of(frame) <= 1 << 54
 }
 
-proof fn larger_is_longer(small: Frame, large: Frame) {
-  require small.divider == large.divider >= 1
-  require 1 <= small.blocks <= large.blocks, 1 <= small.lines <= large.lines
-  claim ticks_of(small) <= ticks_of(large)
-}
-
 proof fn past_root_is_too_long(ideal_ticks: Int, past_root: Int, frame: Frame) {
   require ideal_ticks >= 0, frame.divider >= 1
   require past_root * past_root > ideal_ticks / (frame.divider * 8)
@@ -77,14 +71,6 @@ proof fn nearest_is_best(
   nearest = if rival <= bracket.ideal_ticks { bracket.shorter } else { bracket.longer }
   if nearest is some(kept) {
     further_is_worse(reference_hz, target, ticks_of(kept), rival)
-    ratios_are_ordered(
-      timing.error_numerator(reference_hz, best, target),
-      best,
-      timing.error_numerator(reference_hz, ticks_of(kept), target),
-      ticks_of(kept),
-      timing.error_numerator(reference_hz, rival, target),
-      rival,
-    )
   }
 }
 
@@ -92,13 +78,4 @@ proof fn further_is_worse(reference_hz: ReferenceHz, target: TargetHz, near: Int
   require 1 <= far <= near <= reference_hz * 1_000 / target.units
     or reference_hz * 1_000 / target.units < near <= far
   claim not has_smaller_error(reference_hz, far, near, target)
-}
-
-// If a / b <= c / d <= e / f, then a / b <= e / f.
-proof fn ratios_are_ordered(a: Int, b: Int, c: Int, d: Int, e: Int, f: Int) {
-  require b >= 1, d >= 1, f >= 1, a * d <= c * b, c * f <= e * d
-  claim a * f <= e * b
-
-  mul_monotonic(a * d, c * b, f)
-  mul_monotonic(c * f, e * d, b)
 }
