@@ -26,10 +26,7 @@ test "a session needs the password, and ends at logout" {
 test "a new password ends the old one and its sessions" {
   with_server(() => {
     ann = scenes.join("ann")
-    change = json.object()
-      .put("old_password", password_of("ann"))
-      .put("new_password", "something else entirely")
-      .finish()
+    change = scenes.password_change(password_of("ann"), "something else entirely")
     renewed = as_user("ann").with_login(ann.post("/password", change))
     expect anonymous().post("/login", login_of("ann")).status() == 401
     expect ann.post("/logout", "").status() == 401

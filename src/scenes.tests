@@ -19,6 +19,10 @@ pub fn login_of(name: Str) -> Text {
   json.object().put("name", name).put("password", password_of(name)).finish()
 }
 
+pub fn password_change(old_password: Str, new_password: Str) -> Text {
+  json.object().put("old_password", old_password).put("new_password", new_password).finish()
+}
+
 pub fn join(name: Str) -> TestClient {
   as_user(name).with_login(anonymous().post("/join", login_of(name)))
 }

@@ -1,7 +1,8 @@
 import keys
-import server/scenarios
+import server/scenarios { as_user }
 import ./scenes {
-  add_board, add_script, add_team, add_teammate, full_hd, join, sample_chip, with_server,
+  add_board, add_script, add_team, add_teammate, full_hd, join, password_change, password_of,
+  sample_chip, with_server,
 }
 
 with scenarios
@@ -70,5 +71,37 @@ test "a key ends when it's revoked, or when its maker is removed" {
     // It stays ended if they come back.
     expect bo.post("/invitations/accept", scenes.invitation_from(ann, team)).status() == 200
     expect bos_script.get("{team}/chips").status() == 401
+  })
+}
+
+test "a key ends when its maker changes their password, and their teammates' keys don't" {
+  with_server(() => {
+    ann = join("ann")
+    (team, other_team) = (add_team(ann, "displays"), add_team(ann, "cameras"))
+    board = add_board(ann, team, "kiosk")
+    (bo, _) = add_teammate(ann, team, "bo", "engineer")
+    (anns_script, _) = add_script(ann, team)
+    (anns_other_script, _) = add_script(ann, other_team)
+    (bos_script, _) = add_script(bo, team)
+
+    // A change that's refused ends nothing.
+    new_password = "something else entirely"
+    expect ann.post("/password", password_change("a wrong guess", new_password)).status() == 403
+    expect anns_script.post("{board}/modes", full_hd).status() == 200
+    expect anns_other_script.get("{other_team}/chips").status() == 200
+
+    changed = ann.post("/password", password_change(password_of("ann"), new_password))
+    expect anns_script.post("{board}/modes", full_hd).status() == 401
+    expect anns_script.get("{board}/modes.csv").status() == 401
+    expect anns_other_script.get("{other_team}/chips").status() == 401
+    expect bos_script.post("{board}/modes", full_hd).status() == 200
+
+    // It stays ended if the old password comes back, and a new key works.
+    restored = as_user("ann")
+      .with_login(changed)
+      .post("/password", password_change(new_password, password_of("ann")))
+    (new_script, _) = add_script(as_user("ann").with_login(restored), team)
+    expect anns_script.get("{team}/chips").status() == 401
+    expect new_script.get("{team}/chips").status() == 200
   })
 }
