@@ -48,3 +48,26 @@ test "a board never loses its chip to a race" {
     expect statuses == [204, 409] or statuses == [400, 204]
   })
 }
+
+test "of two boards that race for a team's last place, one gets it" {
+  set_time_limit(120s)
+  with_server(() => {
+    ann = join("ann")
+    (team, other_team) = (add_team(ann, "displays"), add_team(ann, "cameras"))
+    first = add_board(ann, team, "b1")
+    for n in 2..1_000 {
+      expect ann.put("{team}/boards/b{n}", `{"chip":"dc1"}`).status() == 204
+    }
+
+    statuses = tasks.map_index(2, i => ann.put("{team}/boards/last{i}", `{"chip":"dc1"}`).status())
+    expect statuses.sorted() == [204, 409]
+
+    // A full team can still save a board that it has, and no other team is held up.
+    expect ann.put(first, `{"chip":"dc1"}`).status() == 204
+    _ = add_board(ann, other_team, "kiosk")
+
+    expect ann.delete(first).status() == 204
+    expect ann.put("{team}/boards/replacement", `{"chip":"dc1"}`).status() == 204
+    expect ann.put(first, `{"chip":"dc1"}`).status() == 409
+  })
+}

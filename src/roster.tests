@@ -7,6 +7,13 @@ import ./scenes { add_team, add_teammate, invitation_from, join, with_server }
 with scenarios
 with Keys, keys.KeyChecks = scenes.database_keys()
 
+// Time passes much faster in a test while the server is down.
+fn stop_for(time: Duration) {
+  kill()
+  wait(time)
+  start([])
+}
+
 test "only an owner adds and removes people" {
   with_server(() => {
     ann = join("ann")
@@ -61,9 +68,7 @@ test "an invitation ends after a week" {
   with_server(() => {
     (ann, bo) = (join("ann"), join("bo"))
     invitation = invitation_from(ann, add_team(ann, "displays"))
-    kill()
-    wait(7 * 24h + 1m)
-    start([])
+    stop_for(7 * 24h + 1m)
     expect bo.post("/invitations/accept", invitation).status() == 404
   })
 }
@@ -81,5 +86,43 @@ test "an owner who is demoted or removed can't use an invitation that they kept"
     }
 
     expect friend.post("/invitations/accept", kept).status() == 404
+  })
+}
+
+test "of two invitations that race for a team's last place, one gets it" {
+  with_server(() => {
+    (ann, bo) = (join("ann"), join("bo"))
+    (team, other_team) = (add_team(ann, "displays"), add_team(ann, "cameras"))
+    first = invitation_from(ann, team)
+    for _ in 2..100 { expect ann.post("{team}/invitations", "").status() == 201 }
+
+    statuses = tasks.map_index(2, _ => ann.post("{team}/invitations", "").status())
+    expect statuses.sorted() == [201, 409]
+    expect ann.post("{other_team}/invitations", "").status() == 201
+
+    // Using one makes room for one.
+    expect bo.post("/invitations/accept", first).status() == 200
+    expect ann.post("{team}/invitations", "").status() == 201
+    expect ann.post("{team}/invitations", "").status() == 409
+  })
+}
+
+test "invitations that have expired or been canceled don't work, and don't count" {
+  with_server(() => {
+    (ann, bo) = (join("ann"), join("bo"))
+    team = add_team(ann, "displays")
+    first = invitation_from(ann, team)
+    for _ in 1..100 { expect ann.post("{team}/invitations", "").status() == 201 }
+
+    if each(true, false) {
+      expect ann.delete("{team}/invitations").status() == 204
+    } else {
+      stop_for(7 * 24h - 1h)
+      expect ann.post("{team}/invitations", "").status() == 409
+      stop_for(2h)
+    }
+
+    expect bo.post("/invitations/accept", first).status() == 404
+    for _ in 0..100 { expect ann.post("{team}/invitations", "").status() == 201 }
   })
 }

@@ -2,8 +2,9 @@
 // clock.
 import json
 import keys { FakeKeys }
+import sql
 import server/db { Schema }
-import server/scenarios { TestClient, anonymous, as_user }
+import server/scenarios { Reply, TestClient, anonymous, as_user }
 import server/test_db
 import ./database
 import ./main
@@ -12,6 +13,13 @@ import ./main
 pub fn database_keys() -> FakeKeys { FakeKeys.with_keys([("DATABASE_URL", "".bytes)]) }
 
 pub fn with_server(scene: fn()) { test_db.run(main.main, database.Migrations.steps, scene) }
+
+// Changes the scene's database directly, as an operator could.
+pub fn run_sql(statement: Sql) {
+  with db.Pool = db.new_pool(), db.Db = test_db.of_scene() {
+    _ = db.execute(db.unchecked(statement))
+  }
+}
 
 pub fn password_of(name: Str) -> Text { "{name} has a long password" }
 
@@ -60,13 +68,17 @@ pub fn add_board(engineer: TestClient, team: Str, name: Str) -> Text {
 
 pub const full_hd: Str = `{"width":1920,"height":1080,"refresh_hz":60}`
 
-// Returns a build script with a new key, and the key's path.
-pub fn add_script(engineer: TestClient, team: Str) -> (TestClient, Text) {
+pub fn request_key(engineer: TestClient, team: Str) -> Reply {
   body = json.object()
     .put("label", "{engineer.name}'s build")
     .put("password", password_of(engineer.name))
     .finish()
-  key = engineer.post("{team}/keys", body)
+  engineer.post("{team}/keys", body)
+}
+
+// Returns a build script with a new key, and the key's path.
+pub fn add_script(engineer: TestClient, team: Str) -> (TestClient, Text) {
+  key = request_key(engineer, team)
   script =
     as_user("{engineer.name}'s script").with_header("authorization", "Bearer {key.text_at("key")}")
   (script, "{team}/keys/{key.text_at("id")}")

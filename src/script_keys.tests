@@ -1,8 +1,9 @@
 import keys
+import tasks
 import server/scenarios { as_user }
 import ./scenes {
   add_board, add_script, add_team, add_teammate, full_hd, join, password_change, password_of,
-  sample_chip, with_server,
+  request_key, sample_chip, with_server,
 }
 
 with scenarios
@@ -103,5 +104,31 @@ test "a key ends when its maker changes their password, and their teammates' key
     (new_script, _) = add_script(as_user("ann").with_login(restored), team)
     expect anns_script.get("{team}/chips").status() == 401
     expect new_script.get("{team}/chips").status() == 200
+  })
+}
+
+test "of two keys that race for a team's last place, one gets it" {
+  with_server(() => {
+    ann = join("ann")
+    (team, other_team) = (add_team(ann, "displays"), add_team(ann, "cameras"))
+    (bo, _) = add_teammate(ann, team, "bo", "engineer")
+    (_, first) = add_script(ann, team)
+
+    // Each request would hash a password, so the first key's row is copied to make 999.
+    scenes.run_sql("""
+      insert into st_key (id, sum, holder, maker, seat, stamp, scopes, name, made, kind)
+      select id || n, sha256(sum || int4send(n)), holder, maker, seat, stamp, scopes, name, made, kind
+      from st_key, generate_series(2, 999) n
+      """)
+
+    makers = [ann, bo]
+    statuses = tasks.map_index(2, i => request_key(makers[i], team).status())
+    expect statuses.sorted() == [201, 409]
+    expect request_key(ann, other_team).status() == 201
+
+    // Revoking one makes room for one.
+    expect ann.delete(first).status() == 204
+    expect request_key(bo, team).status() == 201
+    expect request_key(bo, team).status() == 409
   })
 }
