@@ -37,5 +37,6 @@
 - An invitation works once, for seven days. Removing someone, or setting their role to `engineer`,
   cancels all of the team's unused ones.
 - An owner can't remove or demote themselves, so a team always has one.
-- An account can create 20 teams. A team can have 200 chips, 1,000 boards, 1,000 keys and 100 unused
-  invitations, and a board can have 250 modes. One more gets 409.
+- An account can create 20 teams, counting any that it has since been removed from. A team can have
+  200 chips, 1,000 boards, 1,000 keys and 100 unused invitations, and a board can have 250 modes. One
+  more gets 409.

@@ -7,6 +7,7 @@ limits src/main.stet
 
   // One file says which rows a statement can reach. Plain SQL could reach any.
   only src/access may use server/tables, api_keys_sql.tenant, owned.owner_by_row_in
+  only src/access may use owned.Whole.any_owner_read
   nobody may use db.unchecked
 
   // Its entries are shared by all teams.

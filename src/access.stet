@@ -85,6 +85,14 @@ pub fn teams_of(caller: SignedIn<Text>) -> sql.Rows<Teams> {
   Teams.readable_in(Members.tenants_of(caller.owner()))
 }
 
+data CreatedTeam is Row { id: Text }
+
+// This includes teams that the caller has since been removed from, so it tells only their number.
+pub fn count_teams_created(edit tx: Tx, caller: SignedIn<Text>) -> Int {
+  created: sql.Rows<CreatedTeam> = Teams.whole().any_owner_read("created_by = {caller.id}")
+  row.required(tx.one<Int>("select count(*) from {created}"))
+}
+
 // Makes the caller the owner of a new team, and returns the place for its row.
 pub fn new_team(edit tx: Tx, caller: SignedIn<Text>) -> sql.Writable<Teams> {
   Teams.writable(owned.create_tenant(edit tx, caller.owner(), Role.owner.name))

@@ -76,5 +76,9 @@ pub Migrations is db.Schema {
         create index invitation_by_team on invitation (team_id)
         """,
     ),
+    db.step(
+      "index_team_by_creator",
+      "create index concurrently if not exists team_by_creator on team (created_by)",
+    ),
   ]
 }

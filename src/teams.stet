@@ -22,11 +22,9 @@ data NewTeam is Json { name: TeamName }
 data Team is Json, Row { id: Id<Teams>, name: Text }
 
 fn add_team(caller: SignedIn<Text>, edit tx: Tx, new: NewTeam) -> Created<Team> {
-  // Teams that others have added the caller to don't count, or a stranger could use up their quota.
-  created = row.required(
-    tx.one<Int>("select count(*) from {access.teams_of(caller)} where created_by = {caller.id}")
-  )
-  if created >= max_teams_created { fail error.conflict(code: "too_many_teams") }
+  if access.count_teams_created(edit tx, caller) >= max_teams_created {
+    fail error.conflict(code: "too_many_teams")
+  }
 
   teams = access.new_team(edit tx, caller)
   Created(

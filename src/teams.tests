@@ -1,4 +1,5 @@
 import keys
+import tasks
 import server/scenarios { anonymous }
 import ./scenes { join, with_server }
 
@@ -29,5 +30,23 @@ test "an engineer can create only so many teams" {
     ann = join("ann")
     for n in 0..max_teams_created { _ = scenes.add_team(ann, "team-{n}") }
     expect ann.post("/teams", `{"name":"one-more"}`).status() == 409
+  })
+}
+
+test "a team counts against its creator even after they've been removed from it" {
+  with_server(() => {
+    ann = join("ann")
+    team = scenes.add_team(ann, "handed-over")
+    anns_membership = "{team}/members/{ann.get("{team}/members").text_at("items.0.id")}"
+    (bo, _) = scenes.add_teammate(ann, team, "bo", "owner")
+    expect bo.delete(anns_membership).status() == 204
+
+    for n in 1..20 { _ = scenes.add_team(ann, "team-{n}") }
+    expect ann.post("/teams", `{"name":"one-more"}`).status() == 409
+
+    // It doesn't count against the owner who has it now.
+    for n in 1..20 { _ = scenes.add_team(bo, "team-{n}") }
+    statuses = tasks.map_index(2, _ => bo.post("/teams", `{"name":"last"}`).status())
+    expect statuses.sorted() == [201, 409]
   })
 }
