@@ -2,6 +2,7 @@
 import ./search { Frame, Least, block_pixels }
 import ./timing {
   Chip, Ratio, Target, Timing, has_smaller_error, is_rounded_up_error, keeps_minimums,
+  shares_spare_length,
 }
 
 // It uses no port, so its answer depends on nothing but the chip and the target.
@@ -14,6 +15,9 @@ pub fn solve(chip: Chip, target: Target) -> Timing uses nothing {
   spec across = chip.minimums.horizontal
   claim result.horizontal.total
     >= target.width + across.front_porch + across.sync + across.back_porch
+
+  claim shares_spare_length(result.horizontal, chip.minimums.horizontal)
+  claim shares_spare_length(result.vertical, chip.minimums.vertical)
 
   // The refresh is exact, and the error is never understated.
   claim result.refresh_hz.numerator == chip.reference_hz

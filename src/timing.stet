@@ -46,6 +46,7 @@ pub fn AxisMinimums.least_total(self, active: ActiveLength) -> Int {
 pub fn AxisMinimums.fill(self, active: ActiveLength, total: Int) -> Axis {
   require total >= @least_total(active)
   claim result.total == total and keeps_minimums(result, active, self)
+  claim shares_spare_length(result, self)
 
   spare = total - @least_total(active)
   Axis {
@@ -77,6 +78,14 @@ pub spec fn keeps_minimums(axis: Axis, active: Int, minimums: AxisMinimums) -> B
     and axis.sync >= minimums.sync
     and axis.back_porch >= minimums.back_porch
     and axis.total == axis.active + axis.front_porch + axis.sync + axis.back_porch
+}
+
+// The sync width is its minimum. The porches are equally far above theirs, or the back porch has
+// one more.
+pub spec fn shares_spare_length(axis: Axis, minimums: AxisMinimums) -> Bool {
+  front_spare = axis.front_porch - minimums.front_porch
+  back_spare = axis.back_porch - minimums.back_porch
+  axis.sync == minimums.sync and front_spare <= back_spare <= front_spare + 1
 }
 
 // The exact error in millihertz is this, divided by the refresh's denominator.
