@@ -27,6 +27,23 @@ pub spec fn is_big_enough(frame: Frame, least: Least) -> Bool {
   frame.blocks >= least.blocks and frame.lines >= least.lines
 }
 
+// The rival's error is no smaller. If it's the same, the rival is no faster, and if it's just as
+// fast, it doesn't come first.
+pub spec fn is_as_good(frame: Frame, rival: Frame, reference_hz: Int, target: TargetHz) -> Bool {
+  (ticks, rival_ticks) = (ticks_of(frame), ticks_of(rival))
+  not has_smaller_error(reference_hz, rival_ticks, ticks, target)
+    and (has_smaller_error(reference_hz, ticks, rival_ticks, target)
+      or ticks < rival_ticks
+      or comes_first(frame, rival))
+}
+
+// They last equally long, and the rival has neither a larger divider, nor the same and fewer lines.
+pub spec fn comes_first(frame: Frame, rival: Frame) -> Bool {
+  ticks_of(frame) == ticks_of(rival)
+    and rival.divider <= frame.divider
+    and (if rival.divider == frame.divider { rival.lines >= frame.lines })
+}
+
 pub fn best_frame(
   reference_hz: ReferenceHz,
   dividers: Dividers,
@@ -35,9 +52,7 @@ pub fn best_frame(
 ) -> Frame {
   claim is_allowed(result, dividers, least) and ticks_of(result) <= 1 << 54
   claim every rival: Frame {
-    if is_allowed(rival, dividers, least) {
-      not has_smaller_error(reference_hz, ticks_of(rival), ticks_of(result), target)
-    }
+    if is_allowed(rival, dividers, least) { is_as_good(result, rival, reference_hz, target) }
   }
 
   ideal_ticks = reference_hz * 1_000 / target.units
@@ -46,7 +61,7 @@ pub fn best_frame(
     invariant if at > 0 { bracket.longer is not none }
     invariant keeps_only_allowed(bracket, dividers, least)
     invariant every rival: Frame {
-      if is_allowed(rival, dividers[..at], least) { covers(bracket, ticks_of(rival)) }
+      if is_allowed(rival, dividers[..at], least) { covers(bracket, rival) }
     }
 
     bracket.search(divider, least)
@@ -60,11 +75,9 @@ pub fn best_frame(
   }
 
   prove every rival: Frame {
-    if is_allowed(rival, dividers, least) {
-      not has_smaller_error(reference_hz, ticks_of(rival), ticks_of(best), target)
-    }
+    if is_allowed(rival, dividers, least) { is_as_good(best, rival, reference_hz, target) }
   } by {
-    nearest_is_best(reference_hz, target, bracket, ticks_of(best), ticks_of(rival))
+    nearest_is_best(reference_hz, target, bracket, best, rival)
   }
 
   best
@@ -100,7 +113,7 @@ type IdealTicks = Int where 0 <= it <= 10_000_000_000
 fn Bracket.search(edit self, divider: Divider, least: Least) {
   claim only_improves(old self, self, divider, least) and @longer is not none
   claim every rival: Frame {
-    if rival.divider == divider and is_big_enough(rival, least) { covers(self, ticks_of(rival)) }
+    if rival.divider == divider and is_big_enough(rival, least) { covers(self, rival) }
   }
 
   // If both of a frame's totals are past the square root, it's too long, and a smaller frame is
@@ -112,7 +125,7 @@ fn Bracket.search(edit self, divider: Divider, least: Least) {
   for blocks in least.blocks..most_blocks + 1 {
     invariant every rival: Frame {
       if rival.divider == divider and is_big_enough(rival, least) and rival.blocks < blocks {
-        covers(self, ticks_of(rival))
+        covers(self, rival)
       }
     }
 
@@ -124,7 +137,7 @@ fn Bracket.search(edit self, divider: Divider, least: Least) {
       if rival.divider == divider
           and is_big_enough(rival, least)
           and (rival.blocks <= most_blocks or rival.lines < lines) {
-        covers(self, ticks_of(rival))
+        covers(self, rival)
       }
     }
 
@@ -137,10 +150,10 @@ fn Bracket.search(edit self, divider: Divider, least: Least) {
     past_root_is_too_long(@ideal_ticks, past_root, corner)
   }
 
-  prove covers(self, ticks_of(corner))
+  prove covers(self, corner)
   prove every rival: Frame {
     if rival.divider == divider and rival.blocks > most_blocks and rival.lines > most_lines {
-      ticks_of(rival) >= ticks_of(corner)
+      ticks_of(rival) > ticks_of(corner)
     }
   }
 }
@@ -151,7 +164,7 @@ fn Bracket.fit_lines(edit self, divider: Divider, blocks: Int, least: Least) {
   claim only_improves(old self, self, divider, least) and @longer is not none
   claim every rival: Frame {
     if rival.divider == divider and rival.blocks == blocks and rival.lines >= least.lines {
-      covers(self, ticks_of(rival))
+      covers(self, rival)
     }
   }
 
@@ -166,7 +179,7 @@ fn Bracket.fit_blocks(edit self, divider: Divider, lines: Int, least: Least) {
   claim only_improves(old self, self, divider, least)
   claim every rival: Frame {
     if rival.divider == divider and rival.lines == lines and rival.blocks >= least.blocks {
-      covers(self, ticks_of(rival))
+      covers(self, rival)
     }
   }
 
@@ -177,7 +190,7 @@ fn Bracket.fit_blocks(edit self, divider: Divider, lines: Int, least: Least) {
 
 fn Bracket.offer(edit self, frame: Frame) {
   proved require is_in_range(frame)
-  claim covers(self, ticks_of(frame)) and is_as_near(self, old self)
+  claim covers(self, frame) and is_as_near(self, old self)
   claim @shorter == old @shorter or @shorter == frame
   claim @longer == old @longer or @longer == frame
 

@@ -36,6 +36,19 @@ pub fn solve(chip: Chip, target: Target) -> Timing uses nothing {
     }
   }
 
+  // Of those whose error is just as small, none is preferred to this one.
+  claim every rival: Timing {
+    if is_admissible(rival, chip, target)
+        and not has_smaller_error(
+          chip.reference_hz,
+          ticks_per_frame(result),
+          ticks_per_frame(rival),
+          target.refresh_hz,
+        ) {
+      not is_preferred(rival, result)
+    }
+  }
+
   (horizontal, vertical) = (chip.minimums.horizontal, chip.minimums.vertical)
   least = Least {
     blocks: horizontal.least_total(target.width).ceil_div(block_pixels),
@@ -65,6 +78,17 @@ spec fn is_admissible(choice: Timing, chip: Chip, target: Target) -> Bool {
     and choice.horizontal.total % 8 == 0
     and keeps_minimums(choice.horizontal, target.width, chip.minimums.horizontal)
     and keeps_minimums(choice.vertical, target.height, chip.minimums.vertical)
+}
+
+// A tie goes to the faster refresh, then the larger divider, then the fewer lines.
+spec fn is_preferred(choice: Timing, other: Timing) -> Bool {
+  if ticks_per_frame(choice) != ticks_per_frame(other) {
+    ticks_per_frame(choice) < ticks_per_frame(other)
+  } else if choice.divider != other.divider {
+    choice.divider > other.divider
+  } else {
+    choice.vertical.total < other.vertical.total
+  }
 }
 
 spec fn ticks_per_frame(choice: Timing) -> Int {

@@ -1,22 +1,30 @@
 // Why the search misses nothing.
 part of search
 
-// No frame of this many ticks is nearer to the ideal than the one that's kept on its side.
-spec fn covers(bracket: Bracket, ticks: Int) -> Bool {
-  if ticks <= bracket.ideal_ticks {
-    bracket.shorter is some(kept) and ticks_of(kept) >= ticks
+// The frame that's kept on this one's side of the ideal is nearer, or as near and comes first.
+spec fn covers(bracket: Bracket, frame: Frame) -> Bool {
+  if ticks_of(frame) <= bracket.ideal_ticks {
+    bracket.shorter is some(kept) and is_longer_or_first(kept, frame)
   } else {
-    bracket.longer is some(kept) and ticks_of(kept) <= ticks
+    bracket.longer is some(kept) and is_shorter_or_first(kept, frame)
   }
+}
+
+spec fn is_longer_or_first(frame: Frame, other: Frame) -> Bool {
+  ticks_of(frame) > ticks_of(other) or comes_first(frame, other)
+}
+
+spec fn is_shorter_or_first(frame: Frame, other: Frame) -> Bool {
+  ticks_of(frame) < ticks_of(other) or comes_first(frame, other)
 }
 
 spec fn is_as_near(after: Bracket, before: Bracket) -> Bool {
   after.ideal_ticks == before.ideal_ticks
     and (if before.shorter is some(was) {
-      after.shorter is some(now) and ticks_of(now) >= ticks_of(was)
+      after.shorter is some(now) and is_longer_or_first(now, was)
     })
     and (if before.longer is some(was) {
-      after.longer is some(now) and ticks_of(now) <= ticks_of(was)
+      after.longer is some(now) and is_shorter_or_first(now, was)
     })
 }
 
@@ -53,29 +61,24 @@ proof fn nearest_is_best(
   reference_hz: ReferenceHz,
   target: TargetHz,
   bracket: Bracket,
-  best: Int,
-  rival: Int,
+  best: Frame,
+  rival: Frame,
 ) {
   require bracket.ideal_ticks == reference_hz * 1_000 / target.units
-  require rival >= 1, best >= 1, covers(bracket, rival)
-  require if bracket.shorter is some(kept) {
-    not has_smaller_error(reference_hz, ticks_of(kept), best, target)
-  }
+  require ticks_of(rival) >= 1, ticks_of(best) >= 1, covers(bracket, rival)
+  require if bracket.shorter is some(kept) { is_as_good(best, kept, reference_hz, target) }
+  require if bracket.longer is some(kept) { is_as_good(best, kept, reference_hz, target) }
+  claim is_as_good(best, rival, reference_hz, target)
 
-  require if bracket.longer is some(kept) {
-    not has_smaller_error(reference_hz, ticks_of(kept), best, target)
-  }
-
-  claim not has_smaller_error(reference_hz, rival, best, target)
-
-  nearest = if rival <= bracket.ideal_ticks { bracket.shorter } else { bracket.longer }
-  if nearest is some(kept) {
-    further_is_worse(reference_hz, target, ticks_of(kept), rival)
+  nearest = if ticks_of(rival) <= bracket.ideal_ticks { bracket.shorter } else { bracket.longer }
+  if nearest is some(kept) and ticks_of(kept) != ticks_of(rival) {
+    further_is_worse(reference_hz, target, ticks_of(kept), ticks_of(rival))
+    prove has_smaller_error(reference_hz, ticks_of(best), ticks_of(rival), target)
   }
 }
 
 proof fn further_is_worse(reference_hz: ReferenceHz, target: TargetHz, near: Int, far: Int) {
-  require 1 <= far <= near <= reference_hz * 1_000 / target.units
-    or reference_hz * 1_000 / target.units < near <= far
-  claim not has_smaller_error(reference_hz, far, near, target)
+  require 1 <= far < near <= reference_hz * 1_000 / target.units
+    or reference_hz * 1_000 / target.units < near < far
+  claim has_smaller_error(reference_hz, near, far, target)
 }
