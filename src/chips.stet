@@ -9,7 +9,7 @@ import server/row
 import server/verbs { Verbs }
 import ./access { Chips, Engineer }
 import ./names { ChipName }
-import ./timing { Chip, Dividers, Minimums, ReferenceHz }
+import ./timing { Chip, Divider, Dividers, Minimums, ReferenceHz }
 
 const max_chips_per_team = 200
 
@@ -56,16 +56,23 @@ fn save_chip(engineer: Engineer, edit tx: Tx, chip: ChipName, new: Chip) {
   others = row.required(tx.one<Int>("select count(*) from {chips} where name <> {chip}"))
   if others >= max_chips_per_team { fail error.conflict(code: "too_many_chips") }
 
-  // A repeated divider would only repeat its search.
-  var dividers = new.dividers.sorted()
-  dividers.dedup()
-
+  dividers = in_order(new.dividers)
   tx.execute("""
     insert into {chips} (name, reference_hz, dividers, minimums)
     values ({chip}, {new.reference_hz}, {dividers}::bigint[], {json.AsText(new.minimums)})
     on conflict (team_id, name) do update
     set reference_hz = excluded.reference_hz, dividers = excluded.dividers, minimums = excluded.minimums
     """)
+}
+
+// A repeated divider would only repeat its search.
+fn in_order(dividers: Dividers) -> List<Divider> {
+  claim timing.has_same_entries(result, dividers)
+  claim every at in 1..result.size { result[at - 1] < result[at] }
+
+  var ordered = dividers.sorted()
+  ordered.dedup()
+  ordered
 }
 
 fn delete_chip(engineer: Engineer, edit tx: Tx, chip: ChipName) {

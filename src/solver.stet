@@ -73,6 +73,13 @@ pub fn solve(chip: Chip, target: Target) -> Timing uses nothing {
   }
 }
 
+// The rules leave no choice open, so a table's order and its repeats make no difference.
+pub proof fn same_table_gives_same_timing(chip: Chip, other: Chip, target: Target) {
+  require chip.reference_hz == other.reference_hz, chip.minimums == other.minimums
+  require timing.has_same_entries(chip.dividers, other.dividers)
+  claim solve(chip, target) == solve(other, target)
+}
+
 spec fn is_admissible(choice: Timing, chip: Chip, target: Target) -> Bool {
   (any divider in chip.dividers { divider == choice.divider })
     and choice.horizontal.total % 8 == 0

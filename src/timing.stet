@@ -72,6 +72,11 @@ pub fn error_millihertz(refresh_hz: Ratio, target: TargetHz) -> Thousandths {
 
 // ## The rules, in the spec's words
 
+pub spec fn has_same_entries(dividers: [Divider], others: [Divider]) -> Bool {
+  (every divider in dividers { others.has(divider) })
+    and every other in others { dividers.has(other) }
+}
+
 pub spec fn keeps_minimums(axis: Axis, active: Int, minimums: AxisMinimums) -> Bool {
   axis.active == active
     and axis.front_porch >= minimums.front_porch
