@@ -4,6 +4,7 @@
 import cores
 import settings
 import system
+import server/cached
 import server/config
 import server/db { Db }
 import server/http
@@ -16,7 +17,11 @@ import ./database
 import ./modes
 import ./roster
 import ./script_keys
+import ./solutions
 import ./teams
+
+// Nothing else can put a timing in the cache.
+claim never uses cached.any_answer except [solutions.timing_for]
 
 fn add_routes(edit router: http.Router<Text>) {
   accounts.add_routes(edit router)

@@ -1,4 +1,7 @@
 // Remembers solved timings, since a sheet asks for all of a board's at once.
+//
+// The library's cache has no claims, so we trust it to return what it was given for a question. The
+// claims here show that this is enough for every answer to be the solver's.
 import cores
 import error
 import json { Json }
@@ -12,9 +15,24 @@ data Question is Json { chip: Chip, target: Target }
 
 // This can't be called in a transaction.
 pub fn timing_for(chip: Chip, target: Target) -> Timing {
+  claim before cached.any_answer<Question, Timing>(_, _, asked, _) {
+    asked.chip == chip and asked.target == target
+  }
+
+  claim if succeeds { last cached.any_answer<Question, Timing> returned result }
+
   cached.any_answer("timings", 24h, Question { chip, target }, () => {
+    claim if succeeds { result == solver.solve(chip, target) }
+
     // The widest search takes tens of milliseconds, so it's kept off the cores that serve requests.
     cores.compute(() => solver.solve(chip, target))
       else fail error.unavailable("the solver is busy")
   })
+}
+
+// The cache keeps questions and answers as JSON. No two questions are written alike, and an answer
+// reads back as it was written.
+pub proof fn json_loses_nothing(question: Question, answer: Timing) {
+  claim json.try_decode<Question>(json.encode(question)) == question
+  claim json.try_decode<Timing>(json.encode(answer)) == answer
 }
