@@ -25,6 +25,9 @@ pub fn add_routes(edit router: http.Router<Text>) {
 
 // Fails with 404 if there's no such board.
 pub fn chip_of(edit tx: Tx, builder: Builder, board: BoardName) -> Chip {
+  claim before chips.load(_, _, name) { last Tx.one<Text> returned some(found) and found == name }
+  claim if succeeds { last chips.load returned result }
+
   chip = error.found(tx.one<Text>("select chip from {access.boards(builder)} where name = {board}"))
   chips.load(edit tx, access.chips(builder), chip)
 }

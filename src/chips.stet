@@ -31,6 +31,13 @@ data StoredChip is Row {
 
 // Fails with 404 if there's no such chip.
 pub fn load(edit tx: Tx, chips: sql.Rows<Chips>, name: Str) -> Chip {
+  claim if succeeds {
+    last Tx.one<StoredChip> returned some(row)
+      and result.reference_hz == row.reference_hz
+      and result.dividers == row.dividers
+      and result.minimums == row.minimums.value
+  }
+
   stored = error.found(tx.one<StoredChip>("select * from {chips} where name = {name}"))
   Chip {
     reference_hz: stored.reference_hz,

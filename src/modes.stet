@@ -13,7 +13,7 @@ import ./boards
 import ./names { BoardName }
 import ./sheet
 import ./solutions
-import ./timing { ActiveLength, Target, TargetHz, Timing }
+import ./timing { ActiveLength, Chip, Target, TargetHz, Timing }
 
 const max_modes_per_board = 250
 
@@ -35,6 +35,12 @@ pub fn add_routes(edit router: http.Router<Text>) {
 // A board has each target once, so this is safe to repeat. The search runs after the commit, so
 // that it holds no connection to the database.
 fn solve_mode(caller: SignedIn<Text>, team: Text, board: BoardName, target: Target) -> Timing {
+  claim before solutions.timing_for(chip, asked) { asked == target and is_chip_of(board, chip) }
+  claim if succeeds { last solutions.timing_for returned result }
+
+  // The target is kept for the sheet.
+  claim if succeeds { add_mode(_, _, board, target) returned _ }
+
   builder = access.admit_builder(caller, team)
   chip = db.transaction(tx => {
     current = boards.chip_of(edit tx, builder, board)
@@ -43,6 +49,11 @@ fn solve_mode(caller: SignedIn<Text>, team: Text, board: BoardName, target: Targ
   })
 
   solutions.timing_for(chip, target)
+}
+
+// This is the chip that the request has most recently read for the board.
+spec fn is_chip_of(board: BoardName, chip: Chip) -> Bool {
+  last boards.chip_of(_, _, read) returned found and read == board and found == chip
 }
 
 fn add_mode(edit tx: Tx, builder: Builder, board: BoardName, target: Target) {
