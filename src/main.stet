@@ -23,6 +23,11 @@ import ./teams
 // Nothing else can put a timing in the cache.
 claim never uses cached.any_answer except [solutions.timing_for]
 
+// A sheet's targets are read in the same snapshot as its chip.
+claim before modes.targets_of(_, _, board) inside db.snapshot {
+  boards.chip_of(_, _, board) returned _
+}
+
 fn add_routes(edit router: http.Router<Text>) {
   accounts.add_routes(edit router)
   teams.add_routes(edit router)

@@ -51,11 +51,6 @@ fn solve_mode(caller: SignedIn<Text>, team: Text, board: BoardName, target: Targ
   solutions.timing_for(chip, target)
 }
 
-// This is the chip that the request has most recently read for the board.
-spec fn is_chip_of(board: BoardName, chip: Chip) -> Bool {
-  last boards.chip_of(_, _, read) returned found and read == board and found == chip
-}
-
 fn add_mode(edit tx: Tx, builder: Builder, board: BoardName, target: Target) {
   modes = access.modes(builder)
   tx.execute("""
@@ -79,20 +74,46 @@ fn delete_mode(engineer: Engineer, edit tx: Tx, board: BoardName, mode: WhichMod
 
 // The chip and the targets are read at one moment, so a sheet never mixes two versions of a table.
 fn download_modes(caller: SignedIn<Text>, team: Text, board: BoardName) -> http.Response {
-  builder = access.admit_builder(caller, team)
-  (chip, targets) = db.snapshot(
-    tx => (
-      boards.chip_of(edit tx, builder, board),
-      tx.all<Target>(
-        "select * from {access.modes(builder)} where board = {board} order by width, height, refresh_hz"
-      ),
-    )
-  )
-
-  var rows = sheet.begin()
-  for target in targets {
-    rows.write_row(sheet.row_for(target, solutions.timing_for(chip, target)))
+  claim before solve_all(chip, targets) {
+    is_chip_of(board, chip) and are_targets_of(board, targets)
   }
 
-  sheets.download("{board}-modes.csv", rows)
+  claim before sheet.write(modes) { last solve_all returned modes }
+  claim before sheets.download(_, rows) { last sheet.write returned made and identical(made, rows) }
+  claim if succeeds {
+    last sheets.download returned reply and identical(reply, result)
+  }
+
+  builder = access.admit_builder(caller, team)
+  (chip, targets) = db.snapshot(
+    tx => (boards.chip_of(edit tx, builder, board), targets_of(edit tx, builder, board))
+  )
+
+  sheets.download("{board}-modes.csv", sheet.write(solve_all(chip, targets)))
+}
+
+fn targets_of(edit tx: Tx, builder: Builder, board: BoardName) -> List<Target> {
+  claim if succeeds { last Tx.all<Target> returned result }
+
+  tx.all<Target>(
+    "select * from {access.modes(builder)} where board = {board} order by width, height, refresh_hz"
+  )
+}
+
+fn solve_all(chip: Chip, targets: [Target]) -> List<sheet.Mode> {
+  claim if succeeds { result.map(mode => mode.target) == targets }
+  claim if succeeds {
+    every mode in result { solutions.timing_for(chip, mode.target) returned mode.timing }
+  }
+
+  targets.map(target => sheet.Mode { target, timing: solutions.timing_for(chip, target) })
+}
+
+// This is the chip that the request has most recently read for the board.
+spec fn is_chip_of(board: BoardName, chip: Chip) -> Bool {
+  last boards.chip_of(_, _, read) returned found and read == board and found == chip
+}
+
+spec fn are_targets_of(board: BoardName, targets: [Target]) -> Bool {
+  last targets_of(_, _, read) returned found and read == board and found == targets
 }
