@@ -7,8 +7,12 @@ limits src/main.stet
 
   // One file says which rows a statement can reach. Plain SQL could reach any.
   only src/access may use server/tables, api_keys_sql.tenant, owned.owner_by_row_in
-  only src/access may use owned.Whole.any_owner_read
+  only src/access may use owned.Whole.any_owner_read, members_sql.member_names
   nobody may use db.unchecked
 
   // Its entries are shared by all teams.
   only src/solutions may use cached.any_answer
+
+  // Any other opt-out could be a way round those lines.
+  only src/script_keys may use idempotency_sql.write
+  nobody may use other opt-outs

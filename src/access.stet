@@ -6,6 +6,7 @@ import json { Json }
 import sha256
 import sql { Row }
 import server/api_keys_sql
+import server/auth
 import server/db { Tx }
 import server/http { SignedIn }
 import server/members_sql
@@ -26,13 +27,27 @@ type Members = tables.Seats<Membership>
 
 data InTeam { team: Text }
 
+fn admit_member(edit tx: Tx, caller: SignedIn<Text>, team: Str) -> (owned.Tenant, Membership) {
+  claim if succeeds { Admits.admit_in returned _ }
+  claim before Admits.admit_in(_, member, id, _) {
+    id == team
+      and any SignedIn<Text>.owner(who) returned owner {
+        who.id == caller.id and owner.id == member.id
+      }
+  }
+
+  Members.admit_in(edit tx, caller.owner(), team)
+}
+
 // A person in the team that the path names. Anyone else gets 404, as if there were no such team.
 pub check Engineer { team: owned.Tenant, pub readonly session: SignedIn<Text> }
 
 pub Engineer is verbs.Caller<Text> {
   checks = ["member"]
   fn admit(take by: SignedIn<Text>, given: InTeam, edit tx: Tx) -> Engineer {
-    Engineer { team: Members.admit_in(edit tx, by.owner(), given.team).0, session: by }
+    claim before admit_member(_, caller, team) { caller.id == by.id and team == given.team }
+
+    Engineer { team: admit_member(edit tx, by, given.team).0, session: by }
   }
 }
 
@@ -42,7 +57,9 @@ pub check Owner { team: owned.Tenant, pub readonly id: Text }
 pub Owner is verbs.Caller<Text> {
   checks = ["member", "owner"]
   fn admit(take by: SignedIn<Text>, given: InTeam, edit tx: Tx) -> Owner {
-    (team, membership) = Members.admit_in(edit tx, by.owner(), given.team)
+    claim before admit_member(_, caller, team) { caller.id == by.id and team == given.team }
+
+    (team, membership) = admit_member(edit tx, by, given.team)
     if membership.role is not :owner { fail error.forbidden() }
     Owner { team, id: by.id }
   }
@@ -70,6 +87,15 @@ pub fn key_holder(engineer: Engineer) -> owned.Tenant { engineer.team }
 
 // ## Tables
 
+// Every table is opened by one of these two, so that one rule in main.stet covers them all.
+fn readable<T: OfTenant of auth.TenantMarker>(team: owned.Tenant) -> sql.Rows<T> {
+  T.readable(team)
+}
+
+fn writable<T: OfTenant of auth.TenantMarker>(team: owned.Tenant) -> sql.Writable<T> {
+  T.writable(team)
+}
+
 pub type Teams {}
 
 Teams is tables.OfTenant {
@@ -95,19 +121,19 @@ pub fn count_teams_created(edit tx: Tx, caller: SignedIn<Text>) -> Int {
 
 // Makes the caller the owner of a new team, and returns the place for its row.
 pub fn new_team(edit tx: Tx, caller: SignedIn<Text>) -> sql.Writable<Teams> {
-  Teams.writable(owned.create_tenant(edit tx, caller.owner(), Role.owner.name))
+  writable<Teams>(owned.create_tenant(edit tx, caller.owner(), Role.owner.name))
 }
 
 pub data Teammate is Json, Row { id: Text, name: Text, role: Role }
 
 pub fn teammates(engineer: Engineer) -> sql.Rows<Teammate> {
   """
-    select account.id, account.name, seat.role from {Members.readable(engineer.team)} seat
+    select account.id, account.name, seat.role from {readable<Members>(engineer.team)} seat
     join {members_sql.member_names()} account on account.id = seat.who
     """
 }
 
-pub fn editable_members(owner: Owner) -> sql.Writable<Members> { Members.writable(owner.team) }
+pub fn editable_members(owner: Owner) -> sql.Writable<Members> { writable<Members>(owner.team) }
 
 pub type Invitations {}
 
@@ -116,21 +142,25 @@ Invitations is tables.OfTenant {
   tenant_column = "team_id"
 }
 
-pub fn invitations(owner: Owner) -> sql.Writable<Invitations> { Invitations.writable(owner.team) }
+pub fn invitations(owner: Owner) -> sql.Writable<Invitations> { writable<Invitations>(owner.team) }
 
 // Uses up the invitation that has this code, and adds the caller to its team, whose id it returns.
 // Fails with 404 if the code is unknown, used or expired.
 pub fn join_by_invitation(edit tx: Tx, caller: SignedIn<Text>, code: Str) -> Id<Teams> {
   hash = sha256.sha256(code)
-  team = error.found(owned.owner_by_row_in(edit tx, Invitations.whole(), "code_hash", hash))
+  team = team_that_invited(edit tx, hash)
   tx.must_change(
-    "delete from {Invitations.writable(team)} where code_hash = {hash} and expires_at > now()"
+    "delete from {writable<Invitations>(team)} where code_hash = {hash} and expires_at > now()"
   )
   tx.execute("""
-    insert into {Members.writable(team)} (who, role) values ({caller.id}, {Role.engineer})
+    insert into {writable<Members>(team)} (who, role) values ({caller.id}, {Role.engineer})
     on conflict (tenant, who) do nothing
     """)
-  row.required(tx.one<Id<Teams>>("select id from {Teams.readable(team)}"))
+  row.required(tx.one<Id<Teams>>("select id from {readable<Teams>(team)}"))
+}
+
+fn team_that_invited(edit tx: Tx, code_hash: [u8; 32]) -> owned.Tenant {
+  error.found(owned.owner_by_row_in(edit tx, Invitations.whole(), "code_hash", code_hash))
 }
 
 pub type Chips {}
@@ -140,8 +170,8 @@ Chips is tables.OfTenant {
   tenant_column = "team_id"
 }
 
-pub fn chips(builder: Builder) -> sql.Rows<Chips> { Chips.readable(builder.team) }
-pub fn editable_chips(engineer: Engineer) -> sql.Writable<Chips> { Chips.writable(engineer.team) }
+pub fn chips(builder: Builder) -> sql.Rows<Chips> { readable<Chips>(builder.team) }
+pub fn editable_chips(engineer: Engineer) -> sql.Writable<Chips> { writable<Chips>(engineer.team) }
 
 pub type Boards {}
 
@@ -150,10 +180,10 @@ Boards is tables.OfTenant {
   tenant_column = "team_id"
 }
 
-pub fn boards(builder: Builder) -> sql.Rows<Boards> { Boards.readable(builder.team) }
+pub fn boards(builder: Builder) -> sql.Rows<Boards> { readable<Boards>(builder.team) }
 
 pub fn editable_boards(engineer: Engineer) -> sql.Writable<Boards> {
-  Boards.writable(engineer.team)
+  writable<Boards>(engineer.team)
 }
 
 pub type Modes {}
@@ -163,4 +193,25 @@ Modes is tables.OfTenant {
   tenant_column = "team_id"
 }
 
-pub fn modes(builder: Builder) -> sql.Writable<Modes> { Modes.writable(builder.team) }
+pub fn modes(builder: Builder) -> sql.Writable<Modes> { writable<Modes>(builder.team) }
+
+// ## The rules that main.stet claims of every request
+
+// The request has shown that its caller is in the team or has one of its keys or invitations, or it
+// has just created the team.
+pub spec fn is_let_into(team: owned.Tenant) -> Bool {
+  is_member_of(team)
+    or (any api_keys_sql.tenant<Membership>(_, _, _) returned found { found.0.id == team.id })
+    or (any team_that_invited(_, _) returned found { found.id == team.id })
+    or (any owned.create_tenant(_, _, _) returned made { made.id == team.id })
+}
+
+spec fn is_member_of(team: owned.Tenant) -> Bool {
+  any admit_member(_, _, _) returned found { found.0.id == team.id }
+}
+
+pub spec fn Engineer.is_checked(self) -> Bool { is_member_of(@team) }
+
+pub spec fn Owner.is_checked(self) -> Bool {
+  any admit_member(_, _, _) returned found { found.0.id == @team.id and found.1.role is :owner }
+}

@@ -10,6 +10,8 @@ import server/db { Db }
 import server/http
 import server/session
 import server/session_sql
+import server/tables
+import ./access
 import ./accounts
 import ./boards
 import ./chips
@@ -20,6 +22,8 @@ import ./script_keys
 import ./solutions
 import ./teams
 
+// ## Rules about every route, including any that are added later
+
 // Nothing else can put a timing in the cache.
 claim never uses cached.any_answer except [solutions.timing_for]
 
@@ -27,6 +31,39 @@ claim never uses cached.any_answer except [solutions.timing_for]
 claim before modes.targets_of(_, _, board) inside db.snapshot {
   boards.chip_of(_, _, board) returned _
 }
+
+// A request reads and changes only the rows of a team that it has itself been let into.
+claim before access.readable(team) inside http.run_route { access.is_let_into(team) }
+claim before access.writable(team) inside http.run_route { access.is_let_into(team) }
+
+// The only other ways to a team's rows are for the list of the caller's own teams, the number that
+// they've created, and an invitation's code. The ids of teams in replies have one too.
+claim never uses tables.OfTenant.readable except [access.readable]
+claim never uses tables.OfTenant.writable except [access.writable]
+claim never uses tables.OfTenant.as_parents
+claim never uses tables.OfTenant.readable_in except [access.teams_of]
+
+claim never uses tables.OfTenant.whole except [
+  access.count_teams_created,
+  access.team_that_invited,
+  access.Teams.column,
+]
+
+claim never uses access.team_that_invited except [access.join_by_invitation]
+
+// A key is checked against the team that its request names.
+claim before access.admit_builder(_, team) inside http.run_route {
+  http.has_read<Text>(_, "team", team) called
+}
+
+// Only a member changes chips, boards and keys, and only an owner says who is in the team.
+claim before access.editable_chips(engineer) inside http.run_route { engineer.is_checked() }
+claim before access.editable_boards(engineer) inside http.run_route { engineer.is_checked() }
+claim before access.key_holder(engineer) inside http.run_route { engineer.is_checked() }
+claim before access.editable_members(owner) inside http.run_route { owner.is_checked() }
+claim before access.invitations(owner) inside http.run_route { owner.is_checked() }
+
+// ## The server
 
 fn add_routes(edit router: http.Router<Text>) {
   accounts.add_routes(edit router)
