@@ -1,7 +1,8 @@
 import keys
 import server/access_test { Customer }
-import server/scenarios
+import server/scenarios { Reply, TestClient }
 import server/test_db
+import server/two_worlds
 import ./scenes { add_script, add_team, add_teammate, full_hd, join, sample_chip, with_server }
 
 with scenarios
@@ -16,7 +17,12 @@ fn set_up_team(name: Str) -> Customer {
   (script, _) = add_script(owner, team)
   (revoked_script, revoked_key) = add_script(owner, team)
 
-  for chip in ["{name}-chip", "{name}-spare"] { _ = owner.put("{team}/chips/{chip}", sample_chip) }
+  // A sheet has only numbers, so it's known by its chip's reference.
+  own_chip = sample_chip.replace(
+    "594000000",
+    if name == access_test.names[0] { "5941738263" } else { "7382956147" },
+  )
+  for chip in ["{name}-chip", "{name}-spare"] { _ = owner.put("{team}/chips/{chip}", own_chip) }
   board = "{team}/boards/{name}-board"
   _ = owner.put(board, json.object().put("chip", "{name}-chip").finish())
   _ = script.post("{board}/modes", full_hd.replace("1920", "800"))
@@ -51,7 +57,7 @@ test "each route keeps teams apart" {
   )
 }
 
-// A sheet has only numbers, so the test above can't tell whose it is.
+// The test above gives each team names of its own.
 test "teams that use the same names get their own sheets" {
   with_server(() => {
     (ann, bo) = (join("ann"), join("bo"))
@@ -66,5 +72,43 @@ test "teams that use the same names get their own sheets" {
     expect bo.post("{bos_board}/modes", full_hd.replace("1920", "800")).status() == 200
     expect ann.get("{anns_board}/modes.csv").body == before
     expect bo.get("{anns_board}/modes.csv").status() == 404
+  })
+}
+
+fn work_in_secret(owner: TestClient, team: Str) -> Reply {
+  expect owner.put("{team}/chips/dc1", sample_chip.replace("[4,8,22]", "[3]")).status() == 204
+  expect owner.put("{team}/chips/secret", sample_chip).status() == 204
+  expect owner.put("{team}/boards/secret", `{"chip":"secret"}`).status() == 204
+  owner.post("{team}/boards/kiosk/modes", full_hd.replace("1920", "800"))
+}
+
+// This plays the scene with and without that work, and fails if any route sends an outsider
+// something different. So it also catches a leak through a status, a count or the cache. It tries
+// every pair of the scene's names and ids, so each new one makes it much slower.
+test "no outsider can tell what a team has saved" {
+  set_time_limit(10m)
+  two_worlds.run(with_server, worlds => {
+    (ann, bo) = (join("ann"), join("bo"))
+    (team, bos_team) = (add_team(ann, "kiosk"), add_team(bo, "kiosk"))
+    for (owner, own_team) in [(ann, team), (bo, bos_team)] {
+      expect owner.post("{scenes.add_board(owner, own_team, "kiosk")}/modes", full_hd).status()
+        == 200
+    }
+
+    outsiders = [bo, add_script(bo, bos_team).0]
+    _ = worlds.secretly(owner: ann, outsiders, () => work_in_secret(ann, team))
+
+    // They guess the secret's names and its owner's id, in both teams.
+    anns_id = ann.get("{team}/members").text_at("items.0.id")
+    for outsider in outsiders {
+      for guessed in [team, bos_team] {
+        _ = outsider.get("{guessed}/boards/kiosk/modes.csv")
+        _ = outsider.put("{guessed}/boards/secret", `{"chip":"secret"}`)
+        _ = outsider.put("{guessed}/chips/secret", sample_chip)
+        _ = outsider.delete("{guessed}/chips/secret")
+        _ = outsider.put("{guessed}/members/{anns_id}", `{"role":"engineer"}`)
+        _ = outsider.delete("{guessed}/members/{anns_id}")
+      }
+    }
   })
 }
