@@ -98,10 +98,11 @@ test "no outsider can tell what a team has saved" {
     outsiders = [bo, add_script(bo, bos_team).0]
     _ = worlds.secretly(owner: ann, outsiders, () => work_in_secret(ann, team))
 
-    // They guess the secret's names and its owner's id, in both teams.
+    // They guess the secret's names, its mode and its owner's id, in both teams.
     anns_id = ann.get("{team}/members").text_at("items.0.id")
     for outsider in outsiders {
       for guessed in [team, bos_team] {
+        _ = outsider.post("{guessed}/boards/kiosk/modes", full_hd.replace("1920", "800"))
         _ = outsider.get("{guessed}/boards/kiosk/modes.csv")
         _ = outsider.put("{guessed}/boards/secret", `{"chip":"secret"}`)
         _ = outsider.put("{guessed}/chips/secret", sample_chip)
