@@ -1,5 +1,6 @@
 import keys
 import server/access_test { Customer }
+import server/request_search
 import server/scenarios { Reply, TestClient }
 import server/test_db
 import server/two_worlds
@@ -57,7 +58,13 @@ test "each route keeps teams apart" {
   )
 }
 
-// The test above gives each team names of its own.
+// Each seed takes about 15 s, so trying all 128 would be too slow for the gate.
+test "no request makes the server panic or answer 500" {
+  set_time_limit(5m)
+  request_search.run(with_server, u8(each(0..4)), set_up_team)
+}
+
+// The test of every route gives each team names of its own.
 test "teams that use the same names get their own sheets" {
   with_server(() => {
     (ann, bo) = (join("ann"), join("bo"))
