@@ -37,7 +37,7 @@ claim before access.readable(team) inside http.run_route { access.is_let_into(te
 claim before access.writable(team) inside http.run_route { access.is_let_into(team) }
 
 // The only other ways to a team's rows are for the list of the caller's own teams, the number that
-// they've created, and an invitation's code. The ids of teams in replies have one too.
+// they've created, and an invitation's code. `Teams.column` only says where a team's id is kept.
 claim never uses tables.OfTenant.readable except [access.readable]
 claim never uses tables.OfTenant.writable except [access.writable]
 claim never uses tables.OfTenant.as_parents
@@ -62,6 +62,17 @@ claim before access.editable_boards(engineer) inside http.run_route { engineer.i
 claim before access.key_holder(engineer) inside http.run_route { engineer.is_checked() }
 claim before access.editable_members(owner) inside http.run_route { owner.is_checked() }
 claim before access.invitations(owner) inside http.run_route { owner.is_checked() }
+
+// A new way to write needs a rule above, or it could go round them. A key may add modes.
+claim never uses access.writable except [
+  access.editable_chips,
+  access.editable_boards,
+  access.editable_members,
+  access.invitations,
+  access.modes,
+  access.new_team,
+  access.join_by_invitation,
+]
 
 // ## The server
 
