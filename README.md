@@ -85,22 +85,56 @@ to 65,535, and a minimum is 0 to 65,535. A target is 1 to 10,000 Hz, with up to 
 
 ## What's proved, and what's tested
 
-These are **proved** of the solver, in src/solver.stet, for every chip and target in those ranges:
+### The solver
+
+These are **proved**, in src/solver.stet, for every chip and target in those ranges:
 - It always finishes with a timing, whose divider is in the table.
 - The horizontal total is a multiple of eight, and at least the width plus the minimums.
 - Every porch and sync width meets its minimum, and with the active length they add up to the total.
-- No other timing that meets those rules has a strictly smaller error.
+- A sync width is exactly its minimum. The porches share the rest, and the back one gets any odd one.
+- No other timing that meets the minimums, with a divider from the table and such a total, has a
+  strictly smaller error.
+- A tie goes to the faster refresh, then the larger divider, then the fewer lines.
 - The refresh is the exact ratio, and the error is the exact one, rounded up by less than 0.001 mHz.
+- The same chip and target give the same timing, whatever the table's order or repeats.
 
-The solver can read nothing but its chip and its target, so the same ones always give the same
-timing. The compiler checks that.
+### From the database to a reply or a sheet
 
-These are only **tested**:
-- How ties are broken, against a model that tries every total, and how the porches share spare length.
-- That the solver is given the board's present chip, and that its answer reaches the reply and the
-  sheet unchanged, through the cache and across restarts.
-- That teams are kept apart, and what each role, key and invitation allows, with callers that race.
+These are **proved**, in src/modes.stet, src/solutions.stet and src/sheet.stet:
+- A reply is the cache's answer for the posted target and the chip just read for the board.
+- A sheet has its header, and then one row for each target read for the board, in the order read.
+  Each row has the cache's answer for the board's chip, with every number under its own heading.
+- A sheet's chip and targets are read in one snapshot.
+- The cache is asked by the whole chip and target, and is only ever given the solver's answer for
+  them. Neither a question nor an answer loses anything by being kept as JSON.
+
+Those proofs stop at the SQL and at Stet's libraries. So it's only **tested** that the statements
+save and find the right rows, that the cache returns what it was given, and that a reply or a sheet
+is sent as it was made. src/model.tests compares the server with a plain model, across restarts.
+
+### Teams and roles
+
+These are **proved** or checked by the compiler, in src/main.stet, for every route:
+- A request opens a team's tables only after it has itself been let into that team, by a
+  membership, a key or an invitation's code, or by creating the team. There are three exceptions:
+  listing the caller's own teams, counting those that they've created, and looking a code up.
+- Only a member's session can change chips or boards, or manage keys. Only an owner can change
+  members or invitations, apart from creating a team or accepting an invitation.
+
+Those proofs trust the libraries to find who is signed in, to look up a membership, its role or a
+key, and to limit each statement to its team. They don't show that a reply never depends on another
+team's data. So these are only **tested**:
+- That no route shows or changes another team's data, and that an outsider gets the same replies
+  and sheets whatever chips, boards and modes a team has saved. How long a reply takes isn't
+  compared, and a quick one can suggest that someone has lately solved the very same chip and target.
+- That each role and key can do what it should, and that a key can't delete a mode.
+- When a key, a session or an invitation ends, and that a team always has an owner.
+
+### The rest
+
+Ranges and quotas are **checked at run time**, as each request comes in. Postgres checks that a
+board's chip is one of its own team's. These are **tested**:
+- Every quota, with callers that race for the last place.
+- That none of some 3,000 generated requests makes the server panic or answer 500.
 - The largest table and board, on the built program. Its widest search takes about 40 ms, and a full
   sheet of those takes 10 to 15 s when nothing is cached.
-
-Ranges and quotas are checked at run time, as each request comes in.
