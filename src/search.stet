@@ -146,9 +146,7 @@ fn Bracket.search(edit self, divider: Divider, least: Least) {
 
   // The frames that neither loop reached are all longer than this one, which is too long already.
   spec corner = Frame { divider, blocks: most_blocks, lines: most_lines }
-  prove ticks_of(corner) > @ideal_ticks by {
-    past_root_is_too_long(@ideal_ticks, past_root, corner)
-  }
+  prove ticks_of(corner) > @ideal_ticks
 
   prove covers(self, corner)
   prove every rival: Frame {

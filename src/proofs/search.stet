@@ -49,13 +49,6 @@ spec fn is_in_range(frame: Frame) -> Bool {
   frame.divider >= 1 and frame.blocks >= 1 and frame.lines >= 1 and 1 <= ticks_of(frame) <= 1 << 54
 }
 
-proof fn past_root_is_too_long(ideal_ticks: Int, past_root: Int, frame: Frame) {
-  require ideal_ticks >= 0, frame.divider >= 1
-  require past_root * past_root > ideal_ticks / (frame.divider * 8)
-  require frame.blocks >= past_root >= 1, frame.lines >= past_root
-  claim ticks_of(frame) > ideal_ticks
-}
-
 // A frame that does as well as both of those that were kept does as well as any that they cover.
 proof fn nearest_is_best(
   reference_hz: ReferenceHz,
@@ -73,7 +66,6 @@ proof fn nearest_is_best(
   nearest = if ticks_of(rival) <= bracket.ideal_ticks { bracket.shorter } else { bracket.longer }
   if nearest is some(kept) and ticks_of(kept) != ticks_of(rival) {
     further_is_worse(reference_hz, target, ticks_of(kept), ticks_of(rival))
-    prove has_smaller_error(reference_hz, ticks_of(best), ticks_of(rival), target)
   }
 }
 
