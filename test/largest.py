@@ -1,52 +1,15 @@
 #!/usr/bin/env python3
 # Drives the built server as a build script would, with the slowest table and the fullest board that
-# its limits allow. It gets the program's path in PROGRAM, a free port in PORT and an empty database
-# in DATABASE_URL.
-import csv
-import http.client
+# its limits allow.
 import json
 import math
-import os
-import socket
-import subprocess
 import time
 from concurrent.futures import ThreadPoolExecutor
 from fractions import Fraction
 
-PORT = int(os.environ["PORT"])
-LOGIN = {"name": "ann", "password": "a long password for tests"}
+from service import PASSWORD, SLOWEST_CHIP, call, chip_with, join_with_team, read_sheet, slow_target, start
+
 MODES = 250
-
-
-def start():
-    server = subprocess.Popen([os.environ["PROGRAM"]])
-    while server.poll() is None:
-        try:
-            socket.create_connection(("127.0.0.1", PORT)).close()
-            return server
-        except ConnectionRefusedError:
-            time.sleep(0.05)
-    raise AssertionError("the server didn't start")
-
-
-def call(token, method, path, body=None):
-    """Returns the text of a reply, which has to be a success."""
-    headers = {"Content-Type": "application/json"}
-    if token:
-        headers["Authorization"] = f"Bearer {token}"
-    connection = http.client.HTTPConnection("127.0.0.1", PORT, timeout=60)
-    connection.request(method, path, body and json.dumps(body), headers)
-    response = connection.getresponse()
-    text = response.read().decode()
-    connection.close()
-    assert response.status < 300, (method, path, response.status, text)
-    return text
-
-
-def chip_with(reference_hz, dividers, each_minimum):
-    axis = dict.fromkeys(["front_porch", "sync", "back_porch"], each_minimum)
-    minimums = {"horizontal": axis, "vertical": axis}
-    return {"reference_hz": reference_hz, "dividers": dividers, "minimums": minimums}
 
 
 def check_row(row, chip):
@@ -67,7 +30,7 @@ def check_row(row, chip):
 
 def download(key, board, chip):
     began = time.monotonic()
-    rows = list(csv.DictReader(call(key, "GET", f"{board}/modes.csv").splitlines()))
+    rows = read_sheet(key, board)
     print(f"a sheet of {len(rows)} modes took {time.monotonic() - began:.2f} s")
     for row in rows:
         check_row(row, chip)
@@ -76,22 +39,19 @@ def download(key, board, chip):
 
 server = start()
 try:
-    session = json.loads(call(None, "POST", "/join", LOGIN))["token"]
-    team = "/teams/" + json.loads(call(session, "POST", "/teams", {"name": "displays"}))["id"]
-    new_key = {"label": "ci", "password": LOGIN["password"]}
+    session, team = join_with_team("ann")
+    new_key = {"label": "ci", "password": PASSWORD}
     key = json.loads(call(session, "POST", f"{team}/keys", new_key))["key"]
 
-    # A search is longest with the fastest clocks, the smallest panel and the lowest refresh.
-    slowest = chip_with(10**10, list(range(1, 257)), 0)
     board = f"{team}/boards/kiosk"
-    call(session, "PUT", f"{team}/chips/dc1", slowest)
+    call(session, "PUT", f"{team}/chips/dc1", SLOWEST_CHIP)
     call(session, "PUT", board, {"chip": "dc1"})
-    targets = [{"width": 1, "height": n, "refresh_hz": 1.001} for n in range(1, MODES)]
+    targets = [slow_target(height) for height in range(1, MODES)]
     targets.append({"width": 65535, "height": 65535, "refresh_hz": 10000})
     with ThreadPoolExecutor(8) as pool:
         replies = list(pool.map(lambda target: call(key, "POST", f"{board}/modes", target), targets))
 
-    remembered = download(key, board, slowest)
+    remembered = download(key, board, SLOWEST_CHIP)
     assert len(remembered) == MODES
     for reply, row in zip(map(json.loads, replies), remembered):
         choice = [reply["divider"], reply["horizontal"]["total"], reply["vertical"]["total"]]
@@ -101,7 +61,7 @@ try:
     server.kill()
     server.wait()
     server = start()
-    assert download(key, board, slowest) == remembered
+    assert download(key, board, SLOWEST_CHIP) == remembered
 
     # These give the longest frames that there can be.
     longest = chip_with(1, [65535], 65535)
