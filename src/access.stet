@@ -199,18 +199,18 @@ pub fn modes(builder: Builder) -> sql.Writable<Modes> { writable<Modes>(builder.
 
 // The request has shown that its caller is in the team or has one of its keys or invitations, or it
 // has just created the team.
-pub spec fn is_let_into(team: owned.Tenant) -> Bool {
-  is_member_of(team)
-    or (any api_keys_sql.tenant<Membership>(_, _, _) returned found { found.0.id == team.id })
-    or (any team_that_invited(_, _) returned found { found.id == team.id })
-    or (any owned.create_tenant(_, _, _) returned made { made.id == team.id })
+pub spec fn is_let_into(team_id: Str) -> Bool {
+  is_member_of(team_id)
+    or (any api_keys_sql.tenant<Membership>(_, _, _) returned found { found.0.id == team_id })
+    or (any team_that_invited(_, _) returned found { found.id == team_id })
+    or (any owned.create_tenant(_, _, _) returned made { made.id == team_id })
 }
 
-spec fn is_member_of(team: owned.Tenant) -> Bool {
-  any admit_member(_, _, _) returned found { found.0.id == team.id }
+spec fn is_member_of(team_id: Str) -> Bool {
+  any admit_member(_, _, _) returned found { found.0.id == team_id }
 }
 
-pub spec fn Engineer.is_checked(self) -> Bool { is_member_of(@team) }
+pub spec fn Engineer.is_checked(self) -> Bool { is_member_of(@team.id) }
 
 pub spec fn Owner.is_checked(self) -> Bool {
   any admit_member(_, _, _) returned found { found.0.id == @team.id and found.1.role is :owner }

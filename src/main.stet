@@ -21,11 +21,18 @@ import ./roster
 import ./script_keys
 import ./solutions
 import ./teams
+import ./timing { Timing }
 
 // ## Rules about every route, including any that are added later
 
 // Nothing else can put a timing in the cache.
 claim never uses cached.any_answer except [solutions.timing_for]
+
+// A request is only answered from the entries of a team that it has been let into, so how soon its
+// reply comes says nothing of what other teams have solved.
+claim before cached.any_answer<solutions.Question, Timing>(_, _, asked, _) inside http.run_route {
+  access.is_let_into(asked.team)
+}
 
 // A sheet's targets are read in the same snapshot as its chip.
 claim before modes.targets_of(_, _, board) inside db.snapshot {
@@ -33,8 +40,8 @@ claim before modes.targets_of(_, _, board) inside db.snapshot {
 }
 
 // A request reads and changes only the rows of a team that it has itself been let into.
-claim before access.readable(team) inside http.run_route { access.is_let_into(team) }
-claim before access.writable(team) inside http.run_route { access.is_let_into(team) }
+claim before access.readable(team) inside http.run_route { access.is_let_into(team.id) }
+claim before access.writable(team) inside http.run_route { access.is_let_into(team.id) }
 
 // The only other ways to a team's rows are for the list of the caller's own teams, the number that
 // they've created, and an invitation's code. `Teams.column` only says where a team's id is kept.

@@ -11,7 +11,7 @@ import ./timing { Chip, Target, Timing }
 
 // This is all that the solver sees, so an entry can't go stale, and tells a team nothing that it
 // couldn't work out. A changed table asks a new question.
-data Question is Json { chip: Chip, target: Target }
+pub data Question is Json { chip: Chip, target: Target }
 
 // This can't be called in a transaction.
 pub fn timing_for(chip: Chip, target: Target) -> Timing {
