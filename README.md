@@ -118,6 +118,7 @@ These are **proved** or checked by the compiler, in src/main.stet, for every rou
 - A request opens a team's tables only after it has itself been let into that team, by a
   membership, a key or an invitation's code, or by creating the team. There are three exceptions:
   listing the caller's own teams, counting those that they've created, and looking a code up.
+- A request asks the cache only in the name of a team that it has been let into.
 - Only a member's session can change chips or boards, or manage keys. Only an owner can change
   members or invitations, apart from creating a team or accepting an invitation.
 
@@ -125,8 +126,9 @@ Those proofs trust the libraries to find who is signed in, to look up a membersh
 key, and to limit each statement to its team. They don't show that a reply never depends on another
 team's data. So these are only **tested**:
 - That no route shows or changes another team's data, and that an outsider gets the same replies
-  and sheets whatever chips, boards and modes a team has saved. How long a reply takes isn't
-  compared, and a quick one can suggest that someone has lately solved the very same chip and target.
+  and sheets whatever chips, boards and modes a team has saved.
+- That a reply comes no sooner because another team has solved the same chip and target. Teams do
+  share the processor and the cache's room, so an outsider can tell that the service is busy.
 - That each role and key can do what it should, and that a key can't delete a mode.
 - When a key, a session or an invitation ends, and that a team always has an owner.
 

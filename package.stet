@@ -10,7 +10,7 @@ limits src/main.stet
   only src/access may use owned.Whole.any_owner_read, members_sql.member_names
   nobody may use db.unchecked
 
-  // Its entries are shared by all teams.
+  // Only its question keeps one team's entries from another's.
   only src/solutions may use cached.any_answer
 
   // Any other opt-out could be a way round those lines.

@@ -80,6 +80,8 @@ pub fn admit_builder(caller: SignedIn<Text>, team: Str) -> Builder {
   Builder { team: api_keys_sql.tenant<Membership>(caller, team, key_scope).0 }
 }
 
+pub fn Builder.team_id(self) -> Str { @team.id }
+
 pub fn Engineer.as_builder(self) -> Builder { Builder { team: @team } }
 
 // The library keeps a team's keys, and its functions take the team itself.

@@ -35,7 +35,7 @@ pub fn add_routes(edit router: http.Router<Text>) {
 // A board has each target once, so this is safe to repeat. The search runs after the commit, so
 // that it holds no connection to the database.
 fn solve_mode(caller: SignedIn<Text>, team: Text, board: BoardName, target: Target) -> Timing {
-  claim before solutions.timing_for(chip, asked) { asked == target and is_chip_of(board, chip) }
+  claim before solutions.timing_for(_, chip, asked) { asked == target and is_chip_of(board, chip) }
   claim if succeeds { last solutions.timing_for returned result }
 
   // The target is kept for the sheet.
@@ -48,7 +48,7 @@ fn solve_mode(caller: SignedIn<Text>, team: Text, board: BoardName, target: Targ
     current
   })
 
-  solutions.timing_for(chip, target)
+  solutions.timing_for(builder.team_id(), chip, target)
 }
 
 fn add_mode(edit tx: Tx, builder: Builder, board: BoardName, target: Target) {
@@ -74,7 +74,7 @@ fn delete_mode(engineer: Engineer, edit tx: Tx, board: BoardName, mode: WhichMod
 
 // The chip and the targets are read at one moment, so a sheet never mixes two versions of a table.
 fn download_modes(caller: SignedIn<Text>, team: Text, board: BoardName) -> http.Response {
-  claim before solve_all(chip, targets) {
+  claim before solve_all(_, chip, targets) {
     is_chip_of(board, chip) and are_targets_of(board, targets)
   }
 
@@ -89,7 +89,7 @@ fn download_modes(caller: SignedIn<Text>, team: Text, board: BoardName) -> http.
     tx => (boards.chip_of(edit tx, builder, board), targets_of(edit tx, builder, board))
   )
 
-  sheets.download("{board}-modes.csv", sheet.write(solve_all(chip, targets)))
+  sheets.download("{board}-modes.csv", sheet.write(solve_all(builder.team_id(), chip, targets)))
 }
 
 fn targets_of(edit tx: Tx, builder: Builder, board: BoardName) -> List<Target> {
@@ -100,13 +100,15 @@ fn targets_of(edit tx: Tx, builder: Builder, board: BoardName) -> List<Target> {
   )
 }
 
-fn solve_all(chip: Chip, targets: [Target]) -> List<sheet.Mode> {
+fn solve_all(team: Str, chip: Chip, targets: [Target]) -> List<sheet.Mode> {
   claim if succeeds { result.map(mode => mode.target) == targets }
   claim if succeeds {
-    every mode in result { solutions.timing_for(chip, mode.target) returned mode.timing }
+    every mode in result {
+      solutions.timing_for(team, chip, mode.target) returned mode.timing
+    }
   }
 
-  targets.map(target => sheet.Mode { target, timing: solutions.timing_for(chip, target) })
+  targets.map(target => sheet.Mode { target, timing: solutions.timing_for(team, chip, target) })
 }
 
 // This is the chip that the request has most recently read for the board.

@@ -9,19 +9,19 @@ import server/cached
 import ./solver
 import ./timing { Chip, Target, Timing }
 
-// This is all that the solver sees, so an entry can't go stale, and tells a team nothing that it
-// couldn't work out. A changed table asks a new question.
-pub data Question is Json { chip: Chip, target: Target }
+// This has all that the solver sees, so an entry can't go stale. A changed table asks a new
+// question. Teams share no entries, or a quick reply would tell one what another has solved.
+pub data Question is Json { team: Text, chip: Chip, target: Target }
 
 // This can't be called in a transaction.
-pub fn timing_for(chip: Chip, target: Target) -> Timing {
+pub fn timing_for(team: Str, chip: Chip, target: Target) -> Timing {
   claim before cached.any_answer<Question, Timing>(_, _, asked, _) {
-    asked.chip == chip and asked.target == target
+    asked.team == team and asked.chip == chip and asked.target == target
   }
 
   claim if succeeds { last cached.any_answer<Question, Timing> returned result }
 
-  cached.any_answer("timings", 24h, Question { chip, target }, () => {
+  cached.any_answer("timings", 24h, Question { team, chip, target }, () => {
     claim if succeeds { result == solver.solve(chip, target) }
 
     // The widest search takes tens of milliseconds, so it's kept off the cores that serve requests.

@@ -3,13 +3,13 @@ import tasks
 test "a remembered timing is the solver's own" (chip: Chip, targets: [Target; 2]) {
   for _ in 0..2 {
     for target in targets {
-      expect timing_for(chip, target) == solver.solve(chip, target)
+      expect timing_for("displays", chip, target) == solver.solve(chip, target)
     }
   }
 }
 
 test "questions that differ in one number get their own timings, even when they're asked at once" {
-  question = `{"chip":{"reference_hz":594000000,"dividers":[4],"minimums":{"horizontal":{"front_porch":88,"sync":44,"back_porch":48},"vertical":{"front_porch":3,"sync":5,"back_porch":6}}},"target":{"width":1920,"height":1080,"refresh_hz":60}}`
+  question = `{"team":"displays","chip":{"reference_hz":594000000,"dividers":[4],"minimums":{"horizontal":{"front_porch":88,"sync":44,"back_porch":48},"vertical":{"front_porch":3,"sync":5,"back_porch":6}}},"target":{"width":1920,"height":1080,"refresh_hz":60}}`
   changes = [
     ("594000000", "594000001"),
     ("[4]", "[3]"),
@@ -29,10 +29,11 @@ test "questions that differ in one number get their own timings, even when they'
   expect not solved.has(solver.solve(first.chip, first.target))
 
   // Each is asked twice at once, so that callers share a search, and then again from the cache.
-  _ = timing_for(first.chip, first.target)
+  _ = timing_for(first.team, first.chip, first.target)
   asked = others + others
   for _ in 0..2 {
-    answers = tasks.map_index(asked.size, i => timing_for(asked[i].chip, asked[i].target))
+    answers =
+      tasks.map_index(asked.size, i => timing_for(asked[i].team, asked[i].chip, asked[i].target))
     expect answers == solved + solved
   }
 }
