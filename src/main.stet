@@ -34,6 +34,9 @@ claim before cached.any_answer<solutions.Question, Timing>(_, _, asked, _) insid
   access.is_let_into(asked.team)
 }
 
+// The solver can turn a request away, so it's asked before anything is saved.
+claim before solutions.timing_for(_, _, _) inside http.run_route { db.transaction never called }
+
 // A sheet's targets are read in the same snapshot as its chip.
 claim before modes.targets_of(_, _, board) inside db.snapshot {
   boards.chip_of(_, _, board) returned _

@@ -38,8 +38,9 @@ fn solve_mode(caller: SignedIn<Text>, team: Text, board: BoardName, target: Targ
   claim before solutions.timing_for(_, chip, asked) { asked == target and is_chip_of(board, chip) }
   claim if succeeds { last solutions.timing_for returned result }
 
-  // The target is kept for the sheet.
+  // The target is kept for the sheet, and a request that fails has committed nothing.
   claim if succeeds { add_mode(_, _, board, target) returned _ }
+  claim if fails { db.transaction never returned _ }
 
   builder = access.admit_builder(caller, team)
   chip = db.transaction(tx => {
