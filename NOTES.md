@@ -30,6 +30,7 @@
 - Minimums are saved with each chip, so a team can have different ones for different chips.
 - A table is kept in ascending order, without repeats.
 - A board has each target once, and its sheet is in order of width, height and refresh.
+- A post that the solver is too busy for gets 503, and saves nothing.
 - A chip can't be deleted while a board uses it.
 - Someone outside a team gets 404 from its routes. So does a path with a name that isn't allowed.
 - A key is shown once. It ends when any engineer of its team revokes it, or when its maker is removed

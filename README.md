@@ -102,6 +102,7 @@ These are **proved**, in src/solver.stet, for every chip and target in those ran
 
 These are **proved**, in src/modes.stet, src/solutions.stet and src/sheet.stet:
 - A reply is the cache's answer for the posted target and the chip just read for the board.
+- A post saves its mode only once it has its timing, so one that the solver turns away saves nothing.
 - A sheet has its header, and then one row for each target read for the board, in the order read.
   Each row has the cache's answer for the board's chip, with every number under its own heading.
 - A sheet's chip and targets are read in one snapshot.

@@ -32,8 +32,8 @@ pub fn add_routes(edit router: http.Router<Text>) {
   router.change("DELETE /teams/:team/boards/:board/modes", delete_mode)
 }
 
-// A board has each target once, so this is safe to repeat. The search runs after the commit, so
-// that it holds no connection to the database.
+// A board has each target once, so this is safe to repeat. The search runs between the read and
+// the write, so that it holds no connection to the database.
 fn solve_mode(caller: SignedIn<Text>, team: Text, board: BoardName, target: Target) -> Timing {
   claim before solutions.timing_for(_, chip, asked) { asked == target and is_chip_of(board, chip) }
   claim if succeeds { last solutions.timing_for returned result }
@@ -43,16 +43,16 @@ fn solve_mode(caller: SignedIn<Text>, team: Text, board: BoardName, target: Targ
   claim if fails { db.transaction never returned _ }
 
   builder = access.admit_builder(caller, team)
-  chip = db.transaction(tx => {
-    current = boards.chip_of(edit tx, builder, board)
-    add_mode(edit tx, builder, board, target)
-    current
-  })
-
-  solutions.timing_for(builder.team_id(), chip, target)
+  chip = db.snapshot(tx => boards.chip_of(edit tx, builder, board))
+  solved = solutions.timing_for(builder.team_id(), chip, target)
+  db.transaction(tx => add_mode(edit tx, builder, board, target))
+  solved
 }
 
+// Fails with 404 if the board has been deleted since its chip was read.
 fn add_mode(edit tx: Tx, builder: Builder, board: BoardName, target: Target) {
+  _ = error.found(tx.one<Text>("select name from {access.boards(builder)} where name = {board}"))
+
   modes = access.modes(builder)
   tx.execute("""
     insert into {modes} (board, width, height, refresh_hz)

@@ -95,6 +95,19 @@ test "scripts that post one target at once get one timing, and leave one mode" {
   })
 }
 
+test "a board that's deleted while a target is being solved keeps no mode" {
+  with_server(() => {
+    ann = join("ann")
+    board = add_board(ann, add_team(ann, "displays"), "kiosk")
+    statuses = simulate(only: [], () => tasks.map_index(2, i => {
+      if i == 0 { ann.post("{board}/modes", full_hd).status() } else { ann.delete(board).status() }
+    }))
+
+    expect statuses == [200, 204] or statuses == [404, 204]
+    expect stored_modes() == 0
+  })
+}
+
 test "of two modes that race for a board's last place, one gets it" {
   with_server(() => {
     ann = join("ann")
