@@ -23,11 +23,13 @@ def start():
     raise AssertionError("the server didn't start")
 
 
-def send(token, method, path, body=None):
+def send(token, method, path, body=None, idempotency_key=None):
     """Returns a reply's status and text."""
     headers = {"Content-Type": "application/json"}
     if token:
         headers["Authorization"] = f"Bearer {token}"
+    if idempotency_key:
+        headers["Idempotency-Key"] = idempotency_key
     connection = http.client.HTTPConnection("127.0.0.1", PORT, timeout=60)
     connection.request(method, path, body and json.dumps(body), headers)
     response = connection.getresponse()
