@@ -41,3 +41,6 @@
 - An account can create 20 teams, counting any that it has since been removed from. A team can have
   200 chips, 1,000 boards, 1,000 keys and 100 unused invitations, and a board can have 250 modes. One
   more gets 409.
+- An account can send 10,000 changes a day with an `idempotency-key` header, and one more gets 429. A
+  change without the header isn't limited, and posting a mode isn't counted. Each copy of the server
+  keeps its own count, until it restarts.

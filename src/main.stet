@@ -17,6 +17,7 @@ import ./boards
 import ./chips
 import ./database
 import ./modes
+import ./retries
 import ./roster
 import ./script_keys
 import ./solutions
@@ -115,7 +116,15 @@ fn main() {
 
   cores.each(config.core_count(port), _ => {
     with Db = opened, session.Sessions = session_sql.in_db() {
-      http.serve(host, port, http_config, accounts.identify, http.json_errors, add_routes)
+      http.serve(
+        host,
+        port,
+        http_config,
+        accounts.identify,
+        http.json_errors,
+        add_routes,
+        order: retries.CountingKeys {},
+      )
     }
   })
 }
