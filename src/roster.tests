@@ -29,6 +29,21 @@ test "only an owner adds and removes people" {
   })
 }
 
+test "an invitation makes a newcomer an engineer, and leaves a member's role as it is" {
+  with_server(() => {
+    (ann, bo) = (join("ann"), join("bo"))
+    team = add_team(ann, "displays")
+    for guest in [ann, bo] {
+      expect guest.post("/invitations/accept", invitation_from(ann, team)).status() == 200
+    }
+
+    members = ann.get("{team}/members")
+    expect members.text_at("items.0.role") == "owner"
+    expect members.text_at("items.1.role") == "engineer"
+    expect bo.post("{team}/invitations", "").status() == 403
+  })
+}
+
 test "an owner can't leave a team without one" {
   with_server(() => {
     ann = join("ann")
