@@ -122,6 +122,7 @@ These are **proved** or checked by the compiler, in src/main.stet, for every rou
 - A request asks the cache only in the name of a team that it has been let into.
 - Only a member's session can change chips or boards, or manage keys. Only an owner can change
   members or invitations, apart from creating a team or accepting an invitation.
+- A key can write to modes only through the function that adds one.
 
 Those proofs trust the libraries to find who is signed in, to look up a membership, its role or a
 key, and to limit each statement to its team. They don't show that a reply never depends on another
@@ -130,7 +131,7 @@ team's data. So these are only **tested**:
   and sheets whatever chips, boards and modes a team has saved.
 - That a reply comes no sooner because another team has solved the same chip and target. Teams do
   share the processor and the cache's room, so an outsider can tell that the service is busy.
-- That each role and key can do what it should, and that a key can't delete a mode.
+- That each role and key can do what it should, and that adding a mode removes no other.
 - When a key, a session or an invitation ends, and that a team always has an owner.
 
 ### The rest

@@ -195,7 +195,11 @@ Modes is tables.OfTenant {
   tenant_column = "team_id"
 }
 
-pub fn modes(builder: Builder) -> sql.Writable<Modes> { writable<Modes>(builder.team) }
+pub fn modes(builder: Builder) -> sql.Rows<Modes> { readable<Modes>(builder.team) }
+pub fn editable_modes(engineer: Engineer) -> sql.Writable<Modes> { writable<Modes>(engineer.team) }
+
+// This is all that a key can write to.
+pub fn modes_to_add_to(builder: Builder) -> sql.Writable<Modes> { writable<Modes>(builder.team) }
 
 // ## The rules that main.stet claims of every request
 

@@ -67,20 +67,25 @@ claim before access.admit_builder(_, team) inside http.run_route {
   http.has_read<Text>(_, "team", team) called
 }
 
-// Only a member changes chips, boards and keys, and only an owner says who is in the team.
+// Only a member changes chips, boards, modes and keys, and only an owner says who is in the team.
 claim before access.editable_chips(engineer) inside http.run_route { engineer.is_checked() }
 claim before access.editable_boards(engineer) inside http.run_route { engineer.is_checked() }
+claim before access.editable_modes(engineer) inside http.run_route { engineer.is_checked() }
 claim before access.key_holder(engineer) inside http.run_route { engineer.is_checked() }
 claim before access.editable_members(owner) inside http.run_route { owner.is_checked() }
 claim before access.invitations(owner) inside http.run_route { owner.is_checked() }
 
-// A new way to write needs a rule above, or it could go round them. A key may add modes.
+// The one exception is that a key may add a mode.
+claim never uses access.modes_to_add_to except [modes.add_mode]
+
+// A new way to write needs a rule above, or it could go round them.
 claim never uses access.writable except [
   access.editable_chips,
   access.editable_boards,
   access.editable_members,
   access.invitations,
-  access.modes,
+  access.editable_modes,
+  access.modes_to_add_to,
   access.new_team,
   access.join_by_invitation,
 ]

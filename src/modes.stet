@@ -53,7 +53,7 @@ fn solve_mode(caller: SignedIn<Text>, team: Text, board: BoardName, target: Targ
 fn add_mode(edit tx: Tx, builder: Builder, board: BoardName, target: Target) {
   _ = error.found(tx.one<Text>("select name from {access.boards(builder)} where name = {board}"))
 
-  modes = access.modes(builder)
+  modes = access.modes_to_add_to(builder)
   tx.execute("""
     insert into {modes} (board, width, height, refresh_hz)
     values ({board}, {target.width}, {target.height}, {target.refresh_hz})
@@ -68,7 +68,7 @@ data WhichMode is http.Query { width: ActiveLength, height: ActiveLength, refres
 
 fn delete_mode(engineer: Engineer, edit tx: Tx, board: BoardName, mode: WhichMode) {
   tx.must_change("""
-    delete from {access.modes(engineer.as_builder())} where board = {board}
+    delete from {access.editable_modes(engineer)} where board = {board}
     and width = {mode.width} and height = {mode.height} and refresh_hz = {mode.refresh_hz}
     """)
 }
