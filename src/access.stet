@@ -77,6 +77,10 @@ pub const builder_routes: http.Options = http.Options { caller_kinds: ["_", "sco
 
 // The library looks a key up outside any transaction, so this can't be a `verbs.Caller`'s `admit`.
 pub fn admit_builder(caller: SignedIn<Text>, team: Str) -> Builder {
+  claim before api_keys_sql.tenant<Membership>(who, id, scope) {
+    who.id == caller.id and id == some(team) and scope == key_scope
+  }
+
   Builder { team: api_keys_sql.tenant<Membership>(caller, team, key_scope).0 }
 }
 
@@ -212,7 +216,7 @@ pub spec fn is_let_into(team_id: Str) -> Bool {
     or (any owned.create_tenant(_, _, _) returned made { made.id == team_id })
 }
 
-spec fn is_member_of(team_id: Str) -> Bool {
+pub spec fn is_member_of(team_id: Str) -> Bool {
   any admit_member(_, _, _) returned found { found.0.id == team_id }
 }
 

@@ -4,10 +4,13 @@
 import cores
 import settings
 import system
+import server/api_keys_sql
+import server/auth { TenantMarker }
 import server/cached
 import server/config
 import server/db { Db }
 import server/http
+import server/members_sql
 import server/session
 import server/session_sql
 import server/tables
@@ -77,6 +80,19 @@ claim before access.invitations(owner) inside http.run_route { owner.is_checked(
 
 // The one exception is that a key may add a mode.
 claim never uses access.modes_to_add_to except [modes.add_mode]
+
+// The library reaches a team's keys and members without those functions, and checks no role.
+claim before api_keys_sql.list<TenantMarker>(team, _, _) inside http.run_route {
+  access.is_member_of(team.id)
+}
+
+claim before api_keys_sql.revoke<TenantMarker>(_, team, _, _) inside http.run_route {
+  access.is_member_of(team.id)
+}
+
+claim never uses api_keys_sql.revoke_scoped_keys
+claim never uses api_keys_sql.revoke_tenant_keys
+claim never uses members_sql.remove_tenant
 
 // A new way to write needs a rule above, or it could go round them.
 claim never uses access.writable except [
