@@ -139,6 +139,8 @@ team's data. So these are only **tested**:
 Ranges and quotas are **checked at run time**, as each request comes in. Postgres checks that a
 board's chip is one of its own team's. These are **tested**:
 - Every quota, with callers that race for the last place, and the limit on idempotency keys.
+- That a mode which was answered is kept through crashes and lost replies, and that a script gets 503
+  while the database is down.
 - That none of some 3,000 generated requests makes the server panic or answer 500.
 - The largest table and board, on the built program. Its widest search takes about 40 ms, and a full
   sheet of those takes 10 to 15 s when nothing is cached.

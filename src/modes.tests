@@ -1,6 +1,6 @@
 import keys
 import tasks
-import server/scenarios { kill, start }
+import server/scenarios { kill, set_peer, start }
 import server/test_db
 import ./scenes { add_board, add_team, full_hd, join, sample_chip, with_server }
 
@@ -120,5 +120,32 @@ test "of two modes that race for a board's last place, one gets it" {
       tasks.map_index(2, i => ann.post(modes, full_hd.replace("1920", "{2000 + i}")).status())
     expect statuses.sorted() == [200, 409] and stored_modes() == max_modes_per_board
     expect ann.post(modes, full_hd.replace("1920", "1")).status() == 200
+  })
+}
+
+test "a mode that was answered is kept, and a retry leaves one, whatever fails" {
+  with_server(() => {
+    ann = join("ann")
+    team = add_team(ann, "displays")
+    modes = "{add_board(ann, team, "kiosk")}/modes"
+    (script, _) = scenes.add_script(ann, team)
+
+    reply = simulate(() => script.post(modes, full_hd))
+    if reply.end is :status(200) { expect stored_modes() == 1 }
+    expect script.post(modes, full_hd).int_at("horizontal.total") == 2200 and stored_modes() == 1
+  })
+}
+
+test "while the database is down, a script isn't told that its key or its board has gone" {
+  with_server(() => {
+    ann = join("ann")
+    team = add_team(ann, "displays")
+    modes = "{add_board(ann, team, "kiosk")}/modes"
+    (script, _) = scenes.add_script(ann, team)
+    expect script.post(modes, full_hd).status() == 200
+
+    set_peer("sql", :down)
+    expect script.post(modes, full_hd).status() == 503
+    expect script.get("{modes}.csv").status() == 503
   })
 }
