@@ -3,14 +3,21 @@
 ## Open questions
 - **Is there a largest total?** The spec gives only minimums, so a total has no maximum. A clock
   that's far too fast for a panel can then win with a frame that's mostly blanking, and a total may
-  not fit the chip's registers. For now, a team leaves such dividers out of its table.
+  not fit the chip's registers. README.md's chip gives 320×240 at 57 Hz a frame of 4,523 lines. For
+  now, a team leaves such dividers out of its table. The alternative is a maximum for each chip.
+- **May a sync width be 0?** A minimum may be, and a sync width is always its minimum, so that chip's
+  timings have no sync pulse. The alternative is to refuse such a chip.
+- **Should an owner give their password to change who is in the team?** Only making a key asks for it.
+  So with an owner's stolen session, someone can invite themselves, become an owner and remove the real
+  one. A new password doesn't cancel a code that they've made, so cancel the team's invitations too.
 - **What happens to solved modes when a table changes?** We solve them again, so that a sheet never
   has a timing that the chip's present table or minimums rule out. To keep the old timings, save the
   new table as another chip.
 - **Can a divider be a fraction?** We take an entry to be a whole number, and the pixel clock to be
   the reference divided by it. For half steps, double the reference and every entry.
 - **Who may sign up?** Anyone who can reach the service can make an account and a team of their own.
-  Accounts have no email address, so a forgotten password can't be reset.
+  Accounts have no email address, so a forgotten password can't be reset. Every quota is for one
+  account or team, so someone with many accounts can store that many times as much.
 
 ## Rules that must always hold
 1. My horizontal total is a multiple of eight, and is never less than the active width plus the
