@@ -1,40 +1,67 @@
 #!/usr/bin/env python3
-# Posts more of the widest searches at once than the server can take. A scene can't show this, since
-# its solver is never busy.
+# Posts modes while more of the widest searches are waiting than the server can take. A scene can't
+# show this, since its solver is never busy.
 import os
+import select
+import socket
 from collections import Counter
 from concurrent.futures import ThreadPoolExecutor
 from pathlib import Path
 
-from service import SLOWEST_CHIP, call, join_with_team, read_sheet, send, slow_target, start
+from service import PORT, SLOWEST_CHIP, call, chip_with, join_with_team, read_sheet, send, slow_target, start
 
-BOARDS, MODES = 4, 100
+DOWNLOADS, POSTS = 300, 40
 
-# The server inherits this, so the same load is too much on any machine.
-if hasattr(os, "sched_setaffinity"):
-    os.sched_setaffinity(0, [max(os.sched_getaffinity(0))])
 
-server = start()
+def start_on_one_core():
+    """Starts a server that the same load is too much for on any machine."""
+    if not hasattr(os, "sched_setaffinity"):
+        return start()
+    cores = os.sched_getaffinity(0)
+    os.sched_setaffinity(0, [max(cores)])
+    server = start()
+    os.sched_setaffinity(0, cores)
+    return server
+
+
+def begin_download(session, board):
+    connection = socket.create_connection(("127.0.0.1", PORT))
+    headers = f"Host: 127.0.0.1\r\nAuthorization: Bearer {session}\r\n"
+    connection.sendall(f"GET {board}/modes.csv HTTP/1.1\r\n{headers}\r\n".encode())
+    return connection
+
+
+server = start_on_one_core()
 try:
     session, team = join_with_team("ann")
-    call(session, "PUT", f"{team}/chips/dc1", SLOWEST_CHIP)
-    boards = [f"{team}/boards/b{n}" for n in range(BOARDS)]
-    for board in boards:
+    call(session, "PUT", f"{team}/chips/dc1", chip_with(1, [1], 0))
+    kiosk, *others = [f"{team}/boards/b{n}" for n in range(1 + DOWNLOADS)]
+    call(session, "PUT", kiosk, {"chip": "dc1"})
+    for n, board in enumerate(others):
         call(session, "PUT", board, {"chip": "dc1"})
+        for height in [1_000 + n, 2_000 + n]:
+            call(session, "POST", f"{board}/modes", slow_target(height))
+
+    # With a new table, each of those sheets has searches of its own.
+    call(session, "PUT", f"{team}/chips/dc1", SLOWEST_CHIP)
+    downloads = [begin_download(session, board) for board in others]
+    select.select(downloads, [], [], 60)
 
     def post(height):
-        return send(session, "POST", f"{boards[height % BOARDS]}/modes", slow_target(height))[0]
+        return send(session, "POST", f"{kiosk}/modes", slow_target(height))[0]
 
-    heights = range(1, BOARDS * MODES + 1)
-    with ThreadPoolExecutor(len(heights)) as pool:
+    heights = range(1, POSTS + 1)
+    with ThreadPoolExecutor(POSTS) as pool:
         statuses = dict(zip(heights, pool.map(post, heights)))
+    for download in downloads:
+        download.close()
     print(Counter(statuses.values()))
 
     solved = [height for height in heights if statuses[height] == 200]
-    kept = sorted(int(row["height"]) for board in boards for row in read_sheet(session, board))
+    kept = [int(row["height"]) for row in read_sheet(session, kiosk)]
     assert kept == solved, f"{len(kept)} modes were kept, and {len(solved)} were solved"
     assert set(statuses.values()) <= {200, 503}
-    if len(solved) == len(heights):
+    if len(solved) == POSTS:
         Path(os.environ["SKIP_FILE"]).write_text("the solver was never busy")
 finally:
     server.kill()
