@@ -1,23 +1,9 @@
 # Notes
 
 ## Open questions
-- **Is there a largest total?** The spec gives only minimums, so a total has no maximum. A clock
-  that's far too fast for a panel can then win with a frame that's mostly blanking, and a total may
-  not fit the chip's registers. README.md's chip gives 320×240 at 57 Hz a frame of 4,523 lines. For
-  now, a team leaves such dividers out of its table. The alternative is a maximum for each chip.
-- **May a sync width be 0?** A minimum may be, and a sync width is always its minimum, so that chip's
-  timings have no sync pulse. The alternative is to refuse such a chip.
 - **Should an owner give their password to change who is in the team?** Only making a key asks for it.
   So with an owner's stolen session, someone can invite themselves, become an owner and remove the real
   one. A new password doesn't cancel a code that they've made, so cancel the team's invitations too.
-- **What happens to solved modes when a table changes?** We solve them again, so that a sheet never
-  has a timing that the chip's present table or minimums rule out. To keep the old timings, save the
-  new table as another chip.
-- **Can a divider be a fraction?** We take an entry to be a whole number, and the pixel clock to be
-  the reference divided by it. For half steps, double the reference and every entry.
-- **Who may sign up?** Anyone who can reach the service can make an account and a team of their own.
-  Accounts have no email address, so a forgotten password can't be reset. Every quota is for one
-  account or team, so someone with many accounts can store that many times as much.
 
 ## Rules that must always hold
 1. My horizontal total is a multiple of eight, and is never less than the active width plus the
@@ -34,11 +20,19 @@
 - If timings tie on error, the faster refresh wins, then the larger divider, then the fewer lines.
 - A sync width is always its minimum. The porches share the rest of the blanking equally, and the
   back porch gets any odd pixel or line.
+- A sync minimum may be 0, since a panel that's driven by data enable alone needs no pulse.
+- Totals have no maximum, so a clock that's far too fast for a panel can win with a frame that's mostly
+  blanking.
+- Dividers are whole numbers, and the pixel clock is the reference divided by one of them. For half
+  steps, double the reference and every entry.
+- A board's modes are solved again when its chip's table or minimums change. To keep the old timings,
+  save the new table as another chip.
 - Minimums are saved with each chip, so a team can have different ones for different chips.
 - A table is kept in ascending order, without repeats.
 - A board has each target once, and its sheet is in order of width, height and refresh.
 - A post that the solver is too busy for gets 503, and saves nothing.
 - A chip can't be deleted while a board uses it.
+- Anyone who can reach the service can sign up, and a forgotten password can't be reset.
 - Someone outside a team gets 404 from its routes. So does a path with a name that isn't allowed.
 - A key is shown once. It ends when any engineer of its team revokes it, or when its maker is removed
   from the team or changes their password. It gets 401 from a route that doesn't take keys.
@@ -47,7 +41,7 @@
 - An owner can't remove or demote themselves, so a team always has one.
 - An account can create 20 teams, counting any that it has since been removed from. A team can have
   200 chips, 1,000 boards, 1,000 keys and 100 unused invitations, and a board can have 250 modes. One
-  more gets 409.
+  more gets 409. Each quota is for one account or team, however many accounts someone has.
 - An account can send 10,000 changes a day with an `idempotency-key` header, and one more gets 429. A
   change without the header isn't limited, and posting a mode isn't counted. Each copy of the server
   keeps its own count, until it restarts.
