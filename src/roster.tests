@@ -44,6 +44,22 @@ test "an invitation makes a newcomer an engineer, and leaves a member's role as 
   })
 }
 
+test "an owner's session isn't enough to invite anyone, or to change who owns the team" {
+  with_server(() => {
+    ann = join("ann")
+    team = add_team(ann, "displays")
+    (_, bos_membership) = add_teammate(ann, team, "bo", "engineer")
+    (_, cys_membership) = add_teammate(ann, team, "cy", "owner")
+    before = ann.get("{team}/members").body
+
+    expect ann.post("{team}/invitations", `{}`).status() == 400
+    expect ann.put(bos_membership, `{"role":"owner"}`).status() == 400
+    expect ann.put(cys_membership, `{"role":"engineer"}`).status() == 400
+    expect ann.delete(cys_membership).status() == 409
+    expect ann.get("{team}/members").body == before
+  })
+}
+
 test "an owner can't leave a team without one" {
   with_server(() => {
     ann = join("ann")
