@@ -5,16 +5,19 @@ import error
 import json { Json }
 import sha256
 import sql { Row }
+import server/account { Password }
 import server/api_keys_sql
 import server/auth
 import server/db { Tx }
 import server/http { SignedIn }
+import server/members
 import server/members_sql
 import server/owned
 import server/row
 import server/row_ids { Id }
 import server/tables { Admits, OfTenant }
 import server/verbs
+import ./database
 
 // ## Callers
 
@@ -52,7 +55,7 @@ pub Engineer is verbs.Caller<Text> {
 }
 
 // An engineer who may also say who is in the team.
-pub check Owner { team: owned.Tenant, pub readonly id: Text }
+pub check Owner { team: owned.Tenant, pub readonly session: SignedIn<Text> }
 
 pub Owner is verbs.Caller<Text> {
   checks = ["member", "owner"]
@@ -61,8 +64,24 @@ pub Owner is verbs.Caller<Text> {
 
     (team, membership) = admit_member(edit tx, by, given.team)
     if membership.role is not :owner { fail error.forbidden() }
-    Owner { team, id: by.id }
+    Owner { team, session: by }
   }
+}
+
+// This account has just given its password. An invitation or a role outlasts the session that gives
+// it, so a stolen session mustn't be enough. Only `confirm_password` makes one.
+pub type PasswordGiven { account: Text }
+
+// This hashes the password, so it's called outside a transaction, on a route under `members.slow`.
+pub fn confirm_password(owner: Owner, request: http.Request, password: Password) -> PasswordGiven {
+  claim if succeeds {
+    any members.confirm_caller<members_sql.Accounts>(_, who, given, _, grace) returned _ {
+      who.id == result.account and identical(given, some(password)) and grace == 0s
+    }
+  }
+
+  members.confirm_caller(request, owner.session, password, database.accounts)
+  PasswordGiven { account: owner.session.id }
 }
 
 // An engineer, or a build script with one of the team's keys. It can read the team's chips and
@@ -139,7 +158,11 @@ pub fn teammates(engineer: Engineer) -> sql.Rows<Teammate> {
     """
 }
 
-pub fn editable_members(owner: Owner) -> sql.Writable<Members> { writable<Members>(owner.team) }
+pub fn editable_members(owner: Owner, given: PasswordGiven) -> sql.Writable<Members> {
+  require given.account == owner.session.id
+
+  writable<Members>(owner.team)
+}
 
 pub type Invitations {}
 
@@ -148,7 +171,11 @@ Invitations is tables.OfTenant {
   tenant_column = "team_id"
 }
 
-pub fn invitations(owner: Owner) -> sql.Writable<Invitations> { writable<Invitations>(owner.team) }
+pub fn invitations(owner: Owner, given: PasswordGiven) -> sql.Writable<Invitations> {
+  require given.account == owner.session.id
+
+  writable<Invitations>(owner.team)
+}
 
 // Uses up the invitation that has this code, and adds the caller to its team, whose id it returns.
 // Fails with 404 if the code is unknown, used or expired.

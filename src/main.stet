@@ -75,8 +75,8 @@ claim before access.editable_chips(engineer) inside http.run_route { engineer.is
 claim before access.editable_boards(engineer) inside http.run_route { engineer.is_checked() }
 claim before access.editable_modes(engineer) inside http.run_route { engineer.is_checked() }
 claim before access.key_holder(engineer) inside http.run_route { engineer.is_checked() }
-claim before access.editable_members(owner) inside http.run_route { owner.is_checked() }
-claim before access.invitations(owner) inside http.run_route { owner.is_checked() }
+claim before access.editable_members(owner, _) inside http.run_route { owner.is_checked() }
+claim before access.invitations(owner, _) inside http.run_route { owner.is_checked() }
 
 // The one exception is that a key may add a mode.
 claim never uses access.modes_to_add_to except [modes.add_mode]

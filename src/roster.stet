@@ -75,7 +75,7 @@ fn cancel_invitations(owner: Owner, edit tx: Tx) {
 
 // Whoever makes a change is still an owner after it, so a team always has one.
 fn refuse_own_membership(owner: Owner, account: Str) {
-  if account == owner.id {
+  if account == owner.session.id {
     fail error.conflict("Another owner has to do that.", code: "own_membership")
   }
 }
