@@ -1,10 +1,5 @@
 # Notes
 
-## Open questions
-- **Should an owner give their password to change who is in the team?** Only making a key asks for it.
-  So with an owner's stolen session, someone can invite themselves, become an owner and remove the real
-  one. A new password doesn't cancel a code that they've made, so cancel the team's invitations too.
-
 ## Rules that must always hold
 1. My horizontal total is a multiple of eight, and is never less than the active width plus the
    minimum porches and sync.
@@ -15,6 +10,9 @@
 5. The same request against the same table always gives me the same timing.
 6. Nobody outside my team sees or changes our tables and boards, and a build script's key reaches
    only the team that it was made for.
+7. Someone with my session but not my password can't make an invitation to my team, or change who
+   owns it.
+8. A team always has an owner, even when two owners act at once.
 
 ## Other rules
 - If timings tie on error, the faster refresh wins, then the larger divider, then the fewer lines.
@@ -38,7 +36,13 @@
   from the team or changes their password. It gets 401 from a route that doesn't take keys.
 - An invitation works once, for seven days. Removing someone, or setting their role to `engineer`,
   cancels all of the team's unused ones.
-- An owner can't remove or demote themselves, so a team always has one.
+- Making a key, making an invitation and setting a role take the caller's own password. It's 400 if
+  that's missing, 403 `bad_password` if it's wrong, and 429 after too many wrong ones on those routes
+  together. Whatever the password, a caller who may not use the route gets their 401, 403 or 404.
+- A request with a password keeps no reply. So a role that's set again under the same `idempotency-key`
+  gets 409 `already_done`, and changes nothing.
+- An owner can't remove themselves or set their own role, which gets 409 `own_membership`. Removing
+  another owner gets 409 `is_owner`, so set their role to `engineer` first.
 - An account can create 20 teams, counting any that it has since been removed from. A team can have
   200 chips, 1,000 boards, 1,000 keys and 100 unused invitations, and a board can have 250 modes. One
   more gets 409. Each quota is for one account or team, however many accounts someone has.

@@ -67,8 +67,9 @@ pages, so pass its `next` as `?after=` for the rest.
 | `POST /logout`, `POST /password` | Signed in | The second takes `old_password` and `new_password` |
 | `POST /teams`, `GET /teams` | Signed in | Create a team from its `name` and own it, or list yours |
 | `POST /invitations/accept` | Signed in | Join a team as an engineer, by an invitation's `code` |
-| `POST`, `DELETE …/invitations` | Owner | Make a `code`, or cancel all the unused ones |
-| `PUT`, `DELETE …/members/:account` | Owner | Set someone's `role` to `owner` or `engineer`, or remove them |
+| `POST`, `DELETE …/invitations` | Owner | Make a `code` with your `password`, or cancel all the unused ones |
+| `PUT …/members/:account` | Owner | Set someone's `role` to `owner` or `engineer`, with your `password` |
+| `DELETE …/members/:account` | Owner | Remove someone who isn't an owner |
 | `GET …/members` | Engineer | List the team's people |
 | `POST`, `GET …/keys`, `DELETE …/keys/:id` | Engineer | Make a key from a `label` and your `password`, list or revoke |
 | `PUT`, `DELETE …/chips/:chip` | Engineer | Save or delete a chip |

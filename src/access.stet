@@ -164,6 +164,16 @@ pub fn editable_members(owner: Owner, given: PasswordGiven) -> sql.Writable<Memb
   writable<Members>(owner.team)
 }
 
+// This takes no password, so it mustn't change who owns the team.
+pub fn remove_engineer(edit tx: Tx, owner: Owner, account: Str) {
+  seats = writable<Members>(owner.team)
+  if error.found(tx.one<Role>("select role from {seats} where who = {account}")) is :owner {
+    fail error.conflict("Set their role to engineer first.", code: "is_owner")
+  }
+
+  tx.must_change("delete from {seats} where who = {account}")
+}
+
 pub type Invitations {}
 
 Invitations is tables.OfTenant {
@@ -175,6 +185,11 @@ pub fn invitations(owner: Owner, given: PasswordGiven) -> sql.Writable<Invitatio
   require given.account == owner.session.id
 
   writable<Invitations>(owner.team)
+}
+
+// This takes no password, since it lets nobody in.
+pub fn cancel_invitations(edit tx: Tx, owner: Owner) {
+  tx.execute("delete from {writable<Invitations>(owner.team)}")
 }
 
 // Uses up the invitation that has this code, and adds the caller to its team, whose id it returns.

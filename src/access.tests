@@ -15,6 +15,7 @@ fn set_up_team(name: Str) -> Customer {
   team = add_team(owner, name)
   (engineer, _) = add_teammate(owner, team, "{name}-engineer", "engineer")
   (leaver, leavers_membership) = add_teammate(owner, team, "{name}-leaver", "owner")
+  _ = scenes.set_role(owner, leavers_membership, "engineer")
   (script, _) = add_script(owner, team)
   (revoked_script, revoked_key) = add_script(owner, team)
 
@@ -107,6 +108,7 @@ test "no outsider can tell what a team has saved" {
 
     // They guess the secret's names, its mode and its owner's id, in both teams.
     anns_id = ann.get("{team}/members").text_at("items.0.id")
+    demotion = scenes.role_change("engineer", scenes.password_of("bo"))
     for outsider in outsiders {
       for guessed in [team, bos_team] {
         _ = outsider.post("{guessed}/boards/kiosk/modes", full_hd.replace("1920", "800"))
@@ -114,7 +116,7 @@ test "no outsider can tell what a team has saved" {
         _ = outsider.put("{guessed}/boards/secret", `{"chip":"secret"}`)
         _ = outsider.put("{guessed}/chips/secret", sample_chip)
         _ = outsider.delete("{guessed}/chips/secret")
-        _ = outsider.put("{guessed}/members/{anns_id}", `{"role":"engineer"}`)
+        _ = outsider.put("{guessed}/members/{anns_id}", demotion)
         _ = outsider.delete("{guessed}/members/{anns_id}")
       }
     }

@@ -76,7 +76,9 @@ claim before access.editable_boards(engineer) inside http.run_route { engineer.i
 claim before access.editable_modes(engineer) inside http.run_route { engineer.is_checked() }
 claim before access.key_holder(engineer) inside http.run_route { engineer.is_checked() }
 claim before access.editable_members(owner, _) inside http.run_route { owner.is_checked() }
+claim before access.remove_engineer(_, owner, _) inside http.run_route { owner.is_checked() }
 claim before access.invitations(owner, _) inside http.run_route { owner.is_checked() }
+claim before access.cancel_invitations(_, owner) inside http.run_route { owner.is_checked() }
 
 // The one exception is that a key may add a mode.
 claim never uses access.modes_to_add_to except [modes.add_mode]
@@ -99,7 +101,9 @@ claim never uses access.writable except [
   access.editable_chips,
   access.editable_boards,
   access.editable_members,
+  access.remove_engineer,
   access.invitations,
+  access.cancel_invitations,
   access.editable_modes,
   access.modes_to_add_to,
   access.new_team,

@@ -20,11 +20,11 @@ test "only an owner adds and removes people" {
     team = add_team(ann, "displays")
     (bo, bos_membership) = add_teammate(ann, team, "bo", "engineer")
     expect bo.get("{team}/members").text_at("items.1.name") == "bo"
-    expect bo.put(bos_membership, `{"role":"owner"}`).status() == 403
-    expect bo.post("{team}/invitations", "").status() == 403
+    expect scenes.set_role(bo, bos_membership, "owner").status() == 403
+    expect scenes.invite(bo, team).status() == 403
 
     expect ann.delete(bos_membership).status() == 204
-    expect ann.put(bos_membership, `{"role":"engineer"}`).status() == 404
+    expect scenes.set_role(ann, bos_membership, "engineer").status() == 404
     expect bo.get("{team}/members").status() == 404
   })
 }
@@ -40,7 +40,7 @@ test "an invitation makes a newcomer an engineer, and leaves a member's role as 
     members = ann.get("{team}/members")
     expect members.text_at("items.0.role") == "owner"
     expect members.text_at("items.1.role") == "engineer"
-    expect bo.post("{team}/invitations", "").status() == 403
+    expect scenes.invite(bo, team).status() == 403
   })
 }
 
@@ -66,11 +66,31 @@ test "an owner can't leave a team without one" {
     team = add_team(ann, "displays")
     own = "{team}/members/{ann.get("{team}/members").text_at("items.0.id")}"
     expect ann.delete(own).status() == 409
-    expect ann.put(own, `{"role":"engineer"}`).status() == 409
+    expect scenes.set_role(ann, own, "engineer").status() == 409
   })
 }
 
-test "when two owners remove each other at once, one stays" {
+test "when two owners demote each other at once, one stays" {
+  with_server(() => {
+    ann = join("ann")
+    team = add_team(ann, "displays")
+    anns_membership = "{team}/members/{ann.get("{team}/members").text_at("items.0.id")}"
+    (bo, bos_membership) = add_teammate(ann, team, "bo", "owner")
+
+    demotions = [(ann, bos_membership), (bo, anns_membership)]
+    statuses = simulate(only: [], () => tasks.map_index(2, i => {
+      scenes.set_role(demotions[i].0, demotions[i].1, "engineer").status()
+    }))
+
+    expect statuses.sorted() == [204, 403]
+    members = ann.get("{team}/members")
+    for i, status in statuses {
+      expect members.text_at("items.{i}.role") == if status == 204 { "owner" } else { "engineer" }
+    }
+  })
+}
+
+test "when two owners remove each other at once, both stay" {
   with_server(() => {
     ann = join("ann")
     team = add_team(ann, "displays")
@@ -79,8 +99,8 @@ test "when two owners remove each other at once, one stays" {
 
     removals = [(ann, bos_membership), (bo, anns_membership)]
     statuses = tasks.map_index(2, i => removals[i].0.delete(removals[i].1).status())
-    expect statuses.sorted() == [204, 404]
-    expect test_db.rows("select role from st_seat").size == 1
+    expect statuses == [409, 409]
+    expect test_db.rows("select who from st_seat where role = 'owner'").size == 2
   })
 }
 
@@ -110,13 +130,20 @@ test "an owner who is demoted or removed can't use an invitation that they kept"
     team = add_team(ann, "displays")
     (bo, bos_membership) = add_teammate(ann, team, "bo", "owner")
     kept = invitation_from(bo, team)
-    if each(true, false) {
-      _ = ann.delete(bos_membership)
-    } else {
-      _ = ann.put(bos_membership, `{"role":"engineer"}`)
-    }
-
+    expect scenes.set_role(ann, bos_membership, "engineer").status() == 204
+    if each(true, false) { expect ann.delete(bos_membership).status() == 204 }
     expect friend.post("/invitations/accept", kept).status() == 404
+  })
+}
+
+test "an engineer who is removed can't use an invitation that they were sent" {
+  with_server(() => {
+    ann = join("ann")
+    team = add_team(ann, "displays")
+    (bo, bos_membership) = add_teammate(ann, team, "bo", "engineer")
+    kept = invitation_from(ann, team)
+    expect ann.delete(bos_membership).status() == 204
+    expect bo.post("/invitations/accept", kept).status() == 404
   })
 }
 
@@ -125,16 +152,16 @@ test "of two invitations that race for a team's last place, one gets it" {
     (ann, bo) = (join("ann"), join("bo"))
     (team, other_team) = (add_team(ann, "displays"), add_team(ann, "cameras"))
     first = invitation_from(ann, team)
-    for _ in 2..100 { expect ann.post("{team}/invitations", "").status() == 201 }
+    for _ in 2..100 { expect scenes.invite(ann, team).status() == 201 }
 
-    statuses = tasks.map_index(2, _ => ann.post("{team}/invitations", "").status())
+    statuses = tasks.map_index(2, _ => scenes.invite(ann, team).status())
     expect statuses.sorted() == [201, 409]
-    expect ann.post("{other_team}/invitations", "").status() == 201
+    expect scenes.invite(ann, other_team).status() == 201
 
     // Using one makes room for one.
     expect bo.post("/invitations/accept", first).status() == 200
-    expect ann.post("{team}/invitations", "").status() == 201
-    expect ann.post("{team}/invitations", "").status() == 409
+    expect scenes.invite(ann, team).status() == 201
+    expect scenes.invite(ann, team).status() == 409
   })
 }
 
@@ -143,17 +170,17 @@ test "invitations that have expired or been canceled don't work, and don't count
     (ann, bo) = (join("ann"), join("bo"))
     team = add_team(ann, "displays")
     first = invitation_from(ann, team)
-    for _ in 1..100 { expect ann.post("{team}/invitations", "").status() == 201 }
+    for _ in 1..100 { expect scenes.invite(ann, team).status() == 201 }
 
     if each(true, false) {
       expect ann.delete("{team}/invitations").status() == 204
     } else {
       stop_for(7 * 24h - 1h)
-      expect ann.post("{team}/invitations", "").status() == 409
+      expect scenes.invite(ann, team).status() == 409
       stop_for(2h)
     }
 
     expect bo.post("/invitations/accept", first).status() == 404
-    for _ in 0..100 { expect ann.post("{team}/invitations", "").status() == 201 }
+    for _ in 0..100 { expect scenes.invite(ann, team).status() == 201 }
   })
 }

@@ -40,9 +40,23 @@ pub fn add_team(owner: TestClient, name: Str) -> Text {
   "/teams/{owner.post("/teams", json.object().put("name", name).finish()).text_at("id")}"
 }
 
+pub fn with_password(password: Str) -> Text { json.object().put("password", password).finish() }
+
+pub fn role_change(role: Str, password: Str) -> Text {
+  json.object().put("role", role).put("password", password).finish()
+}
+
+pub fn invite(owner: TestClient, team: Str) -> Reply {
+  owner.post("{team}/invitations", with_password(password_of(owner.name)))
+}
+
+pub fn set_role(owner: TestClient, membership: Str, role: Str) -> Reply {
+  owner.put(membership, role_change(role, password_of(owner.name)))
+}
+
 // Returns the body that accepts a new invitation.
 pub fn invitation_from(owner: TestClient, team: Str) -> Text {
-  json.object().put("code", owner.post("{team}/invitations", "").text_at("code")).finish()
+  json.object().put("code", invite(owner, team).text_at("code")).finish()
 }
 
 // Signs someone up, and has `owner` invite them. Returns them and their membership's path.
@@ -52,7 +66,7 @@ pub fn add_teammate(owner: TestClient, team: Str, name: Str, role: Str) -> (Test
   expect teammate.post("/invitations/accept", invitation_from(owner, team)).status() == 200
 
   membership = "{team}/members/{joined.text_at("id")}"
-  expect owner.put(membership, json.object().put("role", role).finish()).status() == 204
+  expect set_role(owner, membership, role).status() == 204
   (teammate, membership)
 }
 

@@ -33,9 +33,10 @@ try:
     assert statuses == {204: left, 429: 100}, statuses
 
     # Every kind of caller shares the allowance, and each change still works without a key.
+    invitation = json.loads(call(bo, "POST", f"{bos_team}/invitations", {"password": PASSWORD}))
     for request in [
         ("POST", "/teams", {"name": "cameras"}),
-        ("POST", "/invitations/accept", json.loads(call(bo, "POST", f"{bos_team}/invitations"))),
+        ("POST", "/invitations/accept", invitation),
         ("POST", f"{team}/keys", {"label": "ci", "password": PASSWORD}),
         ("DELETE", f"{team}/boards/b1"),
         ("DELETE", f"{team}/invitations"),
