@@ -37,8 +37,9 @@
 - An invitation works once, for seven days. Removing someone, or setting their role to `engineer`,
   cancels all of the team's unused ones.
 - Making a key, making an invitation and setting a role take the caller's own password. It's 400 if
-  that's missing, 403 `bad_password` if it's wrong, and 429 after too many wrong ones on those routes
-  together. Whatever the password, a caller who may not use the route gets their 401, 403 or 404.
+  that's missing, and 403 `bad_password` if it's wrong. After five wrong ones on those routes together,
+  a try waits for its turn or gets 429. Whatever the password, a caller who may not use the route gets
+  their 401, 403 or 404.
 - A request with a password keeps no reply. So a role that's set again under the same `idempotency-key`
   gets 409 `already_done`, and changes nothing.
 - An owner can't remove themselves or set their own role, which gets 409 `own_membership`. Removing

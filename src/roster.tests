@@ -1,6 +1,6 @@
 import keys
 import tasks
-import server/scenarios { kill, start, wait }
+import server/scenarios { Reply, kill, start, wait }
 import server/test_db
 import ./scenes { add_team, add_teammate, invitation_from, join, with_server }
 
@@ -13,6 +13,10 @@ fn stop_for(time: Duration) {
   wait(time)
   start([])
 }
+
+const wrong_password: Str = "a wrong guess"
+
+fn refusal(reply: Reply) -> Text { "{reply.status()} {reply.text_at("code")}" }
 
 test "only an owner adds and removes people" {
   with_server(() => {
@@ -60,6 +64,112 @@ test "an owner's session isn't enough to invite anyone, or to change who owns th
   })
 }
 
+test "an invitation takes the owner's password" {
+  with_server(() => {
+    (ann, eve) = (join("ann"), join("eve"))
+    team = add_team(ann, "displays")
+    missing = ann.post("{team}/invitations", `{}`)
+    expect missing.status() == 400 and missing.text_at("field") == "password"
+    wrong = ann.post("{team}/invitations", scenes.with_password(wrong_password))
+    expect refusal(wrong) == "403 bad_password"
+    expect test_db.rows("select team_id from invitation").is_empty()
+
+    expect eve.post("/invitations/accept", invitation_from(ann, team)).status() == 200
+    members = ann.get("{team}/members")
+    expect members.text_at("items.1.name") == "eve"
+      and members.text_at("items.1.role") == "engineer"
+  })
+}
+
+test "setting either role takes the owner's password, and a refusal cancels no invitation" {
+  with_server(() => {
+    (ann, eve) = (join("ann"), join("eve"))
+    team = add_team(ann, "displays")
+    (_, bos_membership) = add_teammate(ann, team, "bo", "engineer")
+    invitation = invitation_from(ann, team)
+
+    for role in ["owner", "engineer"] {
+      missing = ann.put(bos_membership, json.object().put("role", role).finish())
+      expect missing.status() == 400 and missing.text_at("field") == "password"
+      wrong = ann.put(bos_membership, scenes.role_change(role, wrong_password))
+      expect refusal(wrong) == "403 bad_password"
+    }
+
+    expect ann.get("{team}/members").text_at("items.1.role") == "engineer"
+    expect eve.post("/invitations/accept", invitation).status() == 200
+    expect scenes.set_role(ann, bos_membership, "owner").status() == 204
+    expect ann.get("{team}/members").text_at("items.1.role") == "owner"
+  })
+}
+
+test "an owner has to be made an engineer before they're removed" {
+  with_server(() => {
+    ann = join("ann")
+    team = add_team(ann, "displays")
+    anns_membership = "{team}/members/{ann.get("{team}/members").text_at("items.0.id")}"
+    (bo, bos_membership) = add_teammate(ann, team, "bo", "owner")
+
+    expect refusal(bo.delete(anns_membership)) == "409 is_owner"
+    expect refusal(bo.delete(bos_membership)) == "409 own_membership"
+    expect scenes.set_role(bo, anns_membership, "engineer").status() == 204
+    expect bo.delete(anns_membership).status() == 204
+    expect ann.get("{team}/members").status() == 404
+  })
+}
+
+test "whatever the password, an outsider gets 404, an engineer 403 and a key 401" {
+  with_server(() => {
+    (ann, eve) = (join("ann"), join("eve"))
+    team = add_team(ann, "displays")
+    (bo, bos_membership) = add_teammate(ann, team, "bo", "engineer")
+    (script, _) = scenes.add_script(ann, team)
+
+    for (caller, status) in [(eve, 404), (bo, 403), (script, 401)] {
+      replies = ["ann", "bo", "eve"].map(name => scenes.password_of(name)).flat_map(password => [
+        caller.post("{team}/invitations", scenes.with_password(password)),
+        caller.put(bos_membership, scenes.role_change("owner", password)),
+      ]) + [caller.post("{team}/invitations", `{}`), caller.put(bos_membership, `{"role":"owner"}`)]
+      expect replies.all(reply => reply.status() == status and reply.body == replies[0].body)
+    }
+  })
+}
+
+test "wrong passwords for keys, invitations and roles count toward one limit" {
+  with_server(() => {
+    ann = join("ann")
+    team = add_team(ann, "displays")
+    (_, bos_membership) = add_teammate(ann, team, "bo", "engineer")
+    guesses = [
+      ann.new_request("POST", "{team}/keys", `{"label":"ci","password":"a wrong guess"}`),
+      ann.new_request("POST", "{team}/invitations", scenes.with_password(wrong_password)),
+      ann.new_request("PUT", bos_membership, scenes.role_change("owner", wrong_password)),
+    ]
+
+    // Past the limit, a lone guess waits for its turn, so these are sent five at once.
+    (first, second) = (each(0..3), each(0..3))
+    expect tasks.map_index(5, _ => guesses[first].send().status()) == [403, 403, 403, 403, 403]
+    statuses = tasks.map_index(5, _ => guesses[second].send().status())
+    expect statuses.sorted() == [403, 403, 429, 429, 429]
+  })
+}
+
+test "a role that's set again under the same idempotency key changes nothing" {
+  with_server(() => {
+    ann = join("ann")
+    team = add_team(ann, "displays")
+    (_, bos_membership) = add_teammate(ann, team, "bo", "engineer")
+    retrying = ann.with_header("idempotency-key", "k")
+    expect scenes.set_role(retrying, bos_membership, "owner").status() == 204
+    expect scenes.set_role(ann, bos_membership, "engineer").status() == 204
+
+    expect refusal(scenes.set_role(retrying, bos_membership, "owner")) == "409 already_done"
+    expect ann.get("{team}/members").text_at("items.1.role") == "engineer"
+
+    // An invitation's retry gets a new code.
+    expect invitation_from(retrying, team) != invitation_from(retrying, team)
+  })
+}
+
 test "an owner can't leave a team without one" {
   with_server(() => {
     ann = join("ann")
@@ -101,6 +211,26 @@ test "when two owners remove each other at once, both stay" {
     statuses = tasks.map_index(2, i => removals[i].0.delete(removals[i].1).status())
     expect statuses == [409, 409]
     expect test_db.rows("select who from st_seat where role = 'owner'").size == 2
+  })
+}
+
+test "someone who is made an owner as they're being removed is either removed first, or stays" {
+  with_server(() => {
+    ann = join("ann")
+    team = add_team(ann, "displays")
+    (_, bos_membership) = add_teammate(ann, team, "bo", "engineer")
+    calls = [
+      ann.new_request(
+        "PUT",
+        bos_membership,
+        scenes.role_change("owner", scenes.password_of("ann")),
+      ),
+      ann.new_request("DELETE", bos_membership, ""),
+    ]
+
+    statuses = simulate(only: [], () => tasks.map_index(2, i => calls[i].send().status()))
+    owners = test_db.rows("select who from st_seat where role = 'owner'").size
+    expect (statuses == [204, 409] and owners == 2) or (statuses == [404, 204] and owners == 1)
   })
 }
 
