@@ -1,6 +1,6 @@
 import keys
 import tasks
-import server/scenarios { Reply, kill, start, wait }
+import server/scenarios { Reply, TestClient, as_user, kill, start, wait }
 import server/test_db
 import ./scenes { add_team, add_teammate, invitation_from, join, with_server }
 
@@ -15,6 +15,12 @@ fn stop_for(time: Duration) {
 }
 
 const wrong_password: Str = "a wrong guess"
+
+const new_password: Str = "something else entirely"
+
+fn change_password(who: TestClient) -> Reply {
+  who.post("/password", scenes.password_change(scenes.password_of(who.name), new_password))
+}
 
 fn refusal(reply: Reply) -> Text { "{reply.status()} {reply.text_at("code")}" }
 
@@ -274,6 +280,29 @@ test "an engineer who is removed can't use an invitation that they were sent" {
     kept = invitation_from(ann, team)
     expect ann.delete(bos_membership).status() == 204
     expect bo.post("/invitations/accept", kept).status() == 404
+  })
+}
+
+test "a new password ends its account's invitations in every team, and nobody else's" {
+  with_server(() => {
+    (ann, eve) = (join("ann"), join("eve"))
+    (team, other_team) = (add_team(ann, "displays"), add_team(ann, "cameras"))
+    _ = scenes.add_board(ann, team, "kiosk")
+    (bo, _) = add_teammate(ann, team, "bo", "owner")
+    canceled = invitation_from(ann, team)
+    expect ann.delete("{team}/invitations").status() == 204
+    anns = [invitation_from(ann, team), invitation_from(ann, other_team)]
+    bos = invitation_from(bo, team)
+
+    expect change_password(ann).status() == 200
+    for invitation in anns {
+      reply = eve.post("/invitations/accept", invitation)
+      expect reply.status() == 404 and reply.body == eve.post("/invitations/accept", canceled).body
+    }
+
+    expect eve.get("{team}/chips/dc1").status() == 404
+    expect eve.post("/invitations/accept", bos).status() == 200
+    expect eve.get("{team}/chips/dc1").status() == 200
   })
 }
 
