@@ -1,6 +1,6 @@
 import keys
 import tasks
-import server/scenarios { Reply, TestClient, as_user, kill, start, wait }
+import server/scenarios { Reply, TestClient, anonymous, as_user, kill, start, wait }
 import server/test_db
 import ./scenes { add_team, add_teammate, invitation_from, join, with_server }
 
@@ -303,6 +303,51 @@ test "a new password ends its account's invitations in every team, and nobody el
     expect eve.get("{team}/chips/dc1").status() == 404
     expect eve.post("/invitations/accept", bos).status() == 200
     expect eve.get("{team}/chips/dc1").status() == 200
+  })
+}
+
+test "an invitation that's made as its maker changes their password lets nobody in" {
+  with_server(() => {
+    (ann, eve) = (join("ann"), join("eve"))
+    team = add_team(ann, "displays")
+
+    // Each request is held up at each of its steps in turn, while the other goes on.
+    replies = simulate(only: [:slow], () => tasks.map_index(2, i => {
+      if i == 0 { scenes.invite(ann, team) } else { change_password(ann) }
+    }))
+
+    expect replies[1].status() == 200
+    if replies[0].status() == 401 { return }
+    acceptance = json.object().put("code", replies[0].text_at("code")).finish()
+    expect eve.post("/invitations/accept", acceptance).status() == 404
+  })
+}
+
+test "someone who accepts as the maker changes their password is in by then, or never" {
+  with_server(() => {
+    (ann, eve) = (join("ann"), join("eve"))
+    team = add_team(ann, "displays")
+    invitation = invitation_from(ann, team)
+    replies = simulate(only: [:slow], () => tasks.map_index(2, i => {
+      if i == 0 { return eve.post("/invitations/accept", invitation) }
+      as_user("ann").with_login(change_password(ann)).get("{team}/members")
+    }))
+
+    was_in = replies[1].int_at("items.size") == 2
+    expect eve.get("{team}/members").status() == if was_in { 200 } else { 404 }
+  })
+}
+
+test "whatever fails, an invitation ends just when its maker's password does" {
+  with_server(() => {
+    (ann, eve) = (join("ann"), join("eve"))
+    invitation = invitation_from(ann, add_team(ann, "displays"))
+    reply = simulate(() => change_password(ann))
+
+    has_old_password = anonymous().post("/login", scenes.login_of("ann")).status() == 200
+    if reply.end is :status(200) { expect not has_old_password }
+    status = eve.post("/invitations/accept", invitation).status()
+    expect status == if has_old_password { 200 } else { 404 }
   })
 }
 
