@@ -12,7 +12,9 @@
    only the team that it was made for.
 7. Someone with my session but not my password can't make an invitation to my team, or change who
    owns it.
-8. A team always has an owner, even when two owners act at once.
+8. Once my password change has been answered, no invitation that I made with the old password lets
+   anyone in, even one that was being made at that moment.
+9. A team always has an owner, even when two owners act at once.
 
 ## Other rules
 - If timings tie on error, the faster refresh wins, then the larger divider, then the fewer lines.
@@ -36,6 +38,8 @@
   from the team or changes their password. It gets 401 from a route that doesn't take keys.
 - An invitation works once, for seven days. Removing someone, or setting their role to `engineer`,
   cancels all of the team's unused ones.
+- A new password ends the unused invitations that the account made, in all of its teams, as if they'd
+  been canceled. A refused change and a logout end none. One whose maker isn't known doesn't work.
 - Making a key, making an invitation and setting a role take the caller's own password. It's 400 if
   that's missing, and 403 `bad_password` if it's wrong. After five wrong ones on those routes together,
   a try waits for its turn or gets 429. Whatever the password, a caller who may not use the route gets

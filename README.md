@@ -64,7 +64,7 @@ pages, so pass its `next` as `?after=` for the rest.
 | Route | Who | What it does |
 |-|-|-|
 | `POST /join`, `POST /login` | Anyone | Take `name` and `password`, and return a session's `token` |
-| `POST /logout`, `POST /password` | Signed in | The second takes `old_password` and `new_password` |
+| `POST /logout`, `POST /password` | Signed in | The second takes `old_password` and `new_password`, and ends your sessions, keys and invitations |
 | `POST /teams`, `GET /teams` | Signed in | Create a team from its `name` and own it, or list yours |
 | `POST /invitations/accept` | Signed in | Join a team as an engineer, by an invitation's `code` |
 | `POST`, `DELETE …/invitations` | Owner | Make a `code` with your `password`, or cancel all the unused ones |

@@ -192,6 +192,20 @@ pub fn cancel_invitations(edit tx: Tx, owner: Owner) {
   tx.execute("delete from {writable<Invitations>(owner.team)}")
 }
 
+// Deletes the caller's unused invitations. They're all in teams that the caller is still in, since
+// removing someone cancels the team's.
+pub fn end_own_invitations(edit tx: Tx, caller: SignedIn<Text>) {
+  for id in teams_with_own_invitations(edit tx, caller) {
+    (team, _) = admit_member(edit tx, caller, id)
+    tx.execute("delete from {writable<Invitations>(team)} where made_by = {caller.id}")
+  }
+}
+
+fn teams_with_own_invitations(edit tx: Tx, caller: SignedIn<Text>) -> List<Text> {
+  in_own_teams = Invitations.readable_in(Members.tenants_of(caller.owner()))
+  tx.all<Text>("select distinct team_id from {in_own_teams} where made_by = {caller.id}")
+}
+
 // Uses up the invitation that has this code, and adds the caller to its team, whose id it returns.
 // Fails with 404 if the code is unknown, used or expired.
 pub fn join_by_invitation(edit tx: Tx, caller: SignedIn<Text>, code: Str) -> Id<Teams> {

@@ -7,6 +7,7 @@ import server/http { Anyone, NoLimit, Request, Response, SignedIn }
 import server/members
 import server/members_sql
 import server/verbs { Verbs }
+import ./access
 import ./database
 
 pub fn add_routes(edit router: http.Router<Text>) {
@@ -41,7 +42,8 @@ fn log_out(caller: SignedIn<Text>, request: Request) -> Response {
 
 data PasswordChange is Json { old_password: Password, new_password: Password }
 
-// This ends the caller's sessions and keys, and replies with a new session.
+// This ends the caller's sessions, keys and invitations in one transaction, and replies with a new
+// session. An invitation that's being made either commits first, or finds that its session has ended.
 fn change_password(caller: SignedIn<Text>, request: Request, change: PasswordChange) -> Response {
   members.new_password(
     request,
@@ -49,6 +51,9 @@ fn change_password(caller: SignedIn<Text>, request: Request, change: PasswordCha
     change.old_password,
     change.new_password,
     database.accounts,
-    (_, member) => member.to_response(),
+    (tx, member) => {
+      access.end_own_invitations(edit tx, caller)
+      member.to_response()
+    },
   )
 }

@@ -10,6 +10,7 @@ import server/cached
 import server/config
 import server/db { Db }
 import server/http
+import server/members
 import server/members_sql
 import server/session
 import server/session_sql
@@ -50,12 +51,13 @@ claim before modes.targets_of(_, _, board) inside db.snapshot {
 claim before access.readable(team) inside http.run_route { access.is_let_into(team.id) }
 claim before access.writable(team) inside http.run_route { access.is_let_into(team.id) }
 
-// The only other ways to a team's rows are for the list of the caller's own teams, the number that
-// they've created, and an invitation's code. `Teams.column` only says where a team's id is kept.
+// The only other ways to a team's rows are for the list of the caller's own teams, those of them that
+// have their invitations, the number that they've created, and an invitation's code. `Teams.column`
+// only says where a team's id is kept.
 claim never uses tables.OfTenant.readable except [access.readable]
 claim never uses tables.OfTenant.writable except [access.writable]
 claim never uses tables.OfTenant.as_parents
-claim never uses tables.OfTenant.readable_in except [access.teams_of]
+claim never uses tables.OfTenant.readable_in except [access.teams_of, access.teams_with_own_invitations]
 
 claim never uses tables.OfTenant.whole except [
   access.count_teams_created,
@@ -80,8 +82,13 @@ claim before access.remove_engineer(_, owner, _) inside http.run_route { owner.i
 claim before access.invitations(owner, _) inside http.run_route { owner.is_checked() }
 claim before access.cancel_invitations(_, owner) inside http.run_route { owner.is_checked() }
 
-// The one exception is that a key may add a mode.
+// The exceptions are that a key may add a mode, and that a new password ends its invitations.
 claim never uses access.modes_to_add_to except [modes.add_mode]
+claim never uses access.end_own_invitations except [accounts.change_password]
+
+// No other route can change a password, and leave those invitations open.
+claim never uses members.new_password except [accounts.change_password]
+claim never uses members.set_password
 
 // The library reaches a team's keys and members without those functions, and checks no role.
 claim before api_keys_sql.list<TenantMarker>(team, _, _) inside http.run_route {
@@ -104,6 +111,7 @@ claim never uses access.writable except [
   access.remove_engineer,
   access.invitations,
   access.cancel_invitations,
+  access.end_own_invitations,
   access.editable_modes,
   access.modes_to_add_to,
   access.new_team,

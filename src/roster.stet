@@ -58,9 +58,10 @@ fn invite(owner: Owner, edit tx: Tx, given: PasswordGiven) -> http.Response {
   }
 
   code = auth.new_token()
-  tx.execute(
-    "insert into {invitations} (code_hash, expires_at) values ({code.hash}, now() + {invitation_lifetime})"
-  )
+  tx.execute("""
+    insert into {invitations} (code_hash, made_by, expires_at)
+    values ({code.hash}, {owner.session.id}, now() + {invitation_lifetime})
+    """)
   http.json_with_token(201, "code", code)
 }
 

@@ -1,7 +1,10 @@
 import keys
+import sql
 import tasks
 import server/scenarios { Reply, TestClient, anonymous, as_user, kill, start, wait }
 import server/test_db
+import ./database
+import ./main
 import ./scenes { add_team, add_teammate, invitation_from, join, with_server }
 
 with scenarios
@@ -20,6 +23,13 @@ const new_password: Str = "something else entirely"
 
 fn change_password(who: TestClient) -> Reply {
   who.post("/password", scenes.password_change(scenes.password_of(who.name), new_password))
+}
+
+// Under faults, a change that got a 5xx or no reply may or may not have been saved.
+fn has_new_password(name: Str, change: Reply) -> Bool {
+  is_changed = anonymous().post("/login", scenes.login_of(name)).status() == 401
+  if change.end is :status(200) { expect is_changed }
+  is_changed
 }
 
 fn refusal(reply: Reply) -> Text { "{reply.status()} {reply.text_at("code")}" }
@@ -306,6 +316,52 @@ test "a new password ends its account's invitations in every team, and nobody el
   })
 }
 
+test "a refused password change and a logout end no invitation, and those who joined stay" {
+  with_server(() => {
+    (ann, eve) = (join("ann"), join("eve"))
+    team = add_team(ann, "displays")
+    invitation = invitation_from(ann, team)
+    expect ann.post("/password", scenes.password_change(wrong_password, new_password)).status()
+      == 403
+    expect ann.post("/password", scenes.password_change(scenes.password_of("ann"), "short"))
+        .status()
+      == 400
+    expect ann.post("/logout", "").status() == 204
+    expect eve.post("/invitations/accept", invitation).status() == 200
+
+    returned = as_user("ann").with_login(anonymous().post("/login", scenes.login_of("ann")))
+    expect change_password(returned).status() == 200
+    expect eve.get("{team}/members").text_at("items.1.role") == "engineer"
+  })
+}
+
+test "invitations that a new password has ended don't count" {
+  with_server(() => {
+    (ann, eve) = (join("ann"), join("eve"))
+    team = add_team(ann, "displays")
+    for _ in 0..100 { expect scenes.invite(ann, team).status() == 201 }
+    expect scenes.invite(ann, team).status() == 409
+
+    renewed = as_user("ann").with_login(change_password(ann))
+    made = renewed.post("{team}/invitations", scenes.with_password(new_password))
+    expect made.status() == 201
+    expect eve.post("/invitations/accept", scenes.acceptance_of(made)).status() == 200
+  })
+}
+
+test "an invitation from before makers were recorded stops working, and its team is kept" {
+  old_rows: List<Sql> = [
+    "insert into team (id, name, created_by) values ('tenant:old', 'displays', 'ann')",
+    "insert into invitation values (sha256('a code'), 'tenant:old', now() + interval '7 days')",
+  ]
+
+  test_db.run(main.main, database.Migrations.steps[..14], inserts: old_rows, () => {
+    expect join("eve").post("/invitations/accept", `{"code":"a code"}`).status() == 404
+    expect test_db.rows("select team_id from invitation").is_empty()
+    expect test_db.rows("select id from team").size == 1
+  })
+}
+
 test "an invitation that's made as its maker changes their password lets nobody in" {
   with_server(() => {
     (ann, eve) = (join("ann"), join("eve"))
@@ -316,25 +372,32 @@ test "an invitation that's made as its maker changes their password lets nobody 
       if i == 0 { scenes.invite(ann, team) } else { change_password(ann) }
     }))
 
-    expect replies[1].status() == 200
-    if replies[0].status() == 401 { return }
-    acceptance = json.object().put("code", replies[0].text_at("code")).finish()
-    expect eve.post("/invitations/accept", acceptance).status() == 404
+    is_changed = has_new_password("ann", replies[1])
+    if replies[0].status() != 201 {
+      expect test_db.rows("select team_id from invitation").is_empty()
+      return
+    }
+
+    status = eve.post("/invitations/accept", scenes.acceptance_of(replies[0])).status()
+    expect status == if is_changed { 404 } else { 200 }
   })
 }
+
+fn count_members() -> Int { test_db.rows("select who from st_seat").size }
 
 test "someone who accepts as the maker changes their password is in by then, or never" {
   with_server(() => {
     (ann, eve) = (join("ann"), join("eve"))
-    team = add_team(ann, "displays")
-    invitation = invitation_from(ann, team)
-    replies = simulate(only: [:slow], () => tasks.map_index(2, i => {
-      if i == 0 { return eve.post("/invitations/accept", invitation) }
-      as_user("ann").with_login(change_password(ann)).get("{team}/members")
-    }))
+    invitation = invitation_from(ann, add_team(ann, "displays"))
+    (_, (change, members_then)) = simulate(
+      only: [:slow],
+      () => tasks.all(
+        () => eve.post("/invitations/accept", invitation),
+        () => (change_password(ann), count_members()),
+      ),
+    )
 
-    was_in = replies[1].int_at("items.size") == 2
-    expect eve.get("{team}/members").status() == if was_in { 200 } else { 404 }
+    if has_new_password("ann", change) { expect count_members() == members_then }
   })
 }
 
@@ -342,12 +405,9 @@ test "whatever fails, an invitation ends just when its maker's password does" {
   with_server(() => {
     (ann, eve) = (join("ann"), join("eve"))
     invitation = invitation_from(ann, add_team(ann, "displays"))
-    reply = simulate(() => change_password(ann))
-
-    has_old_password = anonymous().post("/login", scenes.login_of("ann")).status() == 200
-    if reply.end is :status(200) { expect not has_old_password }
+    is_changed = has_new_password("ann", simulate(() => change_password(ann)))
     status = eve.post("/invitations/accept", invitation).status()
-    expect status == if has_old_password { 200 } else { 404 }
+    expect status == if is_changed { 404 } else { 200 }
   })
 }
 

@@ -66,8 +66,7 @@ fn Model.act(edit self, by: Person, action: Action) {
       expected = @refusal(by, team, password) else 201
       expect reply.status() == expected
       if expected != 201 { return }
-      acceptance = json.object().put("code", reply.text_at("code")).finish()
-      @invitations.push(Invitation { team, maker: by, acceptance })
+      @invitations.push(Invitation { team, maker: by, acceptance: scenes.acceptance_of(reply) })
     }
     :accept(nth) => {
       edit invitation = @invitations[Int(nth) % @invitations.size]

@@ -54,10 +54,10 @@ pub fn set_role(owner: TestClient, membership: Str, role: Str) -> Reply {
   owner.put(membership, role_change(role, password_of(owner.name)))
 }
 
-// Returns the body that accepts a new invitation.
-pub fn invitation_from(owner: TestClient, team: Str) -> Text {
-  json.object().put("code", invite(owner, team).text_at("code")).finish()
-}
+// Returns the body that accepts the invitation in this reply.
+pub fn acceptance_of(made: Reply) -> Text { json.object().put("code", made.text_at("code")).finish() }
+
+pub fn invitation_from(owner: TestClient, team: Str) -> Text { acceptance_of(invite(owner, team)) }
 
 // Signs someone up, and has `owner` invite them. Returns them and their membership's path.
 pub fn add_teammate(owner: TestClient, team: Str, name: Str, role: Str) -> (TestClient, Text) {
