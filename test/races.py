@@ -1,0 +1,67 @@
+#!/usr/bin/env python3
+# A scene's statements take no time and its hashes are fast, so this runs the races over who is in a
+# team on the built program too.
+import json
+import time
+from concurrent.futures import ThreadPoolExecutor
+
+from service import PASSWORD, call, join_with_team, send, start
+
+ROUNDS = 40
+
+
+def invite_until_refused(session, team, password):
+    acceptances = []
+    while True:
+        status, text = send(session, "POST", f"{team}/invitations", {"password": password})
+        if status != 201:
+            assert status in (401, 403), (status, text)
+            return acceptances
+        acceptances.append(json.loads(text))
+
+
+def race_invitations_with_new_passwords(pool):
+    session, team = join_with_team("ann")
+    eve, _ = join_with_team("eve")
+    password, made = PASSWORD, 0
+    for n in range(ROUNDS):
+        inviting = pool.submit(invite_until_refused, session, team, password)
+        time.sleep(n / 2000)
+        change = {"old_password": password, "new_password": f"{PASSWORD} {n}"}
+        session = json.loads(call(session, "POST", "/password", change))["token"]
+        password = change["new_password"]
+        for acceptance in inviting.result():
+            made += 1
+            assert send(eve, "POST", "/invitations/accept", acceptance)[0] == 404
+    assert made > 0
+
+
+def race_demotions(pool):
+    bo, team = join_with_team("bo")
+    cy, _ = join_with_team("cy")
+    acceptance = json.loads(call(bo, "POST", f"{team}/invitations", {"password": PASSWORD}))
+    call(cy, "POST", "/invitations/accept", acceptance)
+
+    def members():
+        return json.loads(call(bo, "GET", f"{team}/members"))["items"]
+
+    def set_others_role(by, role):
+        body = {"role": role, "password": PASSWORD}
+        return send([bo, cy][by], "PUT", f"{team}/members/{ids[1 - by]}", body)[0]
+
+    ids, owner = [member["id"] for member in members()], 0
+    for _ in range(ROUNDS):
+        assert set_others_role(owner, "owner") == 204
+        statuses = list(pool.map(lambda by: set_others_role(by, "engineer"), [0, 1]))
+        assert sorted(statuses) == [204, 403], statuses
+        owner = statuses.index(204)
+        assert [member["id"] for member in members() if member["role"] == "owner"] == [ids[owner]]
+
+
+server = start()
+try:
+    with ThreadPoolExecutor(2) as pool:
+        race_invitations_with_new_passwords(pool)
+        race_demotions(pool)
+finally:
+    server.kill()
