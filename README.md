@@ -11,7 +11,8 @@ Build it with `stet build`, and give it a database on Postgres 14 or later. It c
     DATABASE_URL=postgres://localhost/modelines tmp/main
 
 It listens on `HOST` and `PORT`, which default to 127.0.0.1 and 8080. Once it's deployed, list the
-names that it's called by in `HOSTS`. Any number of copies can share the database.
+names that it's called by in `HOSTS`. Any number of copies can share the database. When you upgrade,
+stop the older copies first, since one that's still serving goes by its own rules on who may do what.
 
 ## An example
 
@@ -116,24 +117,33 @@ is sent as it was made. src/model.tests compares the server with a plain model, 
 
 ### Teams and roles
 
-These are **proved** or checked by the compiler, in src/main.stet, for every route:
+These are **proved** or checked by the compiler, in src/main.stet and src/access.stet, for every route:
 - A request opens a team's tables only after it has itself been let into that team, by a
-  membership, a key or an invitation's code, or by creating the team. There are three exceptions:
-  listing the caller's own teams, counting those that they've created, and looking a code up.
+  membership, a key or an invitation's code, or by creating the team. There are four exceptions:
+  listing the caller's own teams, finding which of those have their invitations, counting those that
+  they've created, and looking a code up.
 - A request asks the cache only in the name of a team that it has been let into.
 - Only a member's session can change chips or boards, or manage keys. Only an owner can change
-  members or invitations, apart from creating a team or accepting an invitation.
+  members or invitations, apart from creating a team, accepting an invitation or changing a password.
+- An owner can write to members or invitations only once the library has accepted a password, apart
+  from the two functions that remove an engineer and cancel invitations. That it was this owner's
+  password is checked on every call.
+- Only one route can change a password.
 - A key can write to modes only through the function that adds one.
 
-Those proofs trust the libraries to find who is signed in, to look up a membership, its role or a
-key, and to limit each statement to its team. They don't show that a reply never depends on another
-team's data. So these are only **tested**:
+Those proofs trust the libraries to find who is signed in, to check a password, to look up a
+membership, its role or a key, and to limit each statement to its team. They don't show that a reply
+never depends on another team's data. So these are only **tested**:
 - That no route shows or changes another team's data, and that an outsider gets the same replies
   and sheets whatever chips, boards and modes a team has saved.
 - That a reply comes no sooner because another team has solved the same chip and target. Teams do
   share the processor and the cache's room, so an outsider can tell that the service is busy.
 - That each role and key can do what it should, and that adding a mode removes no other.
+- That an owner can't be removed, that a refused request changes nothing, and the limit on guesses.
 - When a key, a session or an invitation ends, and that a team always has an owner.
+  src/roster_model.tests compares members and invitations with a plain model.
+- That a new password ends its account's invitations, even one that's being made or accepted at that
+  moment, and through crashes. test/races.py also races making one on the built program.
 
 ### The rest
 

@@ -43,7 +43,7 @@ fn log_out(caller: SignedIn<Text>, request: Request) -> Response {
 data PasswordChange is Json { old_password: Password, new_password: Password }
 
 // This ends the caller's sessions, keys and invitations in one transaction, and replies with a new
-// session. An invitation that's being made either commits first, or finds that its session has ended.
+// session. An invitation that's being made either commits first, or finds its session ended.
 fn change_password(caller: SignedIn<Text>, request: Request, change: PasswordChange) -> Response {
   members.new_password(
     request,

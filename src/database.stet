@@ -80,13 +80,16 @@ pub Migrations is db.Schema {
       "index_team_by_creator",
       "create index concurrently if not exists team_by_creator on team (created_by)",
     ),
-    // Earlier invitations have no known maker, so they end. An older build wouldn't end any at a new
-    // password, so it mustn't start.
-    db.step("add_invitation_maker", """
-      alter table invitation add column made_by text;
-      delete from invitation;
-      alter table invitation alter column made_by set not null;
-      create index invitation_by_maker on invitation (made_by)
-      """).block_rollback(),
+    // Earlier invitations have no known maker, so they end. An older build wouldn't end any at a
+    // new password, so it mustn't start.
+    db.step(
+      "add_invitation_maker",
+      """
+        alter table invitation add column made_by text;
+        delete from invitation;
+        alter table invitation alter column made_by set not null;
+        create index invitation_by_maker on invitation (made_by)
+        """,
+    ).block_rollback(),
   ]
 }

@@ -51,13 +51,17 @@ claim before modes.targets_of(_, _, board) inside db.snapshot {
 claim before access.readable(team) inside http.run_route { access.is_let_into(team.id) }
 claim before access.writable(team) inside http.run_route { access.is_let_into(team.id) }
 
-// The only other ways to a team's rows are for the list of the caller's own teams, those of them that
-// have their invitations, the number that they've created, and an invitation's code. `Teams.column`
-// only says where a team's id is kept.
+// The only other ways to a team's rows are for the list of the caller's own teams, those of them
+// that have their invitations, the number that they've created, and an invitation's code.
+// `Teams.column` only says where a team's id is kept.
 claim never uses tables.OfTenant.readable except [access.readable]
 claim never uses tables.OfTenant.writable except [access.writable]
 claim never uses tables.OfTenant.as_parents
-claim never uses tables.OfTenant.readable_in except [access.teams_of, access.teams_with_own_invitations]
+
+claim never uses tables.OfTenant.readable_in except [
+  access.teams_of,
+  access.teams_with_own_invitations,
+]
 
 claim never uses tables.OfTenant.whole except [
   access.count_teams_created,

@@ -55,7 +55,9 @@ pub fn set_role(owner: TestClient, membership: Str, role: Str) -> Reply {
 }
 
 // Returns the body that accepts the invitation in this reply.
-pub fn acceptance_of(made: Reply) -> Text { json.object().put("code", made.text_at("code")).finish() }
+pub fn acceptance_of(made: Reply) -> Text {
+  json.object().put("code", made.text_at("code")).finish()
+}
 
 pub fn invitation_from(owner: TestClient, team: Str) -> Text { acceptance_of(invite(owner, team)) }
 
