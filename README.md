@@ -125,9 +125,9 @@ These are **proved** or checked by the compiler, in src/main.stet and src/access
 - A request asks the cache only in the name of a team that it has been let into.
 - Only a member's session can change chips or boards, or manage keys. Only an owner can change
   members or invitations, apart from creating a team, accepting an invitation or changing a password.
-- An owner can write to members or invitations only once the library has accepted a password, apart
-  from the two functions that remove an engineer and cancel invitations. That it was this owner's
-  password is checked on every call.
+- Apart from those three, and the two functions that remove an engineer and cancel invitations, a
+  write to members or invitations comes only after the library has accepted a password. That it was
+  this owner's password is checked on every call.
 - Only one route can change a password.
 - A key can write to modes only through the function that adds one.
 
