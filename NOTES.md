@@ -1,13 +1,18 @@
 # Notes
 
+## Open questions
+- Should a chip be refused if its maximum `total` is too small for its minimums added up? A total has
+  no minimum of its own, so for now the chip is saved, and each post for it gets 409.
+
 ## Rules that must always hold
 1. My horizontal total is a multiple of eight, and is never less than the active width plus the
    minimum porches and sync.
 2. Every front porch, sync width and back porch that I'm given meets my team's minimums, and the
    divider is one from my table.
-3. No other admissible timing has a strictly smaller refresh error than the one that I'm given.
+3. No other admissible timing has a strictly smaller refresh error than the one that I'm given, and
+   I'm refused for want of a fit only if there's none.
 4. The refresh that I'm told is exact, and the error that I'm told is never less than the real one.
-5. The same request against the same table always gives me the same timing.
+5. The same request against the same table and limits always gives me the same timing.
 6. Nobody outside my team sees or changes our tables and boards, and a build script's key reaches
    only the team that it was made for.
 7. Someone with my session but not my password can't make an invitation to my team, or change who
@@ -15,18 +20,30 @@
 8. Once my password change has been answered, no invitation that I made with the old password lets
    anyone in, even one that was being made at that moment.
 9. A team always has an owner, even when two owners act at once.
+10. No timing that I'm given, in a reply or a sheet, breaks a limit of my chip or my board.
+11. Every saved mode has a timing within its board's and its chip's present limits, even when posts
+    and changes to chips and boards come at once.
 
 ## Other rules
+- A timing is admissible if it keeps rules 1 and 2 and every maximum of the chip and the board, and
+  its exact pixel clock is in the board's range. Every limit includes its end. A sync width that has
+  no maximum has to be its minimum.
 - If timings tie on error, the faster refresh wins, then the larger divider, then the fewer lines.
-- A sync width is always its minimum. The porches share the rest of the blanking equally, and the
-  back porch gets any odd pixel or line.
+- The porches share the spare length equally, and the back porch gets any odd pixel or line. Once one
+  is at its maximum, the other takes the rest. The sync width grows only when both are full.
+- A post with no admissible timing gets 409 and saves nothing. Its code is the first that applies of
+  `no_clock`, `no_horizontal_fit` and `no_vertical_fit`.
 - A sync minimum may be 0, since a panel that's driven by data enable alone needs no pulse.
-- Totals have no maximum, so a clock that's far too fast for a panel can win with a frame that's mostly
-  blanking.
+- Saving replaces the whole chip or board, so a limit that's left out or null is gone.
+- A chip's maximum below its own minimum gets 400, and so does a clock's `min` above its `max`. A
+  board's maximum may be below its chip's minimum, and then no mode fits it.
 - Dividers are whole numbers, and the pixel clock is the reference divided by one of them. For half
   steps, double the reference and every entry.
-- A board's modes are solved again when its chip's table or minimums change. To keep the old timings,
-  save the new table as another chip.
+- A board's modes are solved again when it or its chip changes. To keep the old timings, save the new
+  table as another chip.
+- Saving a chip or a board gets 409 `mode_would_not_fit`, and changes nothing, if a saved mode would
+  be left with no admissible timing. The message names one such mode and its board.
+- If a chip or a board changes while a post is being solved, the post is solved again.
 - Minimums are saved with each chip, so a team can have different ones for different chips.
 - A table is kept in ascending order, without repeats.
 - A board has each target once, and its sheet is in order of width, height and refresh.
