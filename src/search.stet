@@ -14,17 +14,25 @@ pub data Frame { divider: Int, blocks: Int, lines: Int }
 
 pub fn Frame.ticks(self) -> Int { @divider * block_pixels * @blocks * @lines }
 
-// The smallest totals that a frame may have.
-pub data Least { blocks: Int, lines: Int } where 1 <= blocks <= 1 << 15, 1 <= lines <= 1 << 18
+// The values that a total may have, including both ends. There's at least one.
+pub data Span { least: Int, most: Int? = none } where 1 <= least <= (most else least)
+
+pub spec fn Span.has(self, total: Int) -> Bool {
+  total >= @least and if @most is some(most) { total <= most }
+}
+
+fn Span.nearest(self, total: Int) -> Int { max(@least, min(total, @most else total)) }
+
+pub data Totals { blocks: Span, lines: Span } where blocks.least <= 1 << 15, lines.least <= 1 << 18
 
 pub spec fn ticks_of(frame: Frame) -> Int { frame.divider * 8 * frame.blocks * frame.lines }
 
-pub spec fn is_allowed(frame: Frame, dividers: [Divider], least: Least) -> Bool {
-  (any divider in dividers { divider == frame.divider }) and is_big_enough(frame, least)
+pub spec fn is_allowed(frame: Frame, dividers: [Divider], totals: Totals) -> Bool {
+  (any divider in dividers { divider == frame.divider }) and is_within(frame, totals)
 }
 
-pub spec fn is_big_enough(frame: Frame, least: Least) -> Bool {
-  frame.blocks >= least.blocks and frame.lines >= least.lines
+pub spec fn is_within(frame: Frame, totals: Totals) -> Bool {
+  totals.blocks.has(frame.blocks) and totals.lines.has(frame.lines)
 }
 
 // The rival's error is no smaller. If it's the same, the rival is no faster, and if it's just as
@@ -47,35 +55,35 @@ pub spec fn comes_first(frame: Frame, rival: Frame) -> Bool {
 pub fn best_frame(
   reference_hz: ReferenceHz,
   dividers: Dividers,
-  least: Least,
+  totals: Totals,
   target: TargetHz,
 ) -> Frame {
-  claim is_allowed(result, dividers, least) and ticks_of(result) <= 1 << 54
+  claim is_allowed(result, dividers, totals) and ticks_of(result) <= 1 << 54
   claim every rival: Frame {
-    if is_allowed(rival, dividers, least) { is_as_good(result, rival, reference_hz, target) }
+    if is_allowed(rival, dividers, totals) { is_as_good(result, rival, reference_hz, target) }
   }
 
   ideal_ticks = reference_hz * 1_000 / target.units
   var bracket = Bracket { ideal_ticks }
   for at, divider in dividers {
-    invariant if at > 0 { bracket.longer is not none }
-    invariant keeps_only_allowed(bracket, dividers, least)
+    invariant if at > 0 { has_a_frame(bracket) }
+    invariant keeps_only_allowed(bracket, dividers, totals)
     invariant every rival: Frame {
-      if is_allowed(rival, dividers[..at], least) { covers(bracket, rival) }
+      if is_allowed(rival, dividers[..at], totals) { covers(bracket, rival) }
     }
 
-    bracket.search(divider, least)
+    bracket.search(divider, totals)
   }
 
-  longer = bracket.longer else panic("totals have no maximum, so some frame is too long")
-  var best = longer
+  var best = bracket.longer else bracket.shorter else panic("every divider has a frame")
   if bracket.shorter is some(shorter)
+      and bracket.longer is some(longer)
       and is_shorter_as_close(reference_hz, shorter.ticks(), longer.ticks(), target) {
     best = shorter
   }
 
   prove every rival: Frame {
-    if is_allowed(rival, dividers, least) { is_as_good(best, rival, reference_hz, target) }
+    if is_allowed(rival, dividers, totals) { is_as_good(best, rival, reference_hz, target) }
   } by {
     nearest_is_best(reference_hz, target, bracket, best, rival)
   }
@@ -110,80 +118,81 @@ type Bracket { ideal_ticks: IdealTicks, shorter: Frame? = none, longer: Frame? =
 type IdealTicks = Int where 0 <= it <= 10_000_000_000
 
 // Offers every frame with this divider that could be the nearest on its side.
-fn Bracket.search(edit self, divider: Divider, least: Least) {
-  claim only_improves(old self, self, divider, least) and @longer is not none
+fn Bracket.search(edit self, divider: Divider, totals: Totals) {
+  claim only_improves(old self, self, divider, totals) and has_a_frame(self)
   claim every rival: Frame {
-    if rival.divider == divider and is_big_enough(rival, least) { covers(self, rival) }
+    if rival.divider == divider and is_within(rival, totals) { covers(self, rival) }
   }
 
   // If both of a frame's totals are past the square root, it's too long, and a smaller frame is
   // nearer. So it's enough to take each total that far, and to work the other one out.
   past_root = (@ideal_ticks / (divider * block_pixels)).isqrt() + 1
-  most_blocks = max(least.blocks, past_root)
-  most_lines = max(least.lines, past_root)
+  last_blocks = totals.blocks.nearest(past_root)
+  last_lines = totals.lines.nearest(past_root)
 
-  for blocks in least.blocks..most_blocks + 1 {
+  for blocks in totals.blocks.least..last_blocks + 1 {
     invariant every rival: Frame {
-      if rival.divider == divider and is_big_enough(rival, least) and rival.blocks < blocks {
+      if rival.divider == divider and is_within(rival, totals) and rival.blocks < blocks {
         covers(self, rival)
       }
     }
 
-    @fit_lines(divider, blocks, least)
+    @fit_lines(divider, blocks, totals)
   }
 
-  for lines in least.lines..most_lines + 1 {
+  for lines in totals.lines.least..last_lines + 1 {
     invariant every rival: Frame {
       if rival.divider == divider
-          and is_big_enough(rival, least)
-          and (rival.blocks <= most_blocks or rival.lines < lines) {
+          and is_within(rival, totals)
+          and (rival.blocks <= last_blocks or rival.lines < lines) {
         covers(self, rival)
       }
     }
 
-    @fit_blocks(divider, lines, least)
+    @fit_blocks(divider, lines, totals)
   }
 
-  // The frames that neither loop reached are all longer than this one, which is too long already.
-  spec corner = Frame { divider, blocks: most_blocks, lines: most_lines }
-  prove ticks_of(corner) > @ideal_ticks
+  // The frames that neither loop reached are all longer than this one. If there are any, neither
+  // loop stopped at a maximum, so this one is too long already.
+  spec corner = Frame { divider, blocks: last_blocks, lines: last_lines }
+  prove if last_blocks >= past_root and last_lines >= past_root { ticks_of(corner) > @ideal_ticks }
 
   prove covers(self, corner)
   prove every rival: Frame {
-    if rival.divider == divider and rival.blocks > most_blocks and rival.lines > most_lines {
+    if rival.divider == divider and rival.blocks > last_blocks and rival.lines > last_lines {
       ticks_of(rival) > ticks_of(corner)
     }
   }
 }
 
 // Offers the nearest frame on each side that has this horizontal total.
-fn Bracket.fit_lines(edit self, divider: Divider, blocks: Int, least: Least) {
-  proved require least.blocks <= blocks <= 1 << 16
-  claim only_improves(old self, self, divider, least) and @longer is not none
+fn Bracket.fit_lines(edit self, divider: Divider, blocks: Int, totals: Totals) {
+  proved require totals.blocks.has(blocks), blocks <= 1 << 16
+  claim only_improves(old self, self, divider, totals) and has_a_frame(self)
   claim every rival: Frame {
-    if rival.divider == divider and rival.blocks == blocks and rival.lines >= least.lines {
+    if rival.divider == divider and rival.blocks == blocks and totals.lines.has(rival.lines) {
       covers(self, rival)
     }
   }
 
   lines = @ideal_ticks / (divider * block_pixels * blocks)
-  @offer(Frame { divider, blocks, lines: max(lines, least.lines) })
-  @offer(Frame { divider, blocks, lines: max(lines + 1, least.lines) })
+  @offer(Frame { divider, blocks, lines: totals.lines.nearest(lines) })
+  @offer(Frame { divider, blocks, lines: totals.lines.nearest(lines + 1) })
 }
 
 // Offers the nearest frame on each side that has this vertical total.
-fn Bracket.fit_blocks(edit self, divider: Divider, lines: Int, least: Least) {
-  proved require least.lines <= lines <= 1 << 18
-  claim only_improves(old self, self, divider, least)
+fn Bracket.fit_blocks(edit self, divider: Divider, lines: Int, totals: Totals) {
+  proved require totals.lines.has(lines), lines <= 1 << 18
+  claim only_improves(old self, self, divider, totals)
   claim every rival: Frame {
-    if rival.divider == divider and rival.lines == lines and rival.blocks >= least.blocks {
+    if rival.divider == divider and rival.lines == lines and totals.blocks.has(rival.blocks) {
       covers(self, rival)
     }
   }
 
   blocks = @ideal_ticks / (divider * block_pixels * lines)
-  @offer(Frame { divider, blocks: max(blocks, least.blocks), lines })
-  @offer(Frame { divider, blocks: max(blocks + 1, least.blocks), lines })
+  @offer(Frame { divider, blocks: totals.blocks.nearest(blocks), lines })
+  @offer(Frame { divider, blocks: totals.blocks.nearest(blocks + 1), lines })
 }
 
 fn Bracket.offer(edit self, frame: Frame) {

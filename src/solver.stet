@@ -1,5 +1,5 @@
 // Solves one target for one chip.
-import ./search { Frame, Least, block_pixels }
+import ./search { Frame, Span, Totals, block_pixels }
 import ./timing {
   Chip, Ratio, Target, Timing, has_smaller_error, is_rounded_up_error, keeps_minimums,
   shares_spare_length,
@@ -50,15 +50,15 @@ pub fn solve(chip: Chip, target: Target) -> Timing uses nothing {
   }
 
   (horizontal, vertical) = (chip.minimums.horizontal, chip.minimums.vertical)
-  least = Least {
-    blocks: horizontal.least_total(target.width).ceil_div(block_pixels),
-    lines: vertical.least_total(target.height),
+  totals = Totals {
+    blocks: Span { least: horizontal.least_total(target.width).ceil_div(block_pixels) },
+    lines: Span { least: vertical.least_total(target.height) },
   }
 
-  frame = search.best_frame(chip.reference_hz, chip.dividers, least, target.refresh_hz)
+  frame = search.best_frame(chip.reference_hz, chip.dividers, totals, target.refresh_hz)
   prove every rival: Timing {
     if is_admissible(rival, chip, target) {
-      search.is_allowed(frame_of(rival), chip.dividers, least)
+      search.is_allowed(frame_of(rival), chip.dividers, totals)
         and search.ticks_of(frame_of(rival)) == ticks_per_frame(rival)
     }
   }

@@ -10,6 +10,10 @@ spec fn covers(bracket: Bracket, frame: Frame) -> Bool {
   }
 }
 
+spec fn has_a_frame(bracket: Bracket) -> Bool {
+  bracket.shorter is not none or bracket.longer is not none
+}
+
 spec fn is_longer_or_first(frame: Frame, other: Frame) -> Bool {
   ticks_of(frame) > ticks_of(other) or comes_first(frame, other)
 }
@@ -28,20 +32,20 @@ spec fn is_as_near(after: Bracket, before: Bracket) -> Bool {
     })
 }
 
-// Neither side gets worse, and any new frame has this divider and is big enough.
-spec fn only_improves(before: Bracket, after: Bracket, divider: Int, least: Least) -> Bool {
+// Neither side gets worse, and any new frame has this divider and is within the totals.
+spec fn only_improves(before: Bracket, after: Bracket, divider: Int, totals: Totals) -> Bool {
   is_as_near(after, before)
-    and (after.shorter == before.shorter or is_candidate(after.shorter, divider, least))
-    and (after.longer == before.longer or is_candidate(after.longer, divider, least))
+    and (after.shorter == before.shorter or is_candidate(after.shorter, divider, totals))
+    and (after.longer == before.longer or is_candidate(after.longer, divider, totals))
 }
 
-spec fn is_candidate(kept: Frame?, divider: Int, least: Least) -> Bool {
-  kept is some(frame) and frame.divider == divider and is_big_enough(frame, least)
+spec fn is_candidate(kept: Frame?, divider: Int, totals: Totals) -> Bool {
+  kept is some(frame) and frame.divider == divider and is_within(frame, totals)
 }
 
-spec fn keeps_only_allowed(bracket: Bracket, dividers: [Divider], least: Least) -> Bool {
-  (if bracket.shorter is some(frame) { is_allowed(frame, dividers, least) })
-    and (if bracket.longer is some(frame) { is_allowed(frame, dividers, least) })
+spec fn keeps_only_allowed(bracket: Bracket, dividers: [Divider], totals: Totals) -> Bool {
+  (if bracket.shorter is some(frame) { is_allowed(frame, dividers, totals) })
+    and (if bracket.longer is some(frame) { is_allowed(frame, dividers, totals) })
 }
 
 // The frame's ticks can be counted without overflow.
