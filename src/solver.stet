@@ -1,9 +1,7 @@
 // Solves one target for one chip.
+import ./blanking { Limits, keeps_limits, shares_spare_length }
 import ./search { Frame, Span, Totals, block_pixels }
-import ./timing {
-  Chip, Ratio, Target, Timing, has_smaller_error, is_rounded_up_error, keeps_minimums,
-  shares_spare_length,
-}
+import ./timing { Chip, Ratio, Target, Timing, has_smaller_error, is_rounded_up_error }
 
 // It uses no port, so its answer depends on nothing but the chip and the target.
 pub fn solve(chip: Chip, target: Target) -> Timing uses nothing {
@@ -16,8 +14,8 @@ pub fn solve(chip: Chip, target: Target) -> Timing uses nothing {
   claim result.horizontal.total
     >= target.width + across.front_porch + across.sync + across.back_porch
 
-  claim shares_spare_length(result.horizontal, chip.minimums.horizontal)
-  claim shares_spare_length(result.vertical, chip.minimums.vertical)
+  claim shares_spare_length(result.horizontal, Limits { minimums: chip.minimums.horizontal })
+  claim shares_spare_length(result.vertical, Limits { minimums: chip.minimums.vertical })
 
   // The refresh is exact, and the error is never understated.
   claim result.refresh_hz.numerator == chip.reference_hz
@@ -49,10 +47,13 @@ pub fn solve(chip: Chip, target: Target) -> Timing uses nothing {
     }
   }
 
-  (horizontal, vertical) = (chip.minimums.horizontal, chip.minimums.vertical)
+  horizontal = Limits { minimums: chip.minimums.horizontal }
+  vertical = Limits { minimums: chip.minimums.vertical }
+  pixels = horizontal.totals(target.width) else panic("there are no maximums")
+  lines = vertical.totals(target.height) else panic("there are no maximums")
   totals = Totals {
-    blocks: Span { least: horizontal.least_total(target.width).ceil_div(block_pixels) },
-    lines: Span { least: vertical.least_total(target.height) },
+    blocks: Span { least: pixels.least.ceil_div(block_pixels) },
+    lines: Span { least: lines.least },
   }
 
   frame = search.best_frame(chip.reference_hz, chip.dividers, totals, target.refresh_hz)
@@ -83,8 +84,8 @@ pub proof fn same_table_gives_same_timing(chip: Chip, other: Chip, target: Targe
 spec fn is_admissible(choice: Timing, chip: Chip, target: Target) -> Bool {
   (any divider in chip.dividers { divider == choice.divider })
     and choice.horizontal.total % 8 == 0
-    and keeps_minimums(choice.horizontal, target.width, chip.minimums.horizontal)
-    and keeps_minimums(choice.vertical, target.height, chip.minimums.vertical)
+    and keeps_limits(choice.horizontal, target.width, Limits { minimums: chip.minimums.horizontal })
+    and keeps_limits(choice.vertical, target.height, Limits { minimums: chip.minimums.vertical })
 }
 
 // A tie goes to the faster refresh, then the larger divider, then the fewer lines.

@@ -12,12 +12,20 @@ pub type Dividers = List<Divider> where 1 <= it.size <= 256
 // Pixels on the horizontal axis, and lines on the vertical one.
 pub type Length = Int where 0 <= it <= 65_535
 pub type ActiveLength = Int where 1 <= it <= 65_535
+pub type TotalLength = Int where 1 <= it <= 65_535
 
 pub type Thousandths = Decimal(3)
 pub type TargetHz = Thousandths where 1 <= it <= 10_000
 
 pub data AxisMinimums is Json { front_porch: Length, sync: Length, back_porch: Length }
 pub data Minimums is Json { horizontal: AxisMinimums, vertical: AxisMinimums }
+
+pub data AxisMaximums is Json {
+  front_porch: Length? = none,
+  sync: Length? = none,
+  back_porch: Length? = none,
+  total: TotalLength? = none,
+}
 
 // Each divider gives one pixel clock, which is the reference divided by it.
 pub data Chip is Json { reference_hz: ReferenceHz, dividers: Dividers, minimums: Minimums }
@@ -37,27 +45,6 @@ pub data Timing is Json {
   error_millihertz: Thousandths,
 }
 
-pub fn AxisMinimums.least_total(self, active: ActiveLength) -> Int {
-  active + @front_porch + @sync + @back_porch
-}
-
-// Only the total affects the refresh, so any split of the spare length is as good as another. The
-// porches share it, which keeps the sync pulse as the team specified it.
-pub fn AxisMinimums.fill(self, active: ActiveLength, total: Int) -> Axis {
-  require total >= @least_total(active)
-  claim result.total == total and keeps_minimums(result, active, self)
-  claim shares_spare_length(result, self)
-
-  spare = total - @least_total(active)
-  Axis {
-    active,
-    front_porch: @front_porch + spare / 2,
-    sync: @sync,
-    back_porch: @back_porch + (spare - spare / 2),
-    total,
-  }
-}
-
 // Returns how far the refresh is from the target. It's rounded up, so only an exact match has 0.
 pub fn error_millihertz(refresh_hz: Ratio, target: TargetHz) -> Thousandths {
   require 1 <= refresh_hz.numerator <= 10_000_000_000, refresh_hz.denominator >= 1
@@ -75,22 +62,6 @@ pub fn error_millihertz(refresh_hz: Ratio, target: TargetHz) -> Thousandths {
 pub spec fn has_same_entries(dividers: [Divider], others: [Divider]) -> Bool {
   (every divider in dividers { others.has(divider) })
     and every other in others { dividers.has(other) }
-}
-
-pub spec fn keeps_minimums(axis: Axis, active: Int, minimums: AxisMinimums) -> Bool {
-  axis.active == active
-    and axis.front_porch >= minimums.front_porch
-    and axis.sync >= minimums.sync
-    and axis.back_porch >= minimums.back_porch
-    and axis.total == axis.active + axis.front_porch + axis.sync + axis.back_porch
-}
-
-// The sync width is its minimum. The porches are equally far above theirs, or the back porch has
-// one more.
-pub spec fn shares_spare_length(axis: Axis, minimums: AxisMinimums) -> Bool {
-  front_spare = axis.front_porch - minimums.front_porch
-  back_spare = axis.back_porch - minimums.back_porch
-  axis.sync == minimums.sync and front_spare <= back_spare <= front_spare + 1
 }
 
 // The exact error in millihertz is this, divided by the refresh's denominator.

@@ -1,16 +1,3 @@
-const minimums = AxisMinimums { front_porch: 16, sync: 96, back_porch: 48 }
-
-test "the least total has exactly the minimums" {
-  expect minimums.least_total(640) == 800
-  expect minimums.fill(640, 800)
-    == Axis { active: 640, front_porch: 16, sync: 96, back_porch: 48, total: 800 }
-}
-
-test "the porches share what's spare, and the back porch gets the odd one" {
-  expect minimums.fill(640, 807)
-    == Axis { active: 640, front_porch: 19, sync: 96, back_porch: 52, total: 807 }
-}
-
 test "an error is rounded up on both sides of the target" {
   // This is VGA's 59.940476190… Hz.
   vga = Ratio { numerator: 25_175_000, denominator: 800 * 525 }
