@@ -10,7 +10,7 @@ import server/verbs { Verbs }
 import ./access { Builder, Engineer }
 import ./chips
 import ./names { BoardName, ChipName }
-import ./timing { Chip }
+import ./timing { Hardware }
 
 const max_boards_per_team = 1_000
 
@@ -24,12 +24,12 @@ pub fn add_routes(edit router: http.Router<Text>) {
 }
 
 // Fails with 404 if there's no such board.
-pub fn chip_of(edit tx: Tx, builder: Builder, board: BoardName) -> Chip {
+pub fn hardware_of(edit tx: Tx, builder: Builder, board: BoardName) -> Hardware {
   claim before chips.load(_, _, name) { last Tx.one<Text> returned some(found) and found == name }
-  claim if succeeds { last chips.load returned result }
+  claim if succeeds { last chips.load returned result.chip }
 
   chip = error.found(tx.one<Text>("select chip from {access.boards(builder)} where name = {board}"))
-  chips.load(edit tx, access.chips(builder), chip)
+  Hardware { chip: chips.load(edit tx, access.chips(builder), chip) }
 }
 
 data Board is Json, Row { name: Text, chip: Text }

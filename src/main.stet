@@ -42,9 +42,9 @@ claim before cached.any_answer<solutions.Question, Timing>(_, _, asked, _) insid
 // The solver can turn a request away, so it's asked before anything is saved.
 claim before solutions.timing_for(_, _, _) inside http.run_route { db.transaction never called }
 
-// A sheet's targets are read in the same snapshot as its chip.
+// A sheet's targets are read in the same snapshot as its chip and limits.
 claim before modes.targets_of(_, _, board) inside db.snapshot {
-  boards.chip_of(_, _, board) returned _
+  boards.hardware_of(_, _, board) returned _
 }
 
 // A request reads and changes only the rows of a team that it has itself been let into.

@@ -5,7 +5,7 @@ import keys
 import server/scenarios { TestClient, kill, start }
 import ./scenes { add_team, join, with_server }
 import ./solver
-import ./timing { Chip, Target }
+import ./timing { Chip, Hardware, Target }
 
 with scenarios
 with Keys, keys.KeyChecks = scenes.database_keys()
@@ -58,7 +58,10 @@ data Team {
 
 fn Team.timing_of(self, board: Board, mode: Mode) -> timing.Timing {
   design = @chips.get(board.chip) else panic("a board's chip is never deleted")
-  solver.solve(json.decode<Chip>(design.body()), json.decode<Target>(mode.body()))
+  solver.solve(
+    Hardware { chip: json.decode<Chip>(design.body()) },
+    json.decode<Target>(mode.body()),
+  )
 }
 
 // Takes the action on the server and in the model, and compares the replies.

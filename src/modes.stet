@@ -1,7 +1,7 @@
 // The modes that have been solved for a board.
 //
-// Only a mode's target is stored. Its timing is worked out from the board's chip as that is now, so
-// no timing can outlive the table or the minimums that it was solved for.
+// Only a mode's target is stored. Its timing is worked out from the board and its chip as they are
+// now, so no timing can outlive the table or the limits that it was solved for.
 import error
 import server/db { Tx }
 import server/http { SignedIn }
@@ -13,7 +13,7 @@ import ./boards
 import ./names { BoardName }
 import ./sheet
 import ./solutions
-import ./timing { ActiveLength, Chip, Target, TargetHz, Timing }
+import ./timing { ActiveLength, Hardware, Target, TargetHz, Timing }
 
 const max_modes_per_board = 250
 
@@ -35,7 +35,10 @@ pub fn add_routes(edit router: http.Router<Text>) {
 // A board has each target once, so this is safe to repeat. The search runs between the read and
 // the write, so that it holds no connection to the database.
 fn solve_mode(caller: SignedIn<Text>, team: Text, board: BoardName, target: Target) -> Timing {
-  claim before solutions.timing_for(_, chip, asked) { asked == target and is_chip_of(board, chip) }
+  claim before solutions.timing_for(_, hardware, asked) {
+    asked == target and is_hardware_of(board, hardware)
+  }
+
   claim if succeeds { last solutions.timing_for returned result }
 
   // The target is kept for the sheet, and a request that fails has committed nothing.
@@ -43,8 +46,8 @@ fn solve_mode(caller: SignedIn<Text>, team: Text, board: BoardName, target: Targ
   claim if fails { db.transaction never returned _ }
 
   builder = access.admit_builder(caller, team)
-  chip = db.snapshot(tx => boards.chip_of(edit tx, builder, board))
-  solved = solutions.timing_for(builder.team_id(), chip, target)
+  hardware = db.snapshot(tx => boards.hardware_of(edit tx, builder, board))
+  solved = solutions.timing_for(builder.team_id(), hardware, target)
   db.transaction(tx => add_mode(edit tx, builder, board, target))
   solved
 }
@@ -73,10 +76,10 @@ fn delete_mode(engineer: Engineer, edit tx: Tx, board: BoardName, mode: WhichMod
     """)
 }
 
-// The chip and the targets are read at one moment, so a sheet never mixes two versions of a table.
+// The hardware and the targets are read at one moment, so a sheet never mixes two versions of them.
 fn download_modes(caller: SignedIn<Text>, team: Text, board: BoardName) -> http.Response {
-  claim before solve_all(_, chip, targets) {
-    is_chip_of(board, chip) and are_targets_of(board, targets)
+  claim before solve_all(_, hardware, targets) {
+    is_hardware_of(board, hardware) and are_targets_of(board, targets)
   }
 
   claim before sheet.write(modes) { last solve_all returned modes }
@@ -86,11 +89,11 @@ fn download_modes(caller: SignedIn<Text>, team: Text, board: BoardName) -> http.
   }
 
   builder = access.admit_builder(caller, team)
-  (chip, targets) = db.snapshot(
-    tx => (boards.chip_of(edit tx, builder, board), targets_of(edit tx, builder, board))
+  (hardware, targets) = db.snapshot(
+    tx => (boards.hardware_of(edit tx, builder, board), targets_of(edit tx, builder, board))
   )
 
-  sheets.download("{board}-modes.csv", sheet.write(solve_all(builder.team_id(), chip, targets)))
+  sheets.download("{board}-modes.csv", sheet.write(solve_all(builder.team_id(), hardware, targets)))
 }
 
 fn targets_of(edit tx: Tx, builder: Builder, board: BoardName) -> List<Target> {
@@ -101,20 +104,20 @@ fn targets_of(edit tx: Tx, builder: Builder, board: BoardName) -> List<Target> {
   )
 }
 
-fn solve_all(team: Str, chip: Chip, targets: [Target]) -> List<sheet.Mode> {
+fn solve_all(team: Str, hardware: Hardware, targets: [Target]) -> List<sheet.Mode> {
   claim if succeeds { result.map(mode => mode.target) == targets }
   claim if succeeds {
     every mode in result {
-      solutions.timing_for(team, chip, mode.target) returned mode.timing
+      solutions.timing_for(team, hardware, mode.target) returned mode.timing
     }
   }
 
-  targets.map(target => sheet.Mode { target, timing: solutions.timing_for(team, chip, target) })
+  targets.map(target => sheet.Mode { target, timing: solutions.timing_for(team, hardware, target) })
 }
 
-// This is the chip that the request has most recently read for the board.
-spec fn is_chip_of(board: BoardName, chip: Chip) -> Bool {
-  last boards.chip_of(_, _, read) returned found and read == board and found == chip
+// This is the hardware that the request has most recently read for the board.
+spec fn is_hardware_of(board: BoardName, hardware: Hardware) -> Bool {
+  last boards.hardware_of(_, _, read) returned found and read == board and found == hardware
 }
 
 spec fn are_targets_of(board: BoardName, targets: [Target]) -> Bool {

@@ -6,28 +6,42 @@ import cores
 import error
 import json { Json }
 import server/cached
+import ./fit { Misfit }
 import ./solver
-import ./timing { Chip, Target, Timing }
+import ./timing { Hardware, Target, Timing }
 
-// This has all that the solver sees, so an entry can't go stale. A changed table asks a new
-// question. Teams share no entries, or a quick reply would tell one what another has solved.
-pub data Question is Json { team: Text, chip: Chip, target: Target }
+// This has all that the solver sees, so an entry can't go stale. A changed table or limit asks a
+// new question. Teams share no entries, or a quick reply would tell one what another has solved.
+pub data Question is Json { team: Text, hardware: Hardware, target: Target }
 
 // This can't be called in a transaction.
-pub fn timing_for(team: Str, chip: Chip, target: Target) -> Timing {
+pub fn timing_for(team: Str, hardware: Hardware, target: Target) -> Timing {
   claim before cached.any_answer<Question, Timing>(_, _, asked, _) {
-    asked.team == team and asked.chip == chip and asked.target == target
+    asked.team == team and asked.hardware == hardware and asked.target == target
   }
 
   claim if succeeds { last cached.any_answer<Question, Timing> returned result }
 
-  cached.any_answer("timings", 24h, Question { team, chip, target }, () => {
-    claim if succeeds { result == solver.solve(chip, target) }
+  cached.any_answer("timings", 24h, Question { team, hardware, target }, () => {
+    claim if succeeds { result == solver.solve(hardware, target) }
 
     // The widest search takes tens of milliseconds, so it's kept off the cores that serve requests.
-    cores.compute(() => solver.solve(chip, target))
-      else fail error.unavailable("the solver is busy")
+    solved = cores.compute(() => solver.solve(hardware, target)) catch misfit {
+      fail refusal(misfit)
+    }
+
+    solved else fail error.unavailable("the solver is busy")
   })
+}
+
+fn refusal(misfit: Misfit) -> error.Error {
+  match misfit {
+    :no_clock => error.conflict("No divider's clock is in the board's range.", code: "no_clock")
+    :no_horizontal_fit =>
+      error.conflict("No horizontal total is within the limits.", code: "no_horizontal_fit")
+    :no_vertical_fit =>
+      error.conflict("No vertical total is within the limits.", code: "no_vertical_fit")
+  }
 }
 
 // The cache keeps questions and answers as JSON. No two questions are written alike, and an answer

@@ -1,91 +1,97 @@
-// Solves one target for one chip.
-import ./blanking { Limits, keeps_limits, shares_spare_length }
-import ./search { Frame, Span, Totals, block_pixels }
-import ./timing { Chip, Ratio, Target, Timing, has_smaller_error, is_rounded_up_error }
+// Solves one target for one board.
+import ./blanking { keeps_maximums, shares_spare_length }
+import ./fit { is_admissible }
+import ./search { Frame, block_pixels }
+import ./timing { Chip, Hardware, Ratio, Target, Timing, has_smaller_error, is_rounded_up_error }
 
-// It uses no port, so its answer depends on nothing but the chip and the target.
-pub fn solve(chip: Chip, target: Target) -> Timing uses nothing {
+// It uses no port, so its answer depends on nothing but the hardware and the target.
+pub fn solve(hardware: Hardware, target: Target) -> Timing uses nothing {
   claim never panics
   claim terminates
-  claim is_admissible(result, chip, target)
+  claim if succeeds { is_admissible(result, hardware, target) }
+
+  // It refuses only if nothing is admissible, and gives the first reason.
+  claim if fails {
+    every rival: Timing { not is_admissible(rival, hardware, target) }
+  }
+
+  claim if fit.misfit_of(hardware, target) is some(misfit) { fails misfit } else { succeeds }
 
   // The total leaves room for the picture and all of the blanking.
-  spec across = chip.minimums.horizontal
-  claim result.horizontal.total
-    >= target.width + across.front_porch + across.sync + across.back_porch
+  spec across = hardware.chip.minimums.horizontal
+  claim if succeeds {
+    result.horizontal.total >= target.width + across.front_porch + across.sync + across.back_porch
+  }
 
-  claim shares_spare_length(result.horizontal, Limits { minimums: chip.minimums.horizontal })
-  claim shares_spare_length(result.vertical, Limits { minimums: chip.minimums.vertical })
+  // The panel is never sent more than it can take.
+  claim if succeeds {
+    fit.has_clock_in_range(result.divider, hardware)
+      and keeps_maximums(result.horizontal, hardware.maximums?.horizontal)
+      and keeps_maximums(result.vertical, hardware.maximums?.vertical)
+  }
+
+  claim if succeeds {
+    shares_spare_length(result.horizontal, fit.limits_across(hardware))
+      and shares_spare_length(result.vertical, fit.limits_down(hardware))
+  }
 
   // The refresh is exact, and the error is never understated.
-  claim result.refresh_hz.numerator == chip.reference_hz
-  claim result.refresh_hz.denominator == ticks_per_frame(result)
-  claim is_rounded_up_error(result.error_millihertz, result.refresh_hz, target.refresh_hz)
+  claim if succeeds {
+    result.refresh_hz.numerator == hardware.chip.reference_hz
+      and result.refresh_hz.denominator == ticks_per_frame(result)
+      and is_rounded_up_error(result.error_millihertz, result.refresh_hz, target.refresh_hz)
+  }
 
   // No other admissible choice has a strictly smaller error.
-  claim every rival: Timing {
-    if is_admissible(rival, chip, target) {
-      not has_smaller_error(
-        chip.reference_hz,
-        ticks_per_frame(rival),
-        ticks_per_frame(result),
-        target.refresh_hz,
-      )
+  claim if succeeds {
+    every rival: Timing {
+      if is_admissible(rival, hardware, target) {
+        not is_nearer(rival, result, hardware.chip, target)
+      }
     }
   }
 
   // Of those whose error is just as small, none is preferred to this one.
-  claim every rival: Timing {
-    if is_admissible(rival, chip, target)
-        and not has_smaller_error(
-          chip.reference_hz,
-          ticks_per_frame(result),
-          ticks_per_frame(rival),
-          target.refresh_hz,
-        ) {
-      not is_preferred(rival, result)
+  claim if succeeds {
+    every rival: Timing {
+      if is_admissible(rival, hardware, target)
+          and not is_nearer(result, rival, hardware.chip, target) {
+        not is_preferred(rival, result)
+      }
     }
   }
 
-  horizontal = Limits { minimums: chip.minimums.horizontal }
-  vertical = Limits { minimums: chip.minimums.vertical }
-  pixels = horizontal.totals(target.width) else panic("there are no maximums")
-  lines = vertical.totals(target.height) else panic("there are no maximums")
-  totals = Totals {
-    blocks: Span { least: pixels.least.ceil_div(block_pixels) },
-    lines: Span { least: lines.least },
-  }
-
-  frame = search.best_frame(chip.reference_hz, chip.dividers, totals, target.refresh_hz)
+  choices = fit.choices(hardware, target)
+  reference_hz = hardware.chip.reference_hz
+  frame = search.best_frame(reference_hz, choices.dividers, choices.totals, target.refresh_hz)
   prove every rival: Timing {
-    if is_admissible(rival, chip, target) {
-      search.is_allowed(frame_of(rival), chip.dividers, totals)
+    if is_admissible(rival, hardware, target) {
+      search.is_allowed(frame_of(rival), choices.dividers, choices.totals)
         and search.ticks_of(frame_of(rival)) == ticks_per_frame(rival)
     }
   }
 
-  refresh_hz = Ratio { numerator: chip.reference_hz, denominator: frame.ticks() }
+  refresh_hz = Ratio { numerator: reference_hz, denominator: frame.ticks() }
   Timing {
     divider: frame.divider,
-    horizontal: horizontal.fill(target.width, frame.blocks * block_pixels),
-    vertical: vertical.fill(target.height, frame.lines),
+    horizontal: fit.horizontal(hardware).fill(target.width, frame.blocks * block_pixels),
+    vertical: fit.vertical(hardware).fill(target.height, frame.lines),
     refresh_hz,
     error_millihertz: timing.error_millihertz(refresh_hz, target.refresh_hz),
   }
 }
 
 // The rules leave no choice open, so a table's order and its repeats make no difference.
-pub proof fn same_table_gives_same_timing(chip: Chip, other: Chip, target: Target) {
-  require chip.reference_hz == other.reference_hz, chip.minimums == other.minimums
-  require timing.has_same_entries(chip.dividers, other.dividers)
-  claim solve(chip, target) == solve(other, target)
+pub proof fn same_table_gives_same_timing(one: Hardware, other: Hardware, target: Target) {
+  require other == Hardware { ..one, chip: Chip { ..one.chip, dividers: other.chip.dividers } }
+  require timing.has_same_entries(one.chip.dividers, other.chip.dividers)
+  claim fit.misfit_of(one, target) == fit.misfit_of(other, target)
+  claim if fit.misfit_of(one, target) is none { solve(one, target) == solve(other, target) }
 }
 
-spec fn is_admissible(choice: Timing, chip: Chip, target: Target) -> Bool {
-  (any divider in chip.dividers { divider == choice.divider })
-    and choice.horizontal.total % 8 == 0
-    and keeps_limits(choice.horizontal, target.width, Limits { minimums: chip.minimums.horizontal })
-    and keeps_limits(choice.vertical, target.height, Limits { minimums: chip.minimums.vertical })
+spec fn is_nearer(choice: Timing, other: Timing, chip: Chip, target: Target) -> Bool {
+  (ticks, other_ticks) = (ticks_per_frame(choice), ticks_per_frame(other))
+  has_smaller_error(chip.reference_hz, ticks, other_ticks, target.refresh_hz)
 }
 
 // A tie goes to the faster refresh, then the larger divider, then the fewer lines.

@@ -6,6 +6,7 @@ import sql { Row }
 // The upper limits here are far beyond any real panel's. They bound the time that a search takes.
 
 pub type ReferenceHz = Int where 1 <= it <= 10_000_000_000
+pub type ClockHz = Int where 1 <= it <= 10_000_000_000
 pub type Divider = Int where 1 <= it <= 65_535
 pub type Dividers = List<Divider> where 1 <= it.size <= 256
 
@@ -27,8 +28,18 @@ pub data AxisMaximums is Json {
   total: TotalLength? = none,
 }
 
+pub data Maximums is Json { horizontal: AxisMaximums? = none, vertical: AxisMaximums? = none }
+pub data ClockRange is Json { min: ClockHz? = none, max: ClockHz? = none }
+
 // Each divider gives one pixel clock, which is the reference divided by it.
 pub data Chip is Json { reference_hz: ReferenceHz, dividers: Dividers, minimums: Minimums }
+
+// A board's chip, and the board's own limits.
+pub data Hardware is Json {
+  chip: Chip,
+  pixel_clock_hz: ClockRange? = none,
+  maximums: Maximums? = none,
+}
 
 pub data Target is Json, Row { width: ActiveLength, height: ActiveLength, refresh_hz: TargetHz }
 
