@@ -1,4 +1,4 @@
-// A team's boards. Each is built around one of its chips.
+// A team's boards. Each is built around one of its chips, and may have its panel's limits.
 import error
 import json { Json }
 import sql { Row }
@@ -10,7 +10,7 @@ import server/verbs { Verbs }
 import ./access { Builder, Engineer }
 import ./chips
 import ./names { BoardName, ChipName }
-import ./timing { Hardware }
+import ./timing { ClockRange, Hardware, Maximums }
 
 const max_boards_per_team = 1_000
 
@@ -23,25 +23,52 @@ pub fn add_routes(edit router: http.Router<Text>) {
   router.change("DELETE /teams/:team/boards/:board", delete_board)
 }
 
-// Fails with 404 if there's no such board.
-pub fn hardware_of(edit tx: Tx, builder: Builder, board: BoardName) -> Hardware {
-  claim before chips.load(_, _, name) { last Tx.one<Text> returned some(found) and found == name }
-  claim if succeeds { last chips.load returned result.chip }
-
-  chip = error.found(tx.one<Text>("select chip from {access.boards(builder)} where name = {board}"))
-  Hardware { chip: chips.load(edit tx, access.chips(builder), chip) }
+data Board is Json, Row {
+  name: Text,
+  chip: Text,
+  pixel_clock_hz: json.AsText<ClockRange>?,
+  maximums: json.AsText<Maximums>?,
 }
 
-data Board is Json, Row { name: Text, chip: Text }
+// Fails with 404 if there's no such board.
+pub fn hardware_of(edit tx: Tx, builder: Builder, board: BoardName) -> Hardware {
+  claim before chips.load(_, _, name) {
+    last Tx.one<Board> returned some(found) and found.chip == name
+  }
+
+  claim if succeeds { last chips.load returned result.chip }
+  claim if succeeds {
+    last Tx.one<Board> returned some(found)
+      and result.pixel_clock_hz == found.pixel_clock_hz?.value
+      and result.maximums == found.maximums?.value
+  }
+
+  stored = error.found(tx.one<Board>("select * from {access.boards(builder)} where name = {board}"))
+  Hardware {
+    chip: chips.load(edit tx, access.chips(builder), stored.chip),
+    pixel_clock_hz: stored.pixel_clock_hz?.value,
+    maximums: stored.maximums?.value,
+  }
+}
 
 fn list_boards(caller: SignedIn<Text>, team: Text, paging: owned.Wanted<100>) -> Page<Board> {
   builder = access.admit_builder(caller, team)
   db.page<Board>(access.boards(builder), "name", paging.page())
 }
 
-data NewBoard is Json { chip: ChipName }
+data NewBoard is Json {
+  chip: ChipName,
+  pixel_clock_hz: ClockRange? = none,
+  maximums: Maximums? = none,
+}
 
 fn save_board(engineer: Engineer, edit tx: Tx, board: BoardName, new: NewBoard) {
+  if new.pixel_clock_hz?.min is some(least)
+      and new.pixel_clock_hz?.max is some(most)
+      and least > most {
+    fail error.with_field(error.bad_request("can't be above max"), "pixel_clock_hz.min")
+  }
+
   chip =
     tx.one<Text>("select name from {access.chips(engineer.as_builder())} where name = {new.chip}")
   _ = error.check_field("chip", chip, "isn't one of the team's chips")
@@ -50,9 +77,13 @@ fn save_board(engineer: Engineer, edit tx: Tx, board: BoardName, new: NewBoard) 
   others = row.required(tx.one<Int>("select count(*) from {boards} where name <> {board}"))
   if others >= max_boards_per_team { fail error.conflict(code: "too_many_boards") }
 
+  pixel_clock_hz = new.pixel_clock_hz.map(given => json.AsText(given))
+  maximums = new.maximums.map(given => json.AsText(given))
   tx.execute("""
-    insert into {boards} (name, chip) values ({board}, {new.chip})
-    on conflict (team_id, name) do update set chip = excluded.chip
+    insert into {boards} (name, chip, pixel_clock_hz, maximums)
+    values ({board}, {new.chip}, {pixel_clock_hz}, {maximums})
+    on conflict (team_id, name) do update
+    set chip = excluded.chip, pixel_clock_hz = excluded.pixel_clock_hz, maximums = excluded.maximums
     """)
 }
 

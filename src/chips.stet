@@ -1,4 +1,4 @@
-// A team's chips. Each has a reference clock, a divider table and porch minimums.
+// A team's chips. Each has a reference clock, a divider table, porch minimums and any maximums.
 import error
 import json { Json }
 import sql { Row }
@@ -9,7 +9,9 @@ import server/row
 import server/verbs { Verbs }
 import ./access { Chips, Engineer }
 import ./names { ChipName }
-import ./timing { Chip, Divider, Dividers, Minimums, ReferenceHz }
+import ./timing {
+  AxisMaximums, AxisMinimums, Chip, Divider, Dividers, Maximums, Minimums, ReferenceHz,
+}
 
 const max_chips_per_team = 200
 
@@ -27,6 +29,7 @@ data StoredChip is Row {
   reference_hz: ReferenceHz,
   dividers: Dividers,
   minimums: json.AsText<Minimums>,
+  maximums: json.AsText<Maximums>?,
 }
 
 // Fails with 404 if there's no such chip.
@@ -36,6 +39,7 @@ pub fn load(edit tx: Tx, chips: sql.Rows<Chips>, name: Str) -> Chip {
       and result.reference_hz == row.reference_hz
       and result.dividers == row.dividers
       and result.minimums == row.minimums.value
+      and result.maximums == row.maximums?.value
   }
 
   stored = error.found(tx.one<StoredChip>("select * from {chips} where name = {name}"))
@@ -43,6 +47,7 @@ pub fn load(edit tx: Tx, chips: sql.Rows<Chips>, name: Str) -> Chip {
     reference_hz: stored.reference_hz,
     dividers: stored.dividers,
     minimums: stored.minimums.value,
+    maximums: stored.maximums?.value,
   }
 }
 
@@ -59,17 +64,34 @@ fn show_chip(caller: SignedIn<Text>, team: Text, chip: ChipName) -> Chip {
 }
 
 fn save_chip(engineer: Engineer, edit tx: Tx, chip: ChipName, new: Chip) {
+  check_maximums("maximums.horizontal", new.maximums?.horizontal, new.minimums.horizontal)
+  check_maximums("maximums.vertical", new.maximums?.vertical, new.minimums.vertical)
+
   chips = access.editable_chips(engineer)
   others = row.required(tx.one<Int>("select count(*) from {chips} where name <> {chip}"))
   if others >= max_chips_per_team { fail error.conflict(code: "too_many_chips") }
 
   dividers = in_order(new.dividers)
+  maximums = new.maximums.map(given => json.AsText(given))
   tx.execute("""
-    insert into {chips} (name, reference_hz, dividers, minimums)
-    values ({chip}, {new.reference_hz}, {dividers}::bigint[], {json.AsText(new.minimums)})
+    insert into {chips} (name, reference_hz, dividers, minimums, maximums)
+    values ({chip}, {new.reference_hz}, {dividers}::bigint[], {json.AsText(new.minimums)}, {maximums})
     on conflict (team_id, name) do update
-    set reference_hz = excluded.reference_hz, dividers = excluded.dividers, minimums = excluded.minimums
+    set reference_hz = excluded.reference_hz, dividers = excluded.dividers,
+      minimums = excluded.minimums, maximums = excluded.maximums
     """)
+}
+
+fn check_maximums(field: Str, maximums: AxisMaximums?, minimums: AxisMinimums) {
+  check_maximum("{field}.front_porch", maximums?.front_porch, minimums.front_porch)
+  check_maximum("{field}.sync", maximums?.sync, minimums.sync)
+  check_maximum("{field}.back_porch", maximums?.back_porch, minimums.back_porch)
+}
+
+fn check_maximum(field: Str, maximum: Int?, minimum: Int) {
+  if maximum is some(most) and most < minimum {
+    fail error.with_field(error.bad_request("can't be below its minimum of {minimum}"), field)
+  }
 }
 
 // A repeated divider would only repeat its search.

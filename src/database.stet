@@ -91,5 +91,12 @@ pub Migrations is db.Schema {
         create index invitation_by_maker on invitation (made_by)
         """,
     ).block_rollback(),
+    // An older build would give timings that break these limits, so it mustn't start. Each table
+    // has a step of its own, so that neither is held while waiting for the other.
+    db.step("add_chip_maximums", "alter table chip add column maximums jsonb").block_rollback(),
+    db.step(
+      "add_board_limits",
+      "alter table board add column pixel_clock_hz jsonb, add column maximums jsonb",
+    ).block_rollback(),
   ]
 }

@@ -35,11 +35,19 @@ fn whole_blocks(pixels: Span) -> Span? {
 }
 
 pub fn horizontal(hardware: Hardware) -> Limits {
-  Limits { minimums: hardware.chip.minimums.horizontal, of_board: hardware.maximums?.horizontal }
+  Limits {
+    minimums: hardware.chip.minimums.horizontal,
+    of_chip: hardware.chip.maximums?.horizontal,
+    of_board: hardware.maximums?.horizontal,
+  }
 }
 
 pub fn vertical(hardware: Hardware) -> Limits {
-  Limits { minimums: hardware.chip.minimums.vertical, of_board: hardware.maximums?.vertical }
+  Limits {
+    minimums: hardware.chip.minimums.vertical,
+    of_chip: hardware.chip.maximums?.vertical,
+    of_board: hardware.maximums?.vertical,
+  }
 }
 
 // ## The rules, in the spec's words
@@ -67,11 +75,19 @@ spec fn is_admissible_down(axis: Axis, hardware: Hardware, target: Target) -> Bo
 }
 
 pub spec fn limits_across(hardware: Hardware) -> Limits {
-  Limits { minimums: hardware.chip.minimums.horizontal, of_board: hardware.maximums?.horizontal }
+  Limits {
+    minimums: hardware.chip.minimums.horizontal,
+    of_chip: hardware.chip.maximums?.horizontal,
+    of_board: hardware.maximums?.horizontal,
+  }
 }
 
 pub spec fn limits_down(hardware: Hardware) -> Limits {
-  Limits { minimums: hardware.chip.minimums.vertical, of_board: hardware.maximums?.vertical }
+  Limits {
+    minimums: hardware.chip.minimums.vertical,
+    of_chip: hardware.chip.maximums?.vertical,
+    of_board: hardware.maximums?.vertical,
+  }
 }
 
 pub spec fn misfit_of(hardware: Hardware, target: Target) -> Misfit? {

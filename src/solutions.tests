@@ -31,6 +31,7 @@ test "questions that differ in one number get their own timings, even when they'
     (":6}", ":16}"),
     (`"maximums":{}`, `"maximums":{"horizontal":{"total":2192}}`),
     (`"maximums":{}`, `"maximums":{"vertical":{"front_porch":10}}`),
+    (`"minimums"`, `"maximums":{"vertical":{"back_porch":10}},"minimums"`),
     ("1920", "1921"),
     ("1080", "1081"),
     (":60", ":60.001"),

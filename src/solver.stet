@@ -23,9 +23,11 @@ pub fn solve(hardware: Hardware, target: Target) -> Timing uses nothing {
     result.horizontal.total >= target.width + across.front_porch + across.sync + across.back_porch
   }
 
-  // The panel is never sent more than it can take.
+  // Neither the chip nor the panel is given more than it can take.
   claim if succeeds {
     fit.has_clock_in_range(result.divider, hardware)
+      and keeps_maximums(result.horizontal, hardware.chip.maximums?.horizontal)
+      and keeps_maximums(result.vertical, hardware.chip.maximums?.vertical)
       and keeps_maximums(result.horizontal, hardware.maximums?.horizontal)
       and keeps_maximums(result.vertical, hardware.maximums?.vertical)
   }

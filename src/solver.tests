@@ -203,7 +203,7 @@ fn plain_outcome(hardware: Hardware, target: Target) -> Outcome {
       and above <= (hardware.pixel_clock_hz?.max else above)
   })
 
-  maximums = [hardware.maximums]
+  maximums = [chip.maximums, hardware.maximums]
   across = plain_axes(
     target.width,
     chip.minimums.horizontal,
@@ -245,7 +245,13 @@ fn small_hardware(edit rng: random.Rng) -> Hardware {
   dividers = List.filled_by(3, _ => timing.Divider(1 + rng.below(12)))
   clock = reference_hz / dividers[0]
   Hardware {
-    chip: bare_board(reference_hz, dividers, rng.below(4)).chip,
+    chip: Chip {
+      ..bare_board(reference_hz, dividers, rng.below(4)).chip,
+      maximums: Maximums {
+        horizontal: some_maximums(edit rng, sometimes(edit rng, 16, 80)),
+        vertical: some_maximums(edit rng, sometimes(edit rng, 10, 60)),
+      },
+    },
     pixel_clock_hz: ClockRange {
       min: sometimes(edit rng, max(1, clock - 2), clock + 1),
       max: sometimes(edit rng, max(1, clock), clock + 4),

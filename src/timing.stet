@@ -32,7 +32,12 @@ pub data Maximums is Json { horizontal: AxisMaximums? = none, vertical: AxisMaxi
 pub data ClockRange is Json { min: ClockHz? = none, max: ClockHz? = none }
 
 // Each divider gives one pixel clock, which is the reference divided by it.
-pub data Chip is Json { reference_hz: ReferenceHz, dividers: Dividers, minimums: Minimums }
+pub data Chip is Json {
+  reference_hz: ReferenceHz,
+  dividers: Dividers,
+  minimums: Minimums,
+  maximums: Maximums? = none,
+}
 
 // A board's chip, and the board's own limits.
 pub data Hardware is Json {

@@ -1,0 +1,230 @@
+// A chip's and a board's limits, as a team sees them.
+import keys
+import sql
+import server/scenarios { Reply, TestClient }
+import server/test_db
+import ./database
+import ./main
+import ./scenes { add_team, join, with_server }
+
+with scenarios
+with Keys, keys.KeyChecks = scenes.database_keys()
+
+const dc1: Str = `{"reference_hz":594000000,"dividers":[4,8,22],"minimums":{"horizontal":{"front_porch":16,"sync":32,"back_porch":16},"vertical":{"front_porch":3,"sync":5,"back_porch":6}}}`
+const bare: Str = `{"chip":"dc1"}`
+const lcd: Str = `{"chip":"dc1","pixel_clock_hz":{"min":26400000,"max":46800000},"maximums":{"horizontal":{"total":1200},"vertical":{"total":650}}}`
+
+fn with_member(object: Str, name: Str, value: Str) -> Text {
+  "{object[..object.size - 1]},\"{name}\":{value}\}"
+}
+
+fn dc1_with(maximums: Str) -> Text { with_member(dc1, "maximums", maximums) }
+
+data Team { client: TestClient, path: Text }
+
+// The team has the chip dc1, and the boards bare and lcd.
+fn with_team(scene: fn(Team)) {
+  with_server(() => {
+    ann = join("ann")
+    team = Team { client: ann, path: add_team(ann, "displays") }
+    team.save("chips/dc1", dc1)
+    team.save("boards/bare", bare)
+    team.save("boards/lcd", lcd)
+    scene(team)
+  })
+}
+
+fn Team.get(self, path: Str) -> Reply { @client.get("{@path}/{path}") }
+fn Team.put(self, path: Str, body: Str) -> Reply { @client.put("{@path}/{path}", body) }
+fn Team.save(self, path: Str, body: Str) { expect @put(path, body).status() == 204 }
+
+fn Team.post(self, board: Str, width: Int, height: Int, hz: Int = 60) -> Reply {
+  target = "\{\"width\":{width},\"height\":{height},\"refresh_hz\":{hz}\}"
+  @client.post("{@path}/boards/{board}/modes", target)
+}
+
+fn Team.rows(self, board: Str) -> List<Text> {
+  sheet = @get("boards/{board}/modes.csv")
+  expect sheet.status() == 200
+  sheet.body.lines()[1..].map(line => copy line)
+}
+
+// Gives the divider, each axis as front porch/sync/back porch and total, and then the error.
+fn summary(reply: Reply) -> Text {
+  axes = ["horizontal", "vertical"].map(axis => {
+    lengths = ["front_porch", "sync", "back_porch"].map(name => "{reply.int_at("{axis}.{name}")}")
+    "{lengths.join("/")} {reply.int_at("{axis}.total")}"
+  })
+
+  "{reply.int_at("divider")}, {axes.join(", ")}, {reply.json_at("error_millihertz")}"
+}
+
+fn conflict_in(reply: Reply) -> Text {
+  expect reply.status() == 409
+  reply.text_at("code")
+}
+
+fn bad_field_in(reply: Reply) -> Text {
+  expect reply.status() == 400
+  reply.text_at("field")
+}
+
+// ## Saving limits
+
+test "limits read back as they were saved, and one that's left out is gone" {
+  with_team(team => {
+    limited = dc1_with(
+      `{"horizontal":{"front_porch":16,"sync":32,"back_porch":65535,"total":65535},"vertical":{"total":1}}`
+    )
+    team.save("chips/dc1", limited)
+    expect team.get("chips/dc1").body == limited
+    expect team.get("boards").json_at("items.0") == `{"name":"bare","chip":"dc1"}`
+    expect team.get("boards").json_at("items.1") == lcd.replace(`{"chip"`, `{"name":"lcd","chip"`)
+
+    team.save("chips/dc1", dc1)
+    expect team.get("chips/dc1").body == dc1
+    team.save("boards/lcd", `{"chip":"dc1","pixel_clock_hz":{"min":null,"max":10000000000}}`)
+    expect team.get("boards").json_at("items.1")
+      == `{"name":"lcd","chip":"dc1","pixel_clock_hz":{"max":10000000000}}`
+    team.save("boards/lcd", bare)
+    expect team.get("boards").json_at("items.1") == `{"name":"lcd","chip":"dc1"}`
+  })
+}
+
+test "a limit that's out of range, or on the wrong side of another, is refused by its field" {
+  with_team(team => {
+    boards = team.get("boards").body
+    for axis, least in Map.of_pairs([("horizontal", [16, 32, 16]), ("vertical", [3, 5, 6])]) {
+      for at, name in ["front_porch", "sync", "back_porch", "total"] {
+        for wrong in [if name == "total" { 0 } else { -1 }, 65_536] {
+          maximums = "\{\"{axis}\":\{\"{name}\":{wrong}\}\}"
+          expect bad_field_in(team.put("chips/dc1", dc1_with(maximums))) == "maximums.{axis}.{name}"
+          expect bad_field_in(team.put("boards/lcd", with_member(bare, "maximums", maximums)))
+            == "maximums.{axis}.{name}"
+        }
+
+        below = "\{\"{axis}\":\{\"{name}\":{(least.get(at) else continue) - 1}\}\}"
+        expect bad_field_in(team.put("chips/dc1", dc1_with(below))) == "maximums.{axis}.{name}"
+      }
+    }
+
+    ranges = [
+      (`{"min":2,"max":1}`, "min"),
+      (`{"min":0}`, "min"),
+      (`{"max":1.5}`, "max"),
+      (`{"max":10000000001}`, "max"),
+    ]
+    for (range, name) in ranges {
+      expect bad_field_in(team.put("boards/lcd", with_member(bare, "pixel_clock_hz", range)))
+        == "pixel_clock_hz.{name}"
+    }
+
+    expect team.get("chips/dc1").body == dc1 and team.get("boards").body == boards
+  })
+}
+
+test "a board's maximum may be below its chip's minimum, and then nothing fits" {
+  with_team(team => {
+    team.save("boards/bare", with_member(bare, "maximums", `{"vertical":{"sync":4}}`))
+    expect conflict_in(team.post("bare", 800, 480)) == "no_vertical_fit"
+  })
+}
+
+// ## Solving
+
+test "each board gets the best timing within its own limits" {
+  with_team(team => {
+    expect summary(team.post("bare", 800, 480)) == "4, 2084/32/2084 5000, 3/5/7 495, 0.000"
+    expect summary(team.post("lcd", 800, 480)) == "22, 20/32/20 872, 14/5/17 516, 6.401"
+    expect team.rows("bare")
+      == ["800,480,60.000,4,2084,32,2084,5000,3,5,7,495,594000000,9900000,0.000"]
+    expect team.rows("lcd")
+      == ["800,480,60.000,22,20,32,20,872,14,5,17,516,594000000,9898944,6.401"]
+    expect summary(team.post("lcd", 800, 480, 30)) == "22, 184/32/184 1200, 81/5/84 650, 4615.385"
+  })
+}
+
+test "a total may reach its maximum, and a mode that needs more is refused and isn't kept" {
+  with_team(team => {
+    expect team.post("lcd", 1136, 480).int_at("horizontal.total") == 1200
+    expect team.post("lcd", 800, 636).int_at("vertical.total") == 650
+    expect conflict_in(team.post("lcd", 1137, 480)) == "no_horizontal_fit"
+    expect conflict_in(team.post("lcd", 1137, 637)) == "no_horizontal_fit"
+    expect conflict_in(team.post("lcd", 800, 637)) == "no_vertical_fit"
+    expect team.rows("lcd").size == 2
+  })
+}
+
+test "the chip's maximums count along with the board's" {
+  with_team(team => {
+    maximums =
+      `{"horizontal":{"front_porch":63,"total":2048},"vertical":{"back_porch":15,"total":2048}}`
+    team.save("chips/dc1", dc1_with(maximums))
+    expect summary(team.post("lcd", 800, 480, 50)) == "22, 63/32/185 1080, 6/5/9 500, 0.000"
+    expect summary(team.post("lcd", 800, 480, 30)) == "22, 63/32/305 1200, 150/5/15 650, 4615.385"
+  })
+}
+
+test "a sync width grows only once it has a maximum, and the sheet follows" {
+  with_team(team => {
+    maximums = `{"horizontal":{"front_porch":20,"back_porch":20},"vertical":{"front_porch":10,"back_porch":10}}`
+    team.save("chips/dc1", dc1_with(maximums))
+    expect summary(team.post("lcd", 800, 480)) == "22, 20/32/20 872, 10/5/10 505, 1313.471"
+
+    team.save("chips/dc1", dc1_with(maximums.replace(`:20,`, `:20,"sync":80,`)))
+    expect team.rows("lcd") == ["800,480,60.000,22,20,64,20,904,5,5,8,498,594000000,9904224,25.590"]
+  })
+}
+
+test "the exact clock has to be in range, and may be at either end" {
+  with_team(team => {
+    team.save("chips/thirds", dc1.replace("594", "100").replace("[4,8,22]", "[3]"))
+    for range in [`{"max":33333333}`, `{"min":33333334}`] {
+      team.save("boards/odd", with_member(`{"chip":"thirds"}`, "pixel_clock_hz", range))
+      expect conflict_in(team.post("odd", 800, 480)) == "no_clock"
+    }
+
+    around = `{"min":33333333,"max":33333334}`
+    team.save("boards/odd", with_member(`{"chip":"thirds"}`, "pixel_clock_hz", around))
+    expect summary(team.post("odd", 800, 480)) == "3, 16/32/16 864, 77/5/81 643, 0.385"
+
+    team.save(
+      "boards/exact",
+      with_member(bare, "pixel_clock_hz", `{"min":27000000,"max":27000000}`),
+    )
+    expect team.post("exact", 800, 480).body == team.post("lcd", 800, 480).body
+
+    team.save("boards/neither", lcd.replace("dc1", "thirds").replace("468", "270"))
+    expect conflict_in(team.post("neither", 1137, 637)) == "no_clock"
+  })
+}
+
+test "narrow porches may leave no multiple of eight" {
+  with_team(team => {
+    narrow = dc1_with(`{"horizontal":{"front_porch":18,"back_porch":18}}`)
+    team.save("chips/dc1", narrow)
+    expect team.get("chips/dc1").body == narrow
+    expect conflict_in(team.post("lcd", 801, 480)) == "no_horizontal_fit"
+    expect summary(team.post("lcd", 804, 480)).starts_with("22, 18/32/18 872,")
+  })
+}
+
+test "chips and boards from before there were limits have none" {
+  old_rows: List<Sql> = [
+    "insert into team values ('tenant:old', 'displays', 'nobody')",
+    `insert into chip values ('tenant:old', 'dc1', 594000000, '{4,8,22}', '{"horizontal":{"front_porch":16,"sync":32,"back_porch":16},"vertical":{"front_porch":3,"sync":5,"back_porch":6}}')`,
+    "insert into board values ('tenant:old', 'bare', 'dc1')",
+    "insert into mode values ('tenant:old', 'bare', 800, 480, 60)",
+  ]
+
+  test_db.run(main.main, database.Migrations.steps[..15], inserts: old_rows, () => {
+    team = Team { client: join("ann"), path: "/teams/tenant:old" }
+    scenes.run_sql(
+      "insert into st_seat (tenant, who, role) select 'tenant:old', id, 'owner' from st_member"
+    )
+    expect team.get("chips/dc1").body == dc1
+    expect team.get("boards").json_at("items") == `[{"name":"bare","chip":"dc1"}]`
+    expect team.rows("bare")
+      == ["800,480,60.000,4,2084,32,2084,5000,3,5,7,495,594000000,9900000,0.000"]
+  })
+}
