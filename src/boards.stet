@@ -10,7 +10,8 @@ import server/verbs { Verbs }
 import ./access { Builder, Engineer }
 import ./chips
 import ./names { BoardName, ChipName }
-import ./timing { ClockRange, Hardware, Maximums }
+import ./saved_modes
+import ./timing { Chip, ClockRange, Hardware, Maximums }
 
 const max_boards_per_team = 1_000
 
@@ -19,15 +20,22 @@ pub fn add_routes(edit router: http.Router<Text>) {
     access.builder_routes,
     group => group.read_with_access("GET /teams/:team/boards", list_boards),
   )
-  router.change("PUT /teams/:team/boards/:board", save_board)
+  router.with_errors(
+    saved_modes.errors,
+    group => group.change("PUT /teams/:team/boards/:board", save_board),
+  )
   router.change("DELETE /teams/:team/boards/:board", delete_board)
 }
 
-data Board is Json, Row {
+pub data Board is Json, Row {
   name: Text,
   chip: Text,
   pixel_clock_hz: json.AsText<ClockRange>?,
   maximums: json.AsText<Maximums>?,
+}
+
+pub fn Board.with_chip(self, chip: Chip) -> Hardware {
+  Hardware { chip, pixel_clock_hz: @pixel_clock_hz?.value, maximums: @maximums?.value }
 }
 
 // Fails with 404 if there's no such board.
@@ -44,11 +52,7 @@ pub fn hardware_of(edit tx: Tx, builder: Builder, board: BoardName) -> Hardware 
   }
 
   stored = error.found(tx.one<Board>("select * from {access.boards(builder)} where name = {board}"))
-  Hardware {
-    chip: chips.load(edit tx, access.chips(builder), stored.chip),
-    pixel_clock_hz: stored.pixel_clock_hz?.value,
-    maximums: stored.maximums?.value,
-  }
+  stored.with_chip(chips.load(edit tx, access.chips(builder), stored.chip))
 }
 
 fn list_boards(caller: SignedIn<Text>, team: Text, paging: owned.Wanted<100>) -> Page<Board> {
@@ -63,6 +67,10 @@ data NewBoard is Json {
 }
 
 fn save_board(engineer: Engineer, edit tx: Tx, board: BoardName, new: NewBoard) {
+  claim if succeeds {
+    after Tx.execute returned _ { saved_modes.check_board(_, _, board) returned _ }
+  }
+
   if new.pixel_clock_hz?.min is some(least)
       and new.pixel_clock_hz?.max is some(most)
       and least > most {
@@ -85,6 +93,7 @@ fn save_board(engineer: Engineer, edit tx: Tx, board: BoardName, new: NewBoard) 
     on conflict (team_id, name) do update
     set chip = excluded.chip, pixel_clock_hz = excluded.pixel_clock_hz, maximums = excluded.maximums
     """)
+  saved_modes.check_board(edit tx, engineer.as_builder(), board)
 }
 
 fn delete_board(engineer: Engineer, edit tx: Tx, board: BoardName) {

@@ -9,6 +9,7 @@ import server/row
 import server/verbs { Verbs }
 import ./access { Chips, Engineer }
 import ./names { ChipName }
+import ./saved_modes
 import ./timing {
   AxisMaximums, AxisMinimums, Chip, Divider, Dividers, Maximums, Minimums, ReferenceHz,
 }
@@ -21,7 +22,10 @@ pub fn add_routes(edit router: http.Router<Text>) {
     group.read_with_access("GET /teams/:team/chips/:chip", show_chip)
   })
 
-  router.change("PUT /teams/:team/chips/:chip", save_chip)
+  router.with_errors(
+    saved_modes.errors,
+    group => group.change("PUT /teams/:team/chips/:chip", save_chip),
+  )
   router.change("DELETE /teams/:team/chips/:chip", delete_chip)
 }
 
@@ -64,6 +68,10 @@ fn show_chip(caller: SignedIn<Text>, team: Text, chip: ChipName) -> Chip {
 }
 
 fn save_chip(engineer: Engineer, edit tx: Tx, chip: ChipName, new: Chip) {
+  claim if succeeds {
+    after Tx.execute returned _ { saved_modes.check_chip(_, _, chip) returned _ }
+  }
+
   check_maximums("maximums.horizontal", new.maximums?.horizontal, new.minimums.horizontal)
   check_maximums("maximums.vertical", new.maximums?.vertical, new.minimums.vertical)
 
@@ -80,6 +88,7 @@ fn save_chip(engineer: Engineer, edit tx: Tx, chip: ChipName, new: Chip) {
     set reference_hz = excluded.reference_hz, dividers = excluded.dividers,
       minimums = excluded.minimums, maximums = excluded.maximums
     """)
+  saved_modes.check_chip(edit tx, engineer.as_builder(), chip)
 }
 
 fn check_maximums(field: Str, maximums: AxisMaximums?, minimums: AxisMinimums) {

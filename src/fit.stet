@@ -21,6 +21,22 @@ pub fn choices(hardware: Hardware, target: Target) -> Choices {
   Choices { dividers, totals: Totals { blocks, lines } }
 }
 
+pub fn fits(hardware: Hardware, target: Target) -> Bool {
+  claim result == (misfit_of(hardware, target) is none)
+
+  _ = choices(hardware, target) catch _ { return false }
+  true
+}
+
+// A smaller picture fits too, at any refresh, so long as it's narrower by a multiple of eight. Any
+// other width may have no such total within reach of its porches.
+pub proof fn smaller_fits(hardware: Hardware, largest: Target, target: Target) {
+  require fits(hardware, largest)
+  require target.width <= largest.width, target.width % 8 == largest.width % 8
+  require target.height <= largest.height
+  claim fits(hardware, target)
+}
+
 fn is_in_range(hardware: Hardware, divider: Divider) -> Bool {
   (reference_hz, range) = (hardware.chip.reference_hz, hardware.pixel_clock_hz)
   if range?.min is some(slowest) and reference_hz < slowest * divider { return false }

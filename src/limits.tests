@@ -228,3 +228,68 @@ test "chips and boards from before there were limits have none" {
       == ["800,480,60.000,4,2084,32,2084,5000,3,5,7,495,594000000,9900000,0.000"]
   })
 }
+
+// ## Saved modes
+
+fn misfit_in(reply: Reply) -> Text {
+  expect conflict_in(reply) == "mode_would_not_fit"
+  reply.text_at("error")
+    .trim_prefix("The mode ")
+    .trim_suffix(" would no longer fit. Delete it first.")
+}
+
+test "a change that would leave a mode with no timing is refused, until the mode is deleted" {
+  with_team(team => {
+    team.save("chips/fast", dc1.replace("[4,8,22]", "[4]"))
+    expect team.post("lcd", 1024, 600).status() == 200
+    (boards, rows) = (team.get("boards").body, team.rows("lcd"))
+
+    changes = [
+      ("boards/lcd", lcd.replace("1200", "1087")),
+      ("chips/dc1", dc1.replace("[4,8,22]", "[4,8]")),
+      ("chips/dc1", dc1.replace(`"back_porch":6`, `"back_porch":43`)),
+      ("boards/lcd", lcd.replace("dc1", "fast")),
+      ("chips/dc1", dc1.replace("594", "100")),
+      ("chips/dc1", dc1_with(`{"vertical":{"total":613}}`)),
+      ("boards/lcd", lcd.replace("264", "271")),
+      ("boards/lcd", lcd.replace(`"total":650`, `"front_porch":2`)),
+    ]
+    for (path, body) in changes {
+      expect misfit_in(team.put(path, body)) == "1024x600 at 60 Hz on the board lcd"
+      expect team.get("chips/dc1").body == dc1 and team.get("boards").body == boards
+      expect team.rows("lcd") == rows
+    }
+
+    team.save("boards/lcd", lcd.replace("1200", "1088"))
+    mode = "{team.path}/boards/lcd/modes?width=1024&height=600&refresh_hz=60"
+    expect team.client.delete(mode).status() == 204
+    team.save("boards/lcd", lcd.replace("1200", "1087"))
+  })
+}
+
+test "the mode that's named is one that doesn't fit, even if it's neither the widest nor the tallest" {
+  with_team(team => {
+    for (width, height) in [(640, 600), (801, 480), (804, 480), (1024, 300)] {
+      expect team.post("lcd", width, height).status() == 200
+    }
+
+    narrow = dc1_with(`{"horizontal":{"front_porch":18,"back_porch":18}}`)
+    expect misfit_in(team.put("chips/dc1", narrow)) == "801x480 at 60 Hz on the board lcd"
+    expect misfit_in(team.put("chips/dc1", dc1_with(`{"vertical":{"total":600}}`)))
+      == "640x600 at 60 Hz on the board lcd"
+  })
+}
+
+test "a chip is held only to its own boards' modes, each under that board's limits" {
+  with_team(team => {
+    team.save("chips/dc2", dc1)
+    team.save("boards/other", `{"chip":"dc2"}`)
+    expect team.post("other", 4000, 480).status() == 200
+    expect team.post("bare", 1920, 1080).status() == 200
+
+    // No clock is left for lcd, which has no modes.
+    team.save("chips/dc1", dc1_with(`{"horizontal":{"total":1984}}`).replace("[4,8,22]", "[4]"))
+    expect conflict_in(team.post("lcd", 800, 480)) == "no_clock"
+    expect misfit_in(team.put("boards/other", bare)) == "4000x480 at 60 Hz on the board other"
+  })
+}

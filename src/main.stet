@@ -23,6 +23,7 @@ import ./database
 import ./modes
 import ./retries
 import ./roster
+import ./saved_modes
 import ./script_keys
 import ./solutions
 import ./teams
@@ -42,8 +43,9 @@ claim before cached.any_answer<solutions.Question, Timing>(_, _, asked, _) insid
 // The solver can turn a request away, so it's asked before anything is saved.
 claim before solutions.timing_for(_, _, _) inside http.run_route { db.transaction never called }
 
-// A sheet's targets are read in the same snapshot as its chip and limits.
-claim before modes.targets_of(_, _, board) inside db.snapshot {
+// A sheet's targets are read in the same snapshot as its chip and limits. So are those that a
+// change is checked against, which share its transaction.
+claim before modes.targets_of(_, _, board) inside db.snapshot, saved_modes.check_board {
   boards.hardware_of(_, _, board) returned _
 }
 
