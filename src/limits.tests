@@ -1,6 +1,7 @@
 // A chip's and a board's limits, as a team sees them.
 import keys
 import sql
+import tasks
 import server/scenarios { Reply, TestClient }
 import server/test_db
 import ./database
@@ -291,5 +292,69 @@ test "a chip is held only to its own boards' modes, each under that board's limi
     team.save("chips/dc1", dc1_with(`{"horizontal":{"total":1984}}`).replace("[4,8,22]", "[4]"))
     expect conflict_in(team.post("lcd", 800, 480)) == "no_clock"
     expect misfit_in(team.put("boards/other", bare)) == "4000x480 at 60 Hz on the board other"
+  })
+}
+
+// ## Races
+// Each request is held up at each of its steps in turn, while the others go on.
+
+// A transaction that's held up for seconds is rolled back with 503, so its request is sent again.
+fn retrying(send: fn() -> Reply) -> Reply {
+  reply = send()
+  if reply.status() == 503 { retrying(send) } else { reply }
+}
+
+fn outcome_of(send: fn() -> Reply) -> Text {
+  reply = retrying(send)
+  if reply.status() == 409 { reply.text_at("code") } else { "{reply.status()}" }
+}
+
+test "of a post and a limit that it breaks, exactly one is saved" {
+  (path, body) = each(
+    ("boards/lcd", lcd.replace("1200", "1000")),
+    ("chips/dc1", dc1_with(`{"horizontal":{"total":1000}}`)),
+  )
+
+  with_team(team => {
+    script = Team { ..team, client: scenes.add_script(team.client, team.path).0 }
+    outcomes = simulate(only: [:slow], () => tasks.map_index(2, i => {
+      outcome_of(() => if i == 0 { script.post("lcd", 1024, 600) } else { team.put(path, body) })
+    }))
+
+    expect outcomes == ["200", "mode_would_not_fit"] or outcomes == ["no_horizontal_fit", "204"]
+    expect team.rows("lcd").size == if outcomes[0] == "200" { 1 } else { 0 }
+  })
+}
+
+test "of a chip and a board that leave no timing together, exactly one is saved" {
+  changes = [
+    ("chips/dc2", dc1.replace("[4,8,22]", "[4]")),
+    ("boards/bare", lcd.replace("dc1", "dc2")),
+  ]
+
+  with_team(team => {
+    team.save("chips/dc2", dc1)
+    expect team.post("bare", 1024, 600).status() == 200
+    outcomes = simulate(only: [:slow], () => tasks.map_index(2, i => {
+      outcome_of(() => team.put(changes[i].0, changes[i].1))
+    }))
+
+    expect outcomes.sorted() == ["204", "mode_would_not_fit"]
+    expect team.rows("bare").size == 1
+  })
+}
+
+test "a post that's saved after a new limit gets a timing within it" {
+  with_team(team => {
+    replies = simulate(only: [:slow], () => tasks.map_index(2, i => {
+      if i == 0 { return retrying(() => team.post("bare", 800, 480)) }
+      expect outcome_of(() => team.put("boards/bare", lcd)) == "204"
+      retrying(() => team.get("boards/bare/modes.csv"))
+    }))
+
+    total = replies[0].int_at("horizontal.total")
+    was_on_sheet = replies[1].contains("800,480")
+    expect total == 872 or (total == 5000 and was_on_sheet)
+    expect team.rows("bare").size == 1
   })
 }

@@ -2,10 +2,11 @@
 // use the same few names, so a statement that leaves out a condition soon reaches the wrong row.
 import json
 import keys
-import server/scenarios { TestClient, kill, start }
+import server/scenarios { Reply, TestClient, kill, start }
+import ./fit { Misfit }
 import ./scenes { add_team, join, with_server }
 import ./solver
-import ./timing { Chip, Hardware, Target }
+import ./timing { Chip, ClockRange, Hardware, Maximums, Target, Timing }
 
 with scenarios
 with Keys, keys.KeyChecks = scenes.database_keys()
@@ -20,15 +21,29 @@ table Design | from: Str   | to: Str {
   slower     | "594000000" | "297000001"
   divided    | "[4,8,22]"  | "[7,3,7]"
   wider      | "44"        | "300"
+  narrow     | `"mini`     | `"maximums":{"horizontal":{"front_porch":90,"back_porch":48}},"mini`
+  short      | `"mini`     | `"maximums":{"vertical":{"total":700}},"mini`
 }
 
 fn Design.body(self) -> Text { scenes.sample_chip.replace(@from, @to) }
+
+table Panel | clock: Str                        | maximums: Str {
+  unlimited | "null"                            | "null"
+  slow      | `{"max":80000000}`                | "null"
+  exact     | `{"min":27000000,"max":27000000}` | `{"vertical":{"front_porch":9}}`
+  small     | "null"                            | `{"horizontal":{"sync":60,"total":1056}}`
+}
+
+fn Panel.body(self, chip: ChipName) -> Text {
+  "\{\"chip\":\"{chip.name}\",\"pixel_clock_hz\":{@clock},\"maximums\":{@maximums}\}"
+}
 
 // These are in a sheet's order, which isn't their order as text. Some differ in just one number.
 table Mode   | width: Int | height: Int | hz: Str {
   small      | 800        | 600         | "75.000"
   small_fast | 800        | 600         | "100.000"
   tall       | 800        | 1080        | "100.000"
+  odd        | 801        | 480         | "60.000"
   strip      | 1920       | 480         | "119.880"
   wide       | 1920       | 1080        | "100.000"
 }
@@ -40,7 +55,7 @@ fn Mode.body(self) -> Text {
 type Action =
   | save_chip(ChipName, Design)
   | delete_chip(ChipName)
-  | save_board(BoardName, ChipName)
+  | save_board(BoardName, ChipName, Panel)
   | delete_board(BoardName)
   | solve(BoardName, Mode)
   | delete_mode(BoardName, Mode)
@@ -48,7 +63,7 @@ type Action =
 
 type Steps = List<(TeamName, Action)> where it.size <= 24
 
-data Board { chip: ChipName, modes: Set<Mode> = Set() }
+data Board { chip: ChipName, panel: Panel, modes: Set<Mode> = Set() }
 
 data Team {
   path: Text,
@@ -56,31 +71,67 @@ data Team {
   boards: Map<BoardName, Board> = Map(),
 }
 
-fn Team.timing_of(self, board: Board, mode: Mode) -> timing.Timing {
+fn Team.timing_of(self, board: Board, mode: Mode) -> Timing {
   design = @chips.get(board.chip) else panic("a board's chip is never deleted")
-  solver.solve(
-    Hardware { chip: json.decode<Chip>(design.body()) },
-    json.decode<Target>(mode.body()),
-  )
+  hardware = Hardware {
+    chip: json.decode<Chip>(design.body()),
+    pixel_clock_hz: json.decode<ClockRange?>(board.panel.clock),
+    maximums: json.decode<Maximums?>(board.panel.maximums),
+  }
+
+  solver.solve(hardware, json.decode<Target>(mode.body()))
+}
+
+// Solves every mode as the team would be, and keeps the change only if each still has a timing.
+fn Team.change_to(edit self, changed: Team, reply: Reply) {
+  var misfits = List<Text>()
+  for name, board in changed.boards {
+    for mode in board.modes {
+      _ = changed.timing_of(board, mode) catch Misfit(_) {
+        hz = mode.hz.without_trailing_zeros()
+        misfits.push(" {mode.width}x{mode.height} at {hz} Hz on the board {name.name} ")
+        continue
+      }
+    }
+  }
+
+  if misfits.is_empty() {
+    expect reply.status() == 204
+    self = changed
+  } else {
+    expect reply.status() == 409 and reply.text_at("code") == "mode_would_not_fit"
+    expect misfits.any(misfit => reply.contains(misfit))
+  }
 }
 
 // Takes the action on the server and in the model, and compares the replies.
 fn Team.act(edit self, client: TestClient, action: Action) {
   match action {
     :save_chip(chip, design) => {
-      expect client.put("{@path}/chips/{chip.name}", design.body()).status() == 204
-      @chips[chip] = design
+      var changed = copy self
+      changed.chips[chip] = design
+      @change_to(changed, client.put("{@path}/chips/{chip.name}", design.body()))
     }
     :delete_chip(chip) => {
       is_used = @boards.any((_, board) => board.chip == chip)
       expected = if is_used { 409 } else if @chips.swap_remove(chip) is none { 404 } else { 204 }
       expect client.delete("{@path}/chips/{chip.name}").status() == expected
     }
-    :save_board(board, chip) => {
-      reply =
-        client.put("{@path}/boards/{board.name}", json.object().put("chip", chip.name).finish())
-      expect reply.status() == if @chips.has(chip) { 204 } else { 400 }
-      if @chips.has(chip) { @boards.get_or_insert(board, Board { chip }).chip = chip }
+    :save_board(board, chip, panel) => {
+      reply = client.put("{@path}/boards/{board.name}", panel.body(chip))
+      if not @chips.has(chip) {
+        expect reply.status() == 400
+        return
+      }
+
+      var changed = copy self
+      changed.boards[board] = Board {
+        chip,
+        panel,
+        modes: copy @boards.get(board)?.modes else Set(),
+      }
+
+      @change_to(changed, reply)
     }
     :delete_board(board) => {
       expected = if @boards.swap_remove(board) is none { 404 } else { 204 }
@@ -88,11 +139,19 @@ fn Team.act(edit self, client: TestClient, action: Action) {
     }
     :solve(board, mode) => {
       reply = client.post("{@path}/boards/{board.name}/modes", mode.body())
-      expect reply.status() == if @boards.has(board) { 200 } else { 404 }
-      if edit @boards.get(board) is some(found) { found.modes.add(mode) }
-      if @boards.get(board) is some(found) {
-        expect reply.body == json.encode(@timing_of(found, mode))
+      if not @boards.has(board) {
+        expect reply.status() == 404
+        return
       }
+
+      found = copy @boards.get(board) else panic("it has that board")
+      solved = @timing_of(found, mode) catch Misfit(misfit) {
+        expect reply.status() == 409 and reply.text_at("code") == misfit.name
+        return
+      }
+
+      expect reply.status() == 200 and reply.body == json.encode(solved)
+      @boards.get_or_insert(board, found).modes.add(mode)
     }
     :delete_mode(board, mode) => {
       query = "width={mode.width}&height={mode.height}&refresh_hz={mode.hz}"
@@ -131,17 +190,20 @@ fn Team.compare_sheets(self, client: TestClient) {
 const first_actions: List<Action> = [
   :save_chip(:dc1, :sample),
   :save_chip(:dc2, :divided),
-  :save_board(:kiosk, :dc1),
-  :save_board(:tablet, :dc2),
+  :save_board(:kiosk, :dc1, :unlimited),
+  :save_board(:tablet, :dc2, :unlimited),
   :solve(:kiosk, :strip),
   :solve(:kiosk, :wide),
   :solve(:kiosk, :tall),
   :solve(:kiosk, :small_fast),
   :solve(:kiosk, :small),
   :solve(:tablet, :tall),
+  :solve(:tablet, :odd),
 ]
 
-test "every reply and sheet is the solver's, for the board's chip as it is now" (steps: Steps) {
+test "every reply and sheet is the solver's, for the board and its chip as they are now" (
+  steps: Steps,
+) {
   set_time_limit(120s)
   with_server(() => {
     ann = join("ann")

@@ -33,7 +33,8 @@ pub fn add_routes(edit router: http.Router<Text>) {
 }
 
 // A board has each target once, so this is safe to repeat. The search runs between the read and
-// the write, so that it holds no connection to the database.
+// the write, so that it holds no connection to the database. If the board or its chip changes
+// meanwhile, it starts again.
 fn solve_mode(caller: SignedIn<Text>, team: Text, board: BoardName, target: Target) -> Timing {
   claim before solutions.timing_for(_, hardware, asked) {
     asked == target and is_hardware_of(board, hardware)
@@ -42,19 +43,30 @@ fn solve_mode(caller: SignedIn<Text>, team: Text, board: BoardName, target: Targ
   claim if succeeds { last solutions.timing_for returned result }
 
   // The target is kept for the sheet, and a request that fails has committed nothing.
-  claim if succeeds { add_mode(_, _, board, target) returned _ }
+  claim if succeeds { add_mode(_, _, board, target, _) returned _ }
   claim if fails { db.transaction never returned _ }
 
   builder = access.admit_builder(caller, team)
-  hardware = db.snapshot(tx => boards.hardware_of(edit tx, builder, board))
-  solved = solutions.timing_for(builder.team_id(), hardware, target)
-  db.transaction(tx => add_mode(edit tx, builder, board, target))
-  solved
+  loop {
+    hardware = db.snapshot(tx => boards.hardware_of(edit tx, builder, board))
+    solved = solutions.timing_for(builder.team_id(), hardware, target)
+    db.transaction(
+      tx => add_mode(edit tx, builder, board, target, hardware)
+    ) catch HardwareChanged(_) {
+      continue
+    }
+
+    return solved
+  }
 }
 
-// Fails with 404 if the board has been deleted since its chip was read.
-fn add_mode(edit tx: Tx, builder: Builder, board: BoardName, target: Target) {
-  _ = error.found(tx.one<Text>("select name from {access.boards(builder)} where name = {board}"))
+type HardwareChanged {}
+
+// Fails with 404 if the board has been deleted since it was read.
+fn add_mode(edit tx: Tx, builder: Builder, board: BoardName, target: Target, solved_for: Hardware) {
+  claim before access.modes_to_add_to(_) { is_hardware_of(board, solved_for) }
+
+  if boards.hardware_of(edit tx, builder, board) != solved_for { fail HardwareChanged {} }
 
   modes = access.modes_to_add_to(builder)
   tx.execute("""
