@@ -33,25 +33,26 @@ pub fn check_board(edit tx: Tx, builder: Builder, board: BoardName) {
 
 // The largest numbers among a board's modes whose widths differ by multiples of eight. If that
 // fits, so do they all, as `fit.smaller_fits` proves.
-data Group is Row { board: Board, largest: Target }
+data Group is Row { board: Text, largest: Target }
 
 // A chip may have 250,000 modes. Reading just their groups keeps the transaction short enough to
-// commit while scripts go on posting.
+// commit while scripts go on posting. A join with the boards would take seconds whenever Postgres's
+// statistics are out of date.
 pub fn check_chip(edit tx: Tx, builder: Builder, name: ChipName) {
-  chip = chips.load(edit tx, access.chips(builder), name)
+  users = tx.all<Board>("select * from {access.boards(builder)} where chip = {name} order by name")
   groups = tx.all<Group>("""
-    select board.*, largest.width, largest.height, largest.refresh_hz
-    from {access.boards(builder)} board
-    join (
-      select board, max(width) as width, max(height) as height, max(refresh_hz) as refresh_hz
-      from {access.modes(builder)} group by board, width % 8
-    ) largest on largest.board = board.name
-    where board.chip = {name} order by board.name
+    select board, max(width) as width, max(height) as height, max(refresh_hz) as refresh_hz
+    from {access.modes(builder)} where board = any({users.map(board => board.name)})
+    group by board, width % 8
     """)
+    .group_by(group => group.board)
 
-  for group in groups {
-    if not fit.fits(group.board.with_chip(chip), group.largest) {
-      check_board(edit tx, builder, group.board.name)
+  chip = chips.load(edit tx, access.chips(builder), name)
+  for board in users {
+    hardware = board.with_chip(chip)
+    if groups.get(board.name) is some(own)
+        and own.any(group => not fit.fits(hardware, group.largest)) {
+      check_board(edit tx, builder, board.name)
     }
   }
 }

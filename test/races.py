@@ -1,11 +1,11 @@
 #!/usr/bin/env python3
 # A scene's statements take no time and its hashes are fast, so this runs the races over who is in a
-# team on the built program too.
+# team, and over limits, on the built program too.
 import json
 import time
 from concurrent.futures import ThreadPoolExecutor
 
-from service import PASSWORD, call, join_with_team, send, start
+from service import PASSWORD, call, chip_with, join_with_team, read_sheet, send, start
 
 ROUNDS = 40
 
@@ -58,10 +58,34 @@ def race_demotions(pool):
         assert [member["id"] for member in members() if member["role"] == "owner"] == [ids[owner]]
 
 
+def race_posts_with_limits(pool):
+    session, team = join_with_team("di")
+    chip, board = f"{team}/chips/dc1", f"{team}/boards/lcd"
+    unlimited = {chip: chip_with(594_000_000, [4, 8, 22], 16), board: {"chip": "dc1"}}
+    target = {"width": 1024, "height": 600, "refresh_hz": 60}
+
+    def outcome_after(delay, method, path, body):
+        time.sleep(max(0, delay))
+        status, text = send(session, method, path, body)
+        return json.loads(text)["code"] if status == 409 else status
+
+    for n in range(5 * ROUNDS):
+        for path, body in unlimited.items():
+            call(session, "PUT", path, body)
+        path, lead = [chip, board][n % 2], (n % 25 - 12) / 4000
+        limited = {**unlimited[path], "maximums": {"horizontal": {"total": 1000}}}
+        posting = pool.submit(outcome_after, -lead, "POST", f"{board}/modes", target)
+        saving = pool.submit(outcome_after, lead, "PUT", path, limited)
+        outcome = (posting.result(), saving.result(), len(read_sheet(session, board)))
+        assert outcome in [(200, "mode_would_not_fit", 1), ("no_horizontal_fit", 204, 0)], outcome
+        call(session, "DELETE", board)
+
+
 server = start()
 try:
     with ThreadPoolExecutor(2) as pool:
         race_invitations_with_new_passwords(pool)
         race_demotions(pool)
+        race_posts_with_limits(pool)
 finally:
     server.kill()
