@@ -17,7 +17,12 @@ pub fn choices(hardware: Hardware, target: Target) -> Choices {
     else fail Misfit.no_clock
   pixels = horizontal(hardware).totals(target.width) else fail Misfit.no_horizontal_fit
   blocks = whole_blocks(pixels) else fail Misfit.no_horizontal_fit
+  spec narrowest = horizontal(hardware).fill(target.width, blocks.least * block_pixels)
+  prove is_admissible_across(narrowest, hardware, target)
+
   lines = vertical(hardware).totals(target.height) else fail Misfit.no_vertical_fit
+  prove is_admissible_down(vertical(hardware).fill(target.height, lines.least), hardware, target)
+
   Choices { dividers, totals: Totals { blocks, lines } }
 }
 

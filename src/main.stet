@@ -43,9 +43,9 @@ claim before cached.any_answer<solutions.Question, Timing>(_, _, asked, _) insid
 // The solver can turn a request away, so it's asked before anything is saved.
 claim before solutions.timing_for(_, _, _) inside http.run_route { db.transaction never returned _ }
 
-// A mode is only saved for hardware that the solver has given it a timing for.
+// A mode is only saved for hardware that the solver has just given it a timing for.
 claim before modes.add_mode(_, _, _, target, hardware) inside http.run_route {
-  solutions.timing_for(_, hardware, target) returned _
+  last solutions.timing_for(_, hardware, target) returned _
 }
 
 // A sheet's targets are read in the same snapshot as its chip and limits. So are those that a

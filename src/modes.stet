@@ -46,21 +46,25 @@ fn solve_mode(caller: SignedIn<Text>, team: Text, board: BoardName, target: Targ
   claim if succeeds { add_mode(_, _, board, target, _) returned _ }
   claim if fails { db.transaction never returned _ }
 
+  // It starts again only after a transaction that it rolled back itself.
+  claim before solutions.timing_for(_, _, _) {
+    every save_mode failed e { e is HardwareChanged(_) }
+  }
+
   builder = access.admit_builder(caller, team)
   loop {
     hardware = db.snapshot(tx => boards.hardware_of(edit tx, builder, board))
     solved = solutions.timing_for(builder.team_id(), hardware, target)
-    db.transaction(
-      tx => add_mode(edit tx, builder, board, target, hardware)
-    ) catch HardwareChanged(_) {
-      continue
-    }
-
+    save_mode(builder, board, target, hardware) catch HardwareChanged(_) { continue }
     return solved
   }
 }
 
 type HardwareChanged {}
+
+fn save_mode(builder: Builder, board: BoardName, target: Target, solved_for: Hardware) {
+  db.transaction(tx => add_mode(edit tx, builder, board, target, solved_for))
+}
 
 // Fails with 404 if the board has been deleted since it was read.
 fn add_mode(edit tx: Tx, builder: Builder, board: BoardName, target: Target, solved_for: Hardware) {

@@ -14,7 +14,7 @@ import ./chips
 import ./fit
 import ./modes
 import ./names { BoardName, ChipName }
-import ./timing { Target }
+import ./timing { Chip, Target }
 
 pub fn check_board(edit tx: Tx, builder: Builder, board: BoardName) {
   claim if succeeds {
@@ -39,21 +39,39 @@ data Group is Row { board: Text, largest: Target }
 // commit while scripts go on posting. A join with the boards would take seconds whenever Postgres's
 // statistics are out of date.
 pub fn check_chip(edit tx: Tx, builder: Builder, name: ChipName) {
+  claim if succeeds {
+    any chips.load(_, _, read) returned chip {
+      read == name
+        and last Tx.all<Board> returned users
+        and last Tx.all<Group> returned groups
+        and every board in users { is_cleared(board, chip, groups) }
+    }
+  }
+
+  chip = chips.load(edit tx, access.chips(builder), name)
   users = tx.all<Board>("select * from {access.boards(builder)} where chip = {name} order by name")
   groups = tx.all<Group>("""
     select board, max(width) as width, max(height) as height, max(refresh_hz) as refresh_hz
     from {access.modes(builder)} where board = any({users.map(board => board.name)})
     group by board, width % 8
     """)
-    .group_by(group => group.board)
 
-  chip = chips.load(edit tx, access.chips(builder), name)
-  for board in users {
+  by_board = groups.group_by(group => group.board)
+  for at, board in users {
+    invariant every done in users[..at] { is_cleared(done, chip, groups) }
+
     hardware = board.with_chip(chip)
-    if groups.get(board.name) is some(own)
+    if by_board.get(board.name) is some(own)
         and own.any(group => not fit.fits(hardware, group.largest)) {
       check_board(edit tx, builder, board.name)
     }
+  }
+}
+
+// The board's modes were checked one by one, or else each of its groups fits.
+spec fn is_cleared(board: Board, chip: Chip, groups: [Group]) -> Bool {
+  (any check_board(_, _, checked) returned _ { checked == board.name }) or every group in groups {
+    if group.board == board.name { fit.fits(board.with_chip(chip), group.largest) }
   }
 }
 
