@@ -152,12 +152,13 @@ fn Bracket.search(edit self, divider: Divider, totals: Totals) {
     @fit_blocks(divider, lines, totals)
   }
 
-  // The frames that neither loop reached are all longer than this one. If there are any, neither
-  // loop stopped at a maximum, so this one is too long already.
+  // Unless a loop stopped at its maximum, and so left no frame out, this one is too long already.
   spec corner = Frame { divider, blocks: last_blocks, lines: last_lines }
   prove if last_blocks >= past_root and last_lines >= past_root { ticks_of(corner) > @ideal_ticks }
 
   prove covers(self, corner)
+
+  // The frames that neither loop reached are longer still.
   prove every rival: Frame {
     if rival.divider == divider and rival.blocks > last_blocks and rival.lines > last_lines {
       ticks_of(rival) > ticks_of(corner)

@@ -92,7 +92,6 @@ pub proof fn same_table_gives_same_timing(one: Hardware, other: Hardware, target
 
   if fit.misfit_of(one, target) is none {
     (first, second) = (solve(one, target), solve(other, target))
-    prove is_admissible(first, other, target) and is_admissible(second, one, target)
     prove not is_preferred(first, second) and not is_preferred(second, first)
     prove first.divider == second.divider and first.vertical.total == second.vertical.total
     prove first.horizontal.total == second.horizontal.total
