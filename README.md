@@ -1,8 +1,9 @@
 # Mode-Line Timing Solver
 
 An HTTP service on Postgres for bringing up display controllers. A team saves its chip's divider
-table and porch minimums. A build script posts a resolution and a refresh rate, and gets the divider,
-porches and sync widths with the smallest refresh error. A board's modes download as one CSV sheet.
+table and porch minimums, and any limits of the chip and the panel. A build script posts a resolution
+and a refresh rate, and gets the divider, porches and sync widths with the smallest refresh error
+within those. A board's modes download as one CSV sheet.
 
 ## Running it
 
@@ -12,11 +13,12 @@ Build it with `stet build`, and give it a database on Postgres 14 or later. It c
 
 It listens on `HOST` and `PORT`, which default to 127.0.0.1 and 8080. Once it's deployed, list the
 names that it's called by in `HOSTS`. Any number of copies can share the database. When you upgrade,
-stop the older copies first, since one that's still serving goes by its own rules on who may do what.
+stop the older copies first, since one that's still serving goes by its own rules on who may do what,
+and knows nothing of limits.
 
 ## An example
 
-An engineer signs up, and sets up a team, a chip, a board and a key.
+An engineer signs up, and sets up a team, a chip, a board with its panel's limits, and a key.
 
 ```sh
 url=http://127.0.0.1:8080
@@ -30,32 +32,53 @@ curl -s -X PUT $team/chips/dc1 -H "$me" --json '{
   "minimums": {
     "horizontal": {"front_porch": 16, "sync": 32, "back_porch": 16},
     "vertical": {"front_porch": 3, "sync": 5, "back_porch": 6}}}'
-curl -s -X PUT $team/boards/kiosk -H "$me" --json '{"chip": "dc1"}'
+curl -s -X PUT $team/boards/kiosk -H "$me" --json '{
+  "chip": "dc1",
+  "pixel_clock_hz": {"min": 26400000, "max": 46800000},
+  "maximums": {"horizontal": {"total": 1200}, "vertical": {"total": 650}}}'
 key="Authorization: Bearer $(curl -s $team/keys -H "$me" --json '{"label": "ci", "password": "a long password"}' | field key)"
 ```
 
 The build script solves a mode, and downloads the sheet.
 
 ```sh
-curl -s $team/boards/kiosk/modes -H "$key" --json '{"width": 1366, "height": 768, "refresh_hz": 59.94}'
+curl -s $team/boards/kiosk/modes -H "$key" --json '{"width": 800, "height": 480, "refresh_hz": 60}'
 curl -s $team/boards/kiosk/modes.csv -H "$key"
 ```
 
 The first reply is:
 
 ```json
-{"divider": 4,
- "horizontal": {"active": 1366, "front_porch": 329, "sync": 32, "back_porch": 329, "total": 2056},
- "vertical": {"active": 768, "front_porch": 214, "sync": 5, "back_porch": 218, "total": 1205},
- "refresh_hz": {"numerator": 594000000, "denominator": 9909920},
- "error_millihertz": 0.062}
+{"divider": 22,
+ "horizontal": {"active": 800, "front_porch": 20, "sync": 32, "back_porch": 20, "total": 872},
+ "vertical": {"active": 480, "front_porch": 14, "sync": 5, "back_porch": 17, "total": 516},
+ "refresh_hz": {"numerator": 594000000, "denominator": 9898944},
+ "error_millihertz": 6.401}
 ```
 
 The pixel clock is `reference_hz` / `divider`. `refresh_hz` is the exact ratio of `reference_hz` to
 divider × horizontal total × vertical total. `error_millihertz` is its distance from the target,
-rounded up to three places, so 0 means an exact match. A chip that's too slow for a target still gets
-its best timing, so have your script check the error. Totals have no maximum, so a fast clock can win
-with a lot of blanking, as it does here.
+rounded up to three places, so 0 means an exact match. A target that the clocks and limits can't reach
+still gets its best timing, so have your script check the error.
+
+## Limits
+
+Without limits, a fast clock can win with a lot of blanking. The target above would get 148.5 MHz and
+a frame of 5000 by 495. Every limit is optional, and includes its end.
+
+| Limit | Of | Range |
+|-|-|-|
+| `front_porch`, `sync` and `back_porch`, in `maximums.horizontal` or `.vertical` | A chip or a board | 0 to 65,535 |
+| `total`, in the same places | A chip or a board | 1 to 65,535 |
+| `pixel_clock_hz.min` and `.max` | A board | 1 Hz to 10 GHz |
+
+- Where the chip and the board both give a maximum, the lower one counts. A sync width stays at its
+  minimum unless it has a maximum and both porches are at theirs.
+- If no timing is within the limits, a post gets 409 with the `code` `no_clock`, `no_horizontal_fit`
+  or `no_vertical_fit`, and saves nothing.
+- Saving replaces the whole chip or board, so send every limit each time. The modes are then solved
+  again. If one would have no timing, the save gets 409 `mode_would_not_fit`, which names the mode and
+  its board. Delete that mode to go ahead.
 
 ## Routes
 
@@ -74,7 +97,7 @@ pages, so pass its `next` as `?after=` for the rest.
 | `GET …/members` | Engineer | List the team's people |
 | `POST`, `GET …/keys`, `DELETE …/keys/:id` | Engineer | Make a key from a `label` and your `password`, list or revoke |
 | `PUT`, `DELETE …/chips/:chip` | Engineer | Save or delete a chip |
-| `PUT`, `DELETE …/boards/:board` | Engineer | Save a board with its `chip`, or delete it with its modes |
+| `PUT`, `DELETE …/boards/:board` | Engineer | Save a board with its `chip` and limits, or delete it with its modes |
 | `GET …/chips`, `…/chips/:chip`, `…/boards` | Engineer or key | Read them |
 | `POST …/boards/:board/modes` | Engineer or key | Solve a target, and keep it as one of the board's modes |
 | `GET …/boards/:board/modes.csv` | Engineer or key | Download the board's modes |
@@ -89,31 +112,49 @@ to 65,535, and a minimum is 0 to 65,535. A target is 1 to 10,000 Hz, with up to 
 
 ### The solver
 
-These are **proved**, in src/solver.stet, for every chip and target in those ranges:
-- It always finishes with a timing, whose divider is in the table.
+These are **proved**, in src/solver.stet, for every chip, board and target in those ranges:
+- It always finishes. It refuses only if no timing is admissible, and with the first reason that applies.
+- A timing's divider is in the table, and its exact pixel clock is in the board's range.
+- No porch, sync width or total is above a maximum of the chip or the board.
 - The horizontal total is a multiple of eight, and at least the width plus the minimums.
 - Every porch and sync width meets its minimum, and with the active length they add up to the total.
-- A sync width is exactly its minimum. The porches share the rest, and the back one gets any odd one.
-- No other timing that meets the minimums, with a divider from the table and such a total, has a
-  strictly smaller error.
+- The porches share the spare length, and the back one gets any odd one, until one is full. A sync
+  width is above its minimum only if it has a maximum and both porches are full.
+- No other admissible timing has a strictly smaller error. NOTES.md says which are admissible.
 - A tie goes to the faster refresh, then the larger divider, then the fewer lines.
 - The refresh is the exact ratio, and the error is the exact one, rounded up by less than 0.001 mHz.
-- The same chip and target give the same timing, whatever the table's order or repeats.
+- The same chip, limits and target give the same timing, whatever the table's order or repeats.
 
 ### From the database to a reply or a sheet
 
 These are **proved**, in src/modes.stet, src/solutions.stet and src/sheet.stet:
-- A reply is the cache's answer for the posted target and the chip just read for the board.
+- A reply is the cache's answer for the posted target, and the chip and limits just read for the board.
 - A post saves its mode only once it has its timing, so one that the solver turns away saves nothing.
+  The transaction that saves it has read the same chip and limits that it was solved for.
 - A sheet has its header, and then one row for each target read for the board, in the order read.
-  Each row has the cache's answer for the board's chip, with every number under its own heading.
-- A sheet's chip and targets are read in one snapshot.
-- The cache is asked by the whole chip and target, and is only ever given the solver's answer for
-  them. Neither a question nor an answer loses anything by being kept as JSON.
+  Each row has the cache's answer for the board's chip and limits, with every number under its own heading.
+- A sheet's chip, limits and targets are read in one snapshot.
+- The cache is asked by the whole chip, limits and target, and is only ever given the solver's answer
+  for them. Neither a question nor an answer loses anything by being kept as JSON.
 
 Those proofs stop at the SQL and at Stet's libraries. So it's only **tested** that the statements
 save and find the right rows, that the cache returns what it was given, and that a reply or a sheet
 is sent as it was made. src/model.tests compares the server with a plain model, across restarts.
+
+### Saved modes
+
+These are **proved**, in src/boards.stet, src/chips.stet, src/saved_modes.stet and src/fit.stet:
+- Saving a board succeeds only if, after its write, every mode read for it has an admissible timing.
+- Saving a chip succeeds only if, after its write, each board read for it passes that check, or has a
+  timing for the largest size of each group of modes read for it. A group's widths differ by multiples
+  of eight, and if its largest size has a timing, so has every size in it.
+
+That every saved mode always has a timing also rests on the SQL, and on Postgres's serializable
+transactions. So these are only **tested**:
+- That the statements find the right boards, modes and groups, that a save is refused only for a mode
+  that it names, and that it then changes nothing.
+- That posts, chips and boards which are saved at once leave no mode without a timing, in simulated
+  races. test/races.py also races posts with new limits on the built program.
 
 ### Teams and roles
 
@@ -155,3 +196,5 @@ board's chip is one of its own team's. These are **tested**:
 - That none of some 3,000 generated requests makes the server panic or answer 500.
 - The largest table and board, on the built program. Its widest search takes about 40 ms, and a full
   sheet of those takes 10 to 15 s when nothing is cached.
+- Saving a chip that 1,000 full boards use, on the built program. That takes about 0.2 s, and under a
+  second while scripts post to those boards.
