@@ -1,8 +1,9 @@
 # Notes
 
 ## Open questions
-- Should a chip be refused if its maximum `total` is too small for its minimums added up? A total has
-  no minimum of its own, so for now the chip is saved, and each post for it gets 409.
+- Should a board be able to take a `max_error_millihertz` that one of its saved modes is already
+  outside? The ticket only speaks of posts. It's one more limit, so for now rules 10 and 11 cover it,
+  and that save is refused. So is a change to a chip or a board that would put a mode outside it.
 
 ## Rules that must always hold
 1. My horizontal total is a multiple of eight, and is never less than the active width plus the
@@ -23,26 +24,34 @@
 10. No timing that I'm given, in a reply or a sheet, breaks a limit of my chip or my board.
 11. Every saved mode has a timing within its board's and its chip's present limits, even when posts
     and changes to chips and boards come at once.
+12. My post gets `error_too_large` only if no timing within the other limits is near enough to its
+    target.
+13. My board's limit on the error never changes which timing is best.
 
 ## Other rules
 - A timing is admissible if it keeps rules 1 and 2 and every maximum of the chip and the board, and
   its exact pixel clock is in the board's range. Every limit includes its end. A sync width that has
-  no maximum has to be its minimum.
+  no maximum has to be its minimum. The limit on the error is only applied to the best of those.
 - If timings tie on error, the faster refresh wins, then the larger divider, then the fewer lines.
 - The porches share the spare length equally, and the back porch gets any odd pixel or line. Once one
   is at its maximum, the other takes the rest. The sync width grows only when both are full.
 - A post with no admissible timing gets 409 and saves nothing. Its code is the first that applies of
   `no_clock`, `no_horizontal_fit` and `no_vertical_fit`.
+- After those, a post whose best timing is faster or slower than its target by more than the board's
+  `max_error_millihertz` gets 409 `error_too_large`, and saves nothing. The message gives that error
+  as a reply would. With a limit of 0, only an exact match will do.
 - A sync minimum may be 0, since a panel that's driven by data enable alone needs no pulse.
 - Saving replaces the whole chip or board, so a limit that's left out or null is gone.
 - A chip's maximum below its own minimum gets 400, and so does a clock's `min` above its `max`. A
   board's maximum may be below its chip's minimum, and then no mode fits it.
+- A chip whose maximum `total` is below its minimums added up is saved, and its posts get 409.
 - Dividers are whole numbers, and the pixel clock is the reference divided by one of them. For half
   steps, double the reference and every entry.
 - A board's modes are solved again when it or its chip changes. To keep the old timings, save the new
   table as another chip.
 - Saving a chip or a board gets 409 `mode_would_not_fit`, and changes nothing, if a saved mode would
-  be left with no admissible timing. The message names one such mode and its board.
+  be left with no admissible timing, or with none within its board's limit on the error. The message
+  names one such mode and its board.
 - If a chip or a board changes while a post is being solved, the post is solved again.
 - Minimums are saved with each chip, so a team can have different ones for different chips.
 - A table is kept in ascending order, without repeats.
