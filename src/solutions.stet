@@ -7,8 +7,8 @@ import error
 import json { Json }
 import server/cached
 import ./fit { Misfit }
-import ./solver
-import ./timing { Hardware, Target, Timing }
+import ./timing { Hardware, Target, Thousandths, Timing }
+import ./tolerance { TooFar }
 
 // This has all that the solver sees, so an entry can't go stale. A changed table or limit asks a
 // new question. Teams share no entries, or a quick reply would tell one what another has solved.
@@ -23,11 +23,14 @@ pub fn timing_for(team: Str, hardware: Hardware, target: Target) -> Timing {
   claim if succeeds { last cached.any_answer<Question, Timing> returned result }
 
   cached.any_answer("timings", 24h, Question { team, hardware, target }, () => {
-    claim if succeeds { result == solver.solve(hardware, target) }
+    claim if succeeds { result == tolerance.solve(hardware, target) }
 
     // The widest search takes tens of milliseconds, so it's kept off the cores that serve requests.
-    solved = cores.compute(() => solver.solve(hardware, target)) catch misfit {
-      fail refusal(misfit)
+    solved = cores.compute(() => tolerance.solve(hardware, target)) catch e {
+      match e {
+        Misfit(misfit) => fail refusal(misfit)
+        TooFar(best) => fail too_far(best.error_millihertz)
+      }
     }
 
     solved else fail error.unavailable("the solver is busy")
@@ -42,6 +45,13 @@ fn refusal(misfit: Misfit) -> error.Error {
     :no_vertical_fit =>
       error.conflict("No vertical total is within the limits.", code: "no_vertical_fit")
   }
+}
+
+fn too_far(error_millihertz: Thousandths) -> error.Error {
+  error.conflict(
+    "The best timing's error is {error_millihertz} mHz, which is above the board's limit.",
+    code: "error_too_large",
+  )
 }
 
 // The cache keeps questions and answers as JSON. No two questions are written alike, and an answer

@@ -1,4 +1,5 @@
 import tasks
+import ./solver
 
 fn refusal_for(hardware: Hardware, target: Target) -> (Int, Text)? {
   _ = timing_for("displays", hardware, target) catch e { return (e.status, e.client_code()) }
@@ -10,6 +11,11 @@ test "a remembered timing is the solver's own" (hardware: Hardware, targets: [Ta
     for target in targets {
       solved = solver.solve(hardware, target) catch misfit {
         expect refusal_for(hardware, target) == (409, misfit.name)
+        continue
+      }
+
+      if hardware.max_error_millihertz is some(limit) and solved.error_millihertz > limit {
+        expect refusal_for(hardware, target) == (409, "error_too_large")
         continue
       }
 

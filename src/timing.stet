@@ -17,6 +17,7 @@ pub type TotalLength = Int where 1 <= it <= 65_535
 
 pub type Thousandths = Decimal(3)
 pub type TargetHz = Thousandths where 1 <= it <= 10_000
+pub type MaxErrorMillihertz = Thousandths where 0 <= it <= 10_000_000
 
 pub data AxisMinimums is Json { front_porch: Length, sync: Length, back_porch: Length }
 pub data Minimums is Json { horizontal: AxisMinimums, vertical: AxisMinimums }
@@ -44,6 +45,7 @@ pub data Hardware is Json {
   chip: Chip,
   pixel_clock_hz: ClockRange? = none,
   maximums: Maximums? = none,
+  max_error_millihertz: MaxErrorMillihertz? = none,
 }
 
 pub data Target is Json, Row { width: ActiveLength, height: ActiveLength, refresh_hz: TargetHz }

@@ -1,0 +1,34 @@
+import json
+import ./fit { Misfit }
+import ./timing { MaxErrorMillihertz }
+
+// README's chip and board.
+fn kiosk(limit: MaxErrorMillihertz?) -> Hardware {
+  hardware = json.decode<Hardware>(
+    `{"chip":{"reference_hz":594000000,"dividers":[4,8,22],"minimums":{"horizontal":{"front_porch":16,"sync":32,"back_porch":16},"vertical":{"front_porch":3,"sync":5,"back_porch":6}}},"pixel_clock_hz":{"min":26400000,"max":46800000},"maximums":{"horizontal":{"total":1200},"vertical":{"total":650}}}`
+  )
+  Hardware { ..hardware, max_error_millihertz: limit }
+}
+
+test "a limit includes its end, whether the refresh is too fast or too slow" {
+  (refresh_hz, error): (Thousandths, Thousandths) = each((60, 6.401), (75, 11_740.891))
+  target = Target { width: 800, height: 480, refresh_hz }
+  best = solve(kiosk(none), target)
+  expect best.error_millihertz == error
+  expect solve(kiosk(error), target) == best and solve(kiosk(10_000_000), target) == best
+  expect solve(kiosk(error - 0.001), target) fails TooFar { error_millihertz: error }
+}
+
+test "a limit of 0 takes only an exact match" {
+  target = Target { width: 800, height: 480, refresh_hz: 50 }
+  expect solve(kiosk(0), target).error_millihertz == 0
+  expect solve(kiosk(0), Target { ..target, refresh_hz: 50.001 }) fails TooFar { .. }
+}
+
+test "a mode that doesn't fit at all is refused for that" {
+  expect solve(kiosk(0), Target {
+    width: 1137,
+    height: 480,
+    refresh_hz: 60,
+  }) fails Misfit.no_horizontal_fit
+}
