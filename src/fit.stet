@@ -1,7 +1,7 @@
 // Which timings are admissible for a board, and whether any is. This needs no search, since the
 // divider and the two totals are limited separately.
 import ./blanking { Limits, keeps_limits }
-import ./search { Span, Totals, block_pixels }
+import ./search { Totals, block_pixels }
 import ./timing { Axis, Divider, Dividers, Hardware, Target, Timing }
 
 // Why no timing is admissible. If several apply, it's the first.
@@ -16,7 +16,7 @@ pub fn choices(hardware: Hardware, target: Target) -> Choices {
   dividers = Dividers.of(hardware.chip.dividers.filter(divider => is_in_range(hardware, divider)))
     else fail Misfit.no_clock
   pixels = horizontal(hardware).totals(target.width) else fail Misfit.no_horizontal_fit
-  blocks = whole_blocks(pixels) else fail Misfit.no_horizontal_fit
+  blocks = pixels.over(block_pixels) else fail Misfit.no_horizontal_fit
   spec narrowest = horizontal(hardware).fill(target.width, blocks.least * block_pixels)
   prove is_admissible_across(narrowest, hardware, target)
 
@@ -47,12 +47,6 @@ fn is_in_range(hardware: Hardware, divider: Divider) -> Bool {
   if range?.min is some(slowest) and reference_hz < slowest * divider { return false }
   if range?.max is some(fastest) and reference_hz > fastest * divider { return false }
   true
-}
-
-fn whole_blocks(pixels: Span) -> Span? {
-  least = pixels.least.ceil_div(block_pixels)
-  most = pixels.most.map(total => total / block_pixels)
-  if (most else least) < least { none } else { Span { least, most } }
 }
 
 pub fn horizontal(hardware: Hardware) -> Limits {

@@ -21,7 +21,16 @@ pub spec fn Span.has(self, total: Int) -> Bool {
   total >= @least and if @most is some(most) { total <= most }
 }
 
-fn Span.nearest(self, total: Int) -> Int { max(@least, min(total, @most else total)) }
+pub fn Span.nearest(self, total: Int) -> Int { max(@least, min(total, @most else total)) }
+
+// Returns the numbers that are in the span once they're multiplied by `factor`, if there are any.
+pub fn Span.over(self, factor: Int) -> Span? {
+  require factor >= 1
+
+  least = @least.ceil_div(factor)
+  most = @most.map(total => total / factor)
+  if (most else least) < least { none } else { Span { least, most } }
+}
 
 pub data Totals { blocks: Span, lines: Span } where blocks.least <= 1 << 15, lines.least <= 1 << 18
 

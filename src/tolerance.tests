@@ -1,6 +1,6 @@
 import json
 import ./fit { Misfit }
-import ./timing { MaxErrorMillihertz }
+import ./timing { Chip }
 
 // README's chip and board.
 fn kiosk(limit: MaxErrorMillihertz?) -> Hardware {
@@ -31,4 +31,37 @@ test "a mode that doesn't fit at all is refused for that" {
     height: 480,
     refresh_hz: 60,
   }) fails Misfit.no_horizontal_fit
+}
+
+fn is_solved(hardware: Hardware, target: Target) -> Bool {
+  _ = solve(hardware, target) catch _ { return false }
+  true
+}
+
+test "the quick check agrees with solving, on both sides of the best error" (
+  hardware: Hardware,
+  target: Target,
+) {
+  for board in [
+    hardware,
+    Hardware { chip: Chip { ..hardware.chip, maximums: none } },
+    kiosk(none),
+  ] {
+    expect has_timing(board, target) == is_solved(board, target)
+
+    error = (solver.solve(board, target) catch _ { continue }).error_millihertz
+    for limit in [error - 0.001, error, 10_000_000].filter_map(n => MaxErrorMillihertz.of(n)) {
+      expect has_timing(Hardware { ..board, max_error_millihertz: limit }, target)
+        == (limit >= error)
+    }
+  }
+}
+
+test "the quick check goes by the exact error, at each refresh of a real panel" {
+  for hz in 20..=90 {
+    target = Target { width: 800, height: 480, refresh_hz: Thousandths.units(hz * 1_000) }
+    error = solve(kiosk(none), target).error_millihertz
+    expect has_timing(kiosk(error), target)
+    if error > 0 { expect not has_timing(kiosk(error - 0.001), target) }
+  }
 }
