@@ -26,7 +26,7 @@ fn set_up_team(name: Str) -> Customer {
   )
   for chip in ["{name}-chip", "{name}-spare"] { _ = owner.put("{team}/chips/{chip}", own_chip) }
   board = "{team}/boards/{name}-board"
-  limits = `"pixel_clock_hz":{"min":1000,"max":9000000000},"maximums":{"horizontal":{"sync":99,"total":4000}}`
+  limits = `"pixel_clock_hz":{"min":1000,"max":9000000000},"maximums":{"horizontal":{"sync":99,"total":4000}},"max_error_millihertz":9000000.5`
   _ = owner.put(board, "\{\"chip\":\"{name}-chip\",{limits}\}")
   _ = script.post("{board}/modes", full_hd.replace("1920", "800"))
   _ = owner.delete("{board}/modes?width=800&height=1080&refresh_hz=60")

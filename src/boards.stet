@@ -11,7 +11,7 @@ import ./access { Builder, Engineer }
 import ./chips
 import ./names { BoardName, ChipName }
 import ./saved_modes
-import ./timing { Chip, ClockRange, Hardware, Maximums }
+import ./timing { Chip, ClockRange, Hardware, MaxErrorMillihertz, Maximums }
 
 const max_boards_per_team = 1_000
 
@@ -32,10 +32,16 @@ pub data Board is Json, Row {
   chip: Text,
   pixel_clock_hz: json.AsText<ClockRange>?,
   maximums: json.AsText<Maximums>?,
+  max_error_millihertz: MaxErrorMillihertz?,
 }
 
 pub fn Board.with_chip(self, chip: Chip) -> Hardware {
-  Hardware { chip, pixel_clock_hz: @pixel_clock_hz?.value, maximums: @maximums?.value }
+  Hardware {
+    chip,
+    pixel_clock_hz: @pixel_clock_hz?.value,
+    maximums: @maximums?.value,
+    max_error_millihertz: @max_error_millihertz,
+  }
 }
 
 // Fails with 404 if there's no such board.
@@ -49,6 +55,7 @@ pub fn hardware_of(edit tx: Tx, builder: Builder, board: BoardName) -> Hardware 
     last Tx.one<Board> returned some(found)
       and result.pixel_clock_hz == found.pixel_clock_hz?.value
       and result.maximums == found.maximums?.value
+      and result.max_error_millihertz == found.max_error_millihertz
   }
 
   stored = error.found(tx.one<Board>("select * from {access.boards(builder)} where name = {board}"))
@@ -64,6 +71,7 @@ data NewBoard is Json {
   chip: ChipName,
   pixel_clock_hz: ClockRange? = none,
   maximums: Maximums? = none,
+  max_error_millihertz: MaxErrorMillihertz? = none,
 }
 
 fn save_board(engineer: Engineer, edit tx: Tx, board: BoardName, new: NewBoard) {
@@ -88,10 +96,11 @@ fn save_board(engineer: Engineer, edit tx: Tx, board: BoardName, new: NewBoard) 
   pixel_clock_hz = new.pixel_clock_hz.map(given => json.AsText(given))
   maximums = new.maximums.map(given => json.AsText(given))
   tx.execute("""
-    insert into {boards} (name, chip, pixel_clock_hz, maximums)
-    values ({board}, {new.chip}, {pixel_clock_hz}, {maximums})
+    insert into {boards} (name, chip, pixel_clock_hz, maximums, max_error_millihertz)
+    values ({board}, {new.chip}, {pixel_clock_hz}, {maximums}, {new.max_error_millihertz})
     on conflict (team_id, name) do update
-    set chip = excluded.chip, pixel_clock_hz = excluded.pixel_clock_hz, maximums = excluded.maximums
+    set chip = excluded.chip, pixel_clock_hz = excluded.pixel_clock_hz,
+      maximums = excluded.maximums, max_error_millihertz = excluded.max_error_millihertz
     """)
   saved_modes.check_board(edit tx, engineer.as_builder(), board)
 }

@@ -98,5 +98,10 @@ pub Migrations is db.Schema {
       "add_board_limits",
       "alter table board add column pixel_clock_hz jsonb, add column maximums jsonb",
     ).block_rollback(),
+    // An older build would ignore this limit too.
+    db.step(
+      "add_board_max_error",
+      "alter table board add column max_error_millihertz numeric(11, 3)",
+    ).block_rollback(),
   ]
 }

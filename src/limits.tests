@@ -19,6 +19,7 @@ fn with_member(object: Str, name: Str, value: Str) -> Text {
   "{object[..object.size - 1]},\"{name}\":{value}\}"
 }
 
+fn lcd_within(limit: Str) -> Text { with_member(lcd, "max_error_millihertz", limit) }
 fn dc1_with(maximums: Str) -> Text { with_member(dc1, "maximums", maximums) }
 
 data Team { client: TestClient, path: Text }
@@ -230,6 +231,102 @@ test "chips and boards from before there were limits have none" {
   })
 }
 
+// ## The limit on the error
+
+fn Team.add_board_within(self, limit: Str, name: Str = "panel") {
+  @save("boards/{name}", lcd_within(limit))
+}
+
+// Returns the error that the message gives.
+fn excess_in(reply: Reply) -> Text {
+  expect conflict_in(reply) == "error_too_large"
+  reply.text_at("error")
+    .trim_prefix("The best timing's error is ")
+    .trim_suffix(" mHz, which is above the board's limit.")
+}
+
+test "a post that's too far off is told by how much, and isn't kept" {
+  with_team(team => {
+    team.add_board_within("100")
+    reply = team.post("panel", 800, 480)
+    expect summary(reply) == "22, 20/32/20 872, 14/5/17 516, 6.401"
+    expect reply.body == team.post("lcd", 800, 480).body
+    expect excess_in(team.post("panel", 800, 480, 75)) == "11740.891"
+    expect team.rows("panel")
+      == ["800,480,60.000,22,20,32,20,872,14,5,17,516,594000000,9898944,6.401"]
+  })
+}
+
+test "the error may reach its limit, whether the refresh is too fast or too slow" {
+  (hz, error, below, timing) = each(
+    (60, "6.401", "6.4", "22, 20/32/20 872, 14/5/17 516"),
+    (75, "11740.891", "11740.89", "22, 16/32/16 864, 3/5/6 494"),
+  )
+
+  with_team(team => {
+    team.add_board_within(error)
+    expect summary(team.post("panel", 800, 480, hz)) == "{timing}, {error}"
+    team.add_board_within(below, "stricter")
+    expect excess_in(team.post("stricter", 800, 480, hz)) == error
+  })
+}
+
+test "an error limit of 0 takes only an exact match, and the other refusals come first" {
+  with_team(team => {
+    team.add_board_within("0")
+    expect summary(team.post("panel", 800, 480, 50)) == "22, 124/32/124 1080, 6/5/9 500, 0.000"
+    expect excess_in(team.post("panel", 800, 480)) == "6.401"
+    expect conflict_in(team.post("panel", 1137, 480)) == "no_horizontal_fit"
+    expect conflict_in(team.post("panel", 800, 637)) == "no_vertical_fit"
+
+    team.save("boards/unclocked", lcd_within("0").replace("264", "271"))
+    expect conflict_in(team.post("unclocked", 800, 480)) == "no_clock"
+  })
+}
+
+test "a refusal writes the error as a reply does, with its trailing zeros" {
+  with_team(team => {
+    maximums = `{"horizontal":{"front_porch":20,"sync":80,"back_porch":20},"vertical":{"front_porch":10,"back_porch":10}}`
+    team.save("chips/dc1", dc1_with(maximums))
+    team.add_board_within("25")
+    expect team.post("lcd", 800, 480).json_at("error_millihertz") == "25.590"
+    expect excess_in(team.post("panel", 800, 480)) == "25.590"
+  })
+}
+
+test "an error limit has a range and three places, and only a board takes it" {
+  with_team(team => {
+    for wrong in ["-1", "0.0001", "10000000.001"] {
+      expect bad_field_in(team.put("boards/panel", lcd_within(wrong))) == "max_error_millihertz"
+    }
+
+    expect bad_field_in(team.put("chips/dc1", with_member(dc1, "max_error_millihertz", "100")))
+      == "max_error_millihertz"
+    expect team.get("boards").int_at("items.size") == 2
+
+    for (limit, listed) in [("10000000", "10000000.000"), ("0", "0.000"), ("6.4", "6.400")] {
+      team.add_board_within(limit)
+      expect team.get("boards").json_at("items.2")
+        == lcd_within(listed).replace(`{"chip"`, `{"name":"panel","chip"`)
+    }
+  })
+}
+
+test "an error limit is gone once a save leaves it out, and other boards keep theirs" {
+  with_team(team => {
+    team.add_board_within("100")
+    expect excess_in(team.post("panel", 800, 480, 75)) == "11740.891"
+
+    team.save("boards/panel", each(copy lcd, lcd_within("null")))
+    expect team.get("boards").json_at("items.2") == lcd.replace(`{"chip"`, `{"name":"panel","chip"`)
+    expect team.post("panel", 800, 480, 75).json_at("error_millihertz") == "11740.891"
+
+    team.add_board_within("100", "second")
+    expect excess_in(team.post("second", 800, 480, 75)) == "11740.891"
+    expect team.rows("second").is_empty()
+  })
+}
+
 // ## Saved modes
 
 fn misfit_in(reply: Reply) -> Text {
@@ -295,6 +392,54 @@ test "a chip is held only to its own boards' modes, each under that board's limi
   })
 }
 
+test "a board can't take an error limit that one of its modes is outside" {
+  with_team(team => {
+    for hz in [50, 60, 75] { expect team.post("lcd", 800, 480, hz).status() == 200 }
+    (boards, rows) = (team.get("boards").body, team.rows("lcd"))
+    expect misfit_in(team.put("boards/lcd", lcd_within("11740.89")))
+      == "800x480 at 75 Hz on the board lcd"
+    expect team.get("boards").body == boards
+
+    team.save("boards/lcd", lcd_within("11740.891"))
+    expect team.rows("lcd") == rows
+
+    mode = "{team.path}/boards/lcd/modes?width=800&height=480&refresh_hz=75"
+    expect team.client.delete(mode).status() == 204
+    expect misfit_in(team.put("boards/lcd", lcd_within("0"))) == "800x480 at 60 Hz on the board lcd"
+    team.save("boards/lcd", lcd_within("6.401"))
+    expect team.rows("lcd") == rows[..2]
+  })
+}
+
+test "no change may put a mode outside its error limit, even one that's smaller than the rest" {
+  with_team(team => {
+    team.add_board_within("100")
+    expect team.post("lcd", 800, 480, 75).status() == 200
+    for (width, height, hz) in [(800, 480, 60), (640, 480, 35)] {
+      expect team.post("panel", width, height, hz).status() == 200
+    }
+
+    team.save("chips/faster", dc1.replace("594", "660"))
+    (boards, rows) = (team.get("boards").body, team.rows("panel"))
+    changes = [
+      ("chips/dc1", dc1.replace("594", "660")),
+      ("chips/dc1", dc1.replace("[4,8,22]", "[20]")),
+      ("chips/dc1", dc1_with(`{"vertical":{"total":600}}`)),
+      ("boards/panel", lcd_within("100").replace("1200", "1100")),
+      ("boards/panel", lcd_within("100").replace("dc1", "faster")),
+    ]
+    for (path, body) in changes {
+      expect misfit_in(team.put(path, body)) == "640x480 at 35 Hz on the board panel"
+      expect team.get("chips/dc1").body == dc1 and team.get("boards").body == boards
+      expect team.rows("panel") == rows
+    }
+
+    // The timings may change, so long as they're near enough. Only their own board's limit counts.
+    team.save("chips/dc1", dc1.replace("594", "600"))
+    expect team.rows("panel").size == 2 and team.rows("panel") != rows
+  })
+}
+
 // ## Races
 // Each request is held up at each of its steps in turn, while the others go on.
 
@@ -341,6 +486,42 @@ test "of a chip and a board that leave no timing together, exactly one is saved"
 
     expect outcomes.sorted() == ["204", "mode_would_not_fit"]
     expect team.rows("bare").size == 1
+  })
+}
+
+test "of a post and a change that puts it outside its error limit, exactly one is saved" {
+  (path, body) = each(
+    ("boards/panel", lcd_within("6.4")),
+    ("chips/dc1", dc1.replace(`"back_porch":6`, `"back_porch":60`)),
+  )
+
+  with_team(team => {
+    team.add_board_within("100")
+    expect team.post("panel", 800, 480, 50).status() == 200
+    outcomes = simulate(only: [:slow], () => tasks.map_index(2, i => {
+      outcome_of(() => if i == 0 { team.post("panel", 800, 480) } else { team.put(path, body) })
+    }))
+
+    expect outcomes == ["200", "mode_would_not_fit"] or outcomes == ["error_too_large", "204"]
+    expect team.rows("panel").size == if outcomes[0] == "200" { 2 } else { 1 }
+  })
+}
+
+test "of a chip and an error limit that leave no timing together, exactly one is saved" {
+  changes = [
+    ("chips/dc1", dc1.replace(`"back_porch":6`, `"back_porch":60`)),
+    ("boards/panel", lcd_within("100")),
+  ]
+
+  with_team(team => {
+    team.add_board_within(each("null", "10000"))
+    expect team.post("panel", 800, 480).status() == 200
+    outcomes = simulate(only: [:slow], () => tasks.map_index(2, i => {
+      outcome_of(() => team.put(changes[i].0, changes[i].1))
+    }))
+
+    expect outcomes.sorted() == ["204", "mode_would_not_fit"]
+    expect team.rows("panel").size == 1
   })
 }
 

@@ -6,7 +6,7 @@ import server/scenarios { Reply, TestClient, kill, start }
 import ./fit { Misfit }
 import ./scenes { add_team, join, with_server }
 import ./solver
-import ./timing { Chip, ClockRange, Hardware, Maximums, Target, Timing }
+import ./timing { Chip, ClockRange, Hardware, Maximums, Target, Thousandths, Timing }
 
 with scenarios
 with Keys, keys.KeyChecks = scenes.database_keys()
@@ -27,15 +27,17 @@ table Design | from: Str   | to: Str {
 
 fn Design.body(self) -> Text { scenes.sample_chip.replace(@from, @to) }
 
-table Panel | clock: Str                        | maximums: Str {
-  unlimited | "null"                            | "null"
-  slow      | `{"max":80000000}`                | "null"
-  exact     | `{"min":27000000,"max":27000000}` | `{"vertical":{"front_porch":9}}`
-  small     | "null"                            | `{"horizontal":{"sync":60,"total":1056}}`
+table Panel | clock: Str                        | maximums: Str                             | max_error: Str {
+  unlimited | "null"                            | "null"                                    | "null"
+  slow      | `{"max":80000000}`                | "null"                                    | "null"
+  exact     | `{"min":27000000,"max":27000000}` | `{"vertical":{"front_porch":9}}`          | "null"
+  small     | "null"                            | `{"horizontal":{"sync":60,"total":1056}}` | "null"
+  strict    | "null"                            | "null"                                    | "0.5"
+  lenient   | "null"                            | "null"                                    | "40000"
 }
 
 fn Panel.body(self, chip: ChipName) -> Text {
-  "\{\"chip\":\"{chip.name}\",\"pixel_clock_hz\":{@clock},\"maximums\":{@maximums}\}"
+  "\{\"chip\":\"{chip.name}\",\"pixel_clock_hz\":{@clock},\"maximums\":{@maximums},\"max_error_millihertz\":{@max_error}\}"
 }
 
 // These are in a sheet's order, which isn't their order as text. Some differ in just one number.
@@ -82,15 +84,23 @@ fn Team.timing_of(self, board: Board, mode: Mode) -> Timing {
   solver.solve(hardware, json.decode<Target>(mode.body()))
 }
 
+// The solver is never told of this limit, so it can't change which timing is best.
+fn Panel.is_near_enough(self, best: Timing) -> Bool {
+  best.error_millihertz <= (json.decode<Thousandths?>(@max_error) else best.error_millihertz)
+}
+
+fn Team.has_timing(self, board: Board, mode: Mode) -> Bool {
+  board.panel.is_near_enough(@timing_of(board, mode) catch Misfit(_) { return false })
+}
+
 // Solves every mode as the team would be, and keeps the change only if each still has a timing.
 fn Team.change_to(edit self, changed: Team, reply: Reply) {
   var misfits = List<Text>()
   for name, board in changed.boards {
     for mode in board.modes {
-      _ = changed.timing_of(board, mode) catch Misfit(_) {
+      if not changed.has_timing(board, mode) {
         hz = mode.hz.without_trailing_zeros()
         misfits.push(" {mode.width}x{mode.height} at {hz} Hz on the board {name.name} ")
-        continue
       }
     }
   }
@@ -150,6 +160,12 @@ fn Team.act(edit self, client: TestClient, action: Action) {
         return
       }
 
+      if not found.panel.is_near_enough(solved) {
+        expect reply.status() == 409 and reply.text_at("code") == "error_too_large"
+        expect reply.contains(" {json.encode(solved.error_millihertz)} ")
+        return
+      }
+
       expect reply.status() == 200 and reply.body == json.encode(solved)
       @boards.get_or_insert(board, found).modes.add(mode)
     }
@@ -199,6 +215,7 @@ const first_actions: List<Action> = [
   :solve(:kiosk, :small),
   :solve(:tablet, :tall),
   :solve(:tablet, :odd),
+  :save_board(:kiosk, :dc1, :lenient),
 ]
 
 test "every reply and sheet is the solver's, for the board and its chip as they are now" (

@@ -15,24 +15,25 @@ import ./fit
 import ./modes
 import ./names { BoardName, ChipName }
 import ./timing { Chip, Target }
+import ./tolerance
 
 pub fn check_board(edit tx: Tx, builder: Builder, board: BoardName) {
   claim if succeeds {
     any boards.hardware_of(_, _, read) returned hardware {
       read == board and any modes.targets_of(_, _, listed) returned targets {
-        listed == board and every target in targets { fit.fits(hardware, target) }
+        listed == board and every target in targets { tolerance.has_timing(hardware, target) }
       }
     }
   }
 
   hardware = boards.hardware_of(edit tx, builder, board)
   for target in modes.targets_of(edit tx, builder, board) {
-    if not fit.fits(hardware, target) { fail refusal(board, target) }
+    if not tolerance.has_timing(hardware, target) { fail refusal(board, target) }
   }
 }
 
 // The largest numbers among a board's modes whose widths differ by multiples of eight. If that
-// fits, so do they all, as `fit.smaller_fits` proves.
+// fits, so do they all, as `fit.smaller_fits` proves. It says nothing of their errors.
 data Group is Row { board: Text, largest: Target }
 
 // A chip may have 250,000 modes. Reading just their groups keeps the transaction short enough to
@@ -62,7 +63,8 @@ pub fn check_chip(edit tx: Tx, builder: Builder, name: ChipName) {
 
     hardware = board.with_chip(chip)
     if by_board.get(board.name) is some(own)
-        and own.any(group => not fit.fits(hardware, group.largest)) {
+        and (board.max_error_millihertz is not none
+          or own.any(group => not fit.fits(hardware, group.largest))) {
       check_board(edit tx, builder, board.name)
     }
   }
