@@ -10,7 +10,7 @@ import server/verbs { Verbs }
 import ./access { Builder, Engineer }
 import ./chips
 import ./names { BoardName, ChipName }
-import ./saved_modes
+import ./saved_modes { Clearances }
 import ./timing { Chip, ClockRange, Hardware, MaxErrorMillihertz, Maximums }
 
 const max_boards_per_team = 1_000
@@ -22,7 +22,7 @@ pub fn add_routes(edit router: http.Router<Text>) {
   )
   router.with_errors(
     saved_modes.errors,
-    group => group.change("PUT /teams/:team/boards/:board", save_board),
+    group => group.change_after("PUT /teams/:team/boards/:board", prepare_board, save_board),
   )
   router.change("DELETE /teams/:team/boards/:board", delete_board)
 }
@@ -74,17 +74,38 @@ data NewBoard is Json {
   max_error_millihertz: MaxErrorMillihertz? = none,
 }
 
-fn save_board(engineer: Engineer, edit tx: Tx, board: BoardName, new: NewBoard) {
-  claim if succeeds {
-    after Tx.execute returned _ { saved_modes.check_board(_, _, board) returned _ }
-  }
+data Prepared { name: BoardName, board: Board, clearances: Clearances }
 
+fn prepare_board(
+  engineer: Engineer,
+  take _: http.CallKey,
+  board: BoardName,
+  new: NewBoard,
+) -> Prepared {
   if new.pixel_clock_hz?.min is some(least)
       and new.pixel_clock_hz?.max is some(most)
       and least > most {
     fail error.with_field(error.bad_request("can't be above max"), "pixel_clock_hz.min")
   }
 
+  wanted = Board {
+    name: board,
+    chip: new.chip,
+    pixel_clock_hz: new.pixel_clock_hz.map(given => json.AsText(given)),
+    maximums: new.maximums.map(given => json.AsText(given)),
+    max_error_millihertz: new.max_error_millihertz,
+  }
+
+  clearances = saved_modes.clear_board(engineer.as_builder(), wanted)
+  Prepared { name: board, board: wanted, clearances }
+}
+
+fn save_board(engineer: Engineer, edit tx: Tx, prepared: Prepared) {
+  claim if succeeds {
+    after Tx.execute returned _ { saved_modes.check_board(_, _, prepared.name, _) returned _ }
+  }
+
+  (board, new) = (prepared.name, prepared.board)
   chip =
     tx.one<Text>("select name from {access.chips(engineer.as_builder())} where name = {new.chip}")
   _ = error.check_field("chip", chip, "isn't one of the team's chips")
@@ -93,16 +114,14 @@ fn save_board(engineer: Engineer, edit tx: Tx, board: BoardName, new: NewBoard) 
   others = row.required(tx.one<Int>("select count(*) from {boards} where name <> {board}"))
   if others >= max_boards_per_team { fail error.conflict(code: "too_many_boards") }
 
-  pixel_clock_hz = new.pixel_clock_hz.map(given => json.AsText(given))
-  maximums = new.maximums.map(given => json.AsText(given))
   tx.execute("""
     insert into {boards} (name, chip, pixel_clock_hz, maximums, max_error_millihertz)
-    values ({board}, {new.chip}, {pixel_clock_hz}, {maximums}, {new.max_error_millihertz})
+    values ({board}, {new.chip}, {new.pixel_clock_hz}, {new.maximums}, {new.max_error_millihertz})
     on conflict (team_id, name) do update
     set chip = excluded.chip, pixel_clock_hz = excluded.pixel_clock_hz,
       maximums = excluded.maximums, max_error_millihertz = excluded.max_error_millihertz
     """)
-  saved_modes.check_board(edit tx, engineer.as_builder(), board)
+  saved_modes.check_board(edit tx, engineer.as_builder(), board, prepared.clearances)
 }
 
 fn delete_board(engineer: Engineer, edit tx: Tx, board: BoardName) {

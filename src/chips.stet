@@ -9,7 +9,7 @@ import server/row
 import server/verbs { Verbs }
 import ./access { Chips, Engineer }
 import ./names { ChipName }
-import ./saved_modes
+import ./saved_modes { Clearances }
 import ./timing {
   AxisMaximums, AxisMinimums, Chip, Divider, Dividers, Maximums, Minimums, ReferenceHz,
 }
@@ -22,9 +22,12 @@ pub fn add_routes(edit router: http.Router<Text>) {
     group.read_with_access("GET /teams/:team/chips/:chip", show_chip)
   })
 
-  router.with_errors(
-    saved_modes.errors,
-    group => group.change("PUT /teams/:team/chips/:chip", save_chip),
+  router.with(
+    saved_modes.chip_limits,
+    slow => slow.with_errors(
+      saved_modes.errors,
+      group => group.change_after("PUT /teams/:team/chips/:chip", prepare_chip, save_chip),
+    ),
   )
   router.change("DELETE /teams/:team/chips/:chip", delete_chip)
 }
@@ -67,28 +70,36 @@ fn show_chip(caller: SignedIn<Text>, team: Text, chip: ChipName) -> Chip {
   db.snapshot(tx => load(edit tx, access.chips(builder), chip))
 }
 
-fn save_chip(engineer: Engineer, edit tx: Tx, chip: ChipName, new: Chip) {
-  claim if succeeds {
-    after Tx.execute returned _ { saved_modes.check_chip(_, _, chip) returned _ }
-  }
+data Prepared { name: ChipName, chip: Chip, clearances: Clearances }
 
+fn prepare_chip(engineer: Engineer, take _: http.CallKey, chip: ChipName, new: Chip) -> Prepared {
   check_maximums("maximums.horizontal", new.maximums?.horizontal, new.minimums.horizontal)
   check_maximums("maximums.vertical", new.maximums?.vertical, new.minimums.vertical)
 
+  ordered = Chip { ..new, dividers: in_order(new.dividers) }
+  clearances = saved_modes.clear_chip(engineer.as_builder(), chip, ordered)
+  Prepared { name: chip, chip: ordered, clearances }
+}
+
+fn save_chip(engineer: Engineer, edit tx: Tx, prepared: Prepared) {
+  claim if succeeds {
+    after Tx.execute returned _ { saved_modes.check_chip(_, _, prepared.name, _) returned _ }
+  }
+
+  (chip, new) = (prepared.name, prepared.chip)
   chips = access.editable_chips(engineer)
   others = row.required(tx.one<Int>("select count(*) from {chips} where name <> {chip}"))
   if others >= max_chips_per_team { fail error.conflict(code: "too_many_chips") }
 
-  dividers = in_order(new.dividers)
   maximums = new.maximums.map(given => json.AsText(given))
   tx.execute("""
     insert into {chips} (name, reference_hz, dividers, minimums, maximums)
-    values ({chip}, {new.reference_hz}, {dividers}::bigint[], {json.AsText(new.minimums)}, {maximums})
+    values ({chip}, {new.reference_hz}, {new.dividers}::bigint[], {json.AsText(new.minimums)}, {maximums})
     on conflict (team_id, name) do update
     set reference_hz = excluded.reference_hz, dividers = excluded.dividers,
       minimums = excluded.minimums, maximums = excluded.maximums
     """)
-  saved_modes.check_chip(edit tx, engineer.as_builder(), chip)
+  saved_modes.check_chip(edit tx, engineer.as_builder(), chip, prepared.clearances)
 }
 
 fn check_maximums(field: Str, maximums: AxisMaximums?, minimums: AxisMinimums) {

@@ -300,6 +300,7 @@ test "an error limit has a range and three places, and only a board takes it" {
       expect bad_field_in(team.put("boards/panel", lcd_within(wrong))) == "max_error_millihertz"
     }
 
+    expect bad_field_in(team.put("boards/panel", lcd_within("1").replace("dc1", "dc2"))) == "chip"
     expect bad_field_in(team.put("chips/dc1", with_member(dc1, "max_error_millihertz", "100")))
       == "max_error_millihertz"
     expect team.get("boards").int_at("items.size") == 2
@@ -437,6 +438,30 @@ test "no change may put a mode outside its error limit, even one that's smaller 
     // The timings may change, so long as they're near enough. Only their own board's limit counts.
     team.save("chips/dc1", dc1.replace("594", "600"))
     expect team.rows("panel").size == 2 and team.rows("panel") != rows
+  })
+}
+
+test "a save that's sent again under its idempotency key isn't done twice, unless it was refused" {
+  (path, strict, other) = each(
+    ("boards/panel", lcd_within("6.4"), lcd_within("99")),
+    ("chips/dc1", dc1.replace(`"back_porch":6`, `"back_porch":60`), dc1.replace("4,8,", "")),
+  )
+
+  with_team(team => {
+    keyed = Team { ..team, client: team.client.with_header("idempotency-key", "one") }
+    team.add_board_within("100")
+    expect team.post("panel", 800, 480).status() == 200
+    expect misfit_in(keyed.put(path, strict)) == "800x480 at 60 Hz on the board panel"
+
+    mode = "{team.path}/boards/panel/modes?width=800&height=480&refresh_hz=60"
+    expect team.client.delete(mode).status() == 204
+    keyed.save(path, strict)
+    expect conflict_in(keyed.put(path, other)) == "key_reused"
+
+    team.save(path, other)
+    expect team.post("panel", 800, 480).status() == 200
+    keyed.save(path, strict)
+    expect team.rows("panel").size == 1
   })
 }
 

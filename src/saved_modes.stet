@@ -3,6 +3,11 @@
 // Each check follows its write, in the same transaction, so it sees the rows as they would be. A
 // post reads what those writes change, and writes what these checks read, so the database never
 // commits both unless one has seen the other.
+//
+// Under a limit on the error, each mode needs a search. A transaction that made them all would lose
+// to every post, so they're made before it. It reads the modes again, and only searches for those
+// that have been posted since, or whose hardware has changed.
+import cores
 import error
 import json
 import sql { Row }
@@ -11,24 +16,83 @@ import server/http
 import ./access { Builder }
 import ./boards { Board }
 import ./chips
+import ./cleared { Cleared }
 import ./fit
 import ./modes
 import ./names { BoardName, ChipName }
-import ./timing { Chip, Target }
+import ./timing { Chip, Hardware, Target }
 import ./tolerance
 
-pub fn check_board(edit tx: Tx, builder: Builder, board: BoardName) {
+// With 1,000 full boards of the hardest modes that we know, a chip's searches take under a minute.
+pub const chip_limits = http.Options { time_limit: 120s }
+
+// What was cleared for each board, by its name.
+pub type Clearances = Map<Text, Cleared>
+
+// ## Before the transaction
+
+// Takes the board as it's about to be saved. If its chip is missing, the transaction says so.
+pub fn clear_board(builder: Builder, board: Board) -> Clearances {
+  if board.max_error_millihertz is none { return Map() }
+
+  (chip, targets) = db.snapshot(
+    tx => (
+      chips.load(edit tx, access.chips(builder), board.chip),
+      targets_by_board(edit tx, builder, [board]),
+    )
+  ) catch error.Error { status: 404, .. } {
+    return Map()
+  }
+
+  clear([board], chip, targets)
+}
+
+// Takes the chip as it's about to be saved.
+pub fn clear_chip(builder: Builder, name: ChipName, chip: Chip) -> Clearances {
+  (users, targets) = db.snapshot(tx => {
+    found = users_of(edit tx, builder, name)
+    listed = targets_by_board(edit tx, builder, found)
+    (found, listed)
+  })
+
+  clear(users, chip, targets)
+}
+
+fn clear(users: [Board], chip: Chip, by_board: TargetsByBoard) -> Clearances {
+  var clearances = Clearances()
+  for board in users {
+    targets = by_board.get(board.name) else continue
+    hardware = board.with_chip(chip)
+    done = cores.compute(() => Cleared(hardware, targets)) catch misfit {
+      fail refusal(board.name, misfit.target)
+    }
+
+    clearances[board.name] = done else fail error.unavailable("the solver is busy")
+  }
+
+  clearances
+}
+
+// ## In the transaction
+
+pub fn check_board(edit tx: Tx, builder: Builder, board: BoardName, clearances: Clearances) {
   claim if succeeds {
     any boards.hardware_of(_, _, read) returned hardware {
       read == board and any modes.targets_of(_, _, listed) returned targets {
-        listed == board and every target in targets { tolerance.has_timing(hardware, target) }
+        listed == board and have_timings(hardware, targets)
       }
     }
   }
 
   hardware = boards.hardware_of(edit tx, builder, board)
-  for target in modes.targets_of(edit tx, builder, board) {
-    if not tolerance.has_timing(hardware, target) { fail refusal(board, target) }
+  check_targets(board, hardware, modes.targets_of(edit tx, builder, board), clearances)
+}
+
+fn check_targets(board: Str, hardware: Hardware, targets: [Target], clearances: Clearances) {
+  claim succeeds == have_timings(hardware, targets)
+
+  cleared.check(hardware, targets, clearances.get(board)) catch misfit {
+    fail refusal(board, misfit.target)
   }
 }
 
@@ -39,45 +103,81 @@ data Group is Row { board: Text, largest: Target }
 // A chip may have 250,000 modes. Reading just their groups keeps the transaction short enough to
 // commit while scripts go on posting. A join with the boards would take seconds whenever Postgres's
 // statistics are out of date.
-pub fn check_chip(edit tx: Tx, builder: Builder, name: ChipName) {
+pub fn check_chip(edit tx: Tx, builder: Builder, name: ChipName, clearances: Clearances) {
   claim if succeeds {
     any chips.load(_, _, read) returned chip {
       read == name
         and last Tx.all<Board> returned users
         and last Tx.all<Group> returned groups
-        and every board in users { is_cleared(board, chip, groups) }
+        and last targets_by_board returned listed
+        and every board in users { is_checked(board, chip, groups, listed) }
     }
   }
 
   chip = chips.load(edit tx, access.chips(builder), name)
-  users = tx.all<Board>("select * from {access.boards(builder)} where chip = {name} order by name")
+  users = users_of(edit tx, builder, name)
+  grouped = users.filter(board => board.max_error_millihertz is none).map(board => board.name)
   groups = tx.all<Group>("""
     select board, max(width) as width, max(height) as height, max(refresh_hz) as refresh_hz
-    from {access.modes(builder)} where board = any({users.map(board => board.name)})
+    from {access.modes(builder)} where board = any({grouped})
     group by board, width % 8
     """)
 
+  listed = targets_by_board(edit tx, builder, users)
   by_board = groups.group_by(group => group.board)
   for at, board in users {
-    invariant every done in users[..at] { is_cleared(done, chip, groups) }
+    invariant every done in users[..at] { is_checked(done, chip, groups, listed) }
 
     hardware = board.with_chip(chip)
-    if by_board.get(board.name) is some(own)
-        and (board.max_error_millihertz is not none
-          or own.any(group => not fit.fits(hardware, group.largest))) {
-      check_board(edit tx, builder, board.name)
+    if board.max_error_millihertz is not none {
+      check_targets(board.name, hardware, listed.get(board.name) else continue, clearances)
+    } else if by_board.get(board.name) is some(own)
+        and own.any(group => not fit.fits(hardware, group.largest)) {
+      check_board(edit tx, builder, board.name, clearances)
     }
   }
 }
 
-// The board's modes were checked one by one, or else each of its groups fits.
-spec fn is_cleared(board: Board, chip: Chip, groups: [Group]) -> Bool {
-  (any check_board(_, _, checked) returned _ { checked == board.name }) or every group in groups {
-    if group.board == board.name { fit.fits(board.with_chip(chip), group.largest) }
+// With a limit on the error, each of the board's modes has a timing. Without one, they were checked
+// one by one, or else each of its groups fits.
+spec fn is_checked(board: Board, chip: Chip, groups: [Group], listed: TargetsByBoard) -> Bool {
+  hardware = board.with_chip(chip)
+  if board.max_error_millihertz is not none {
+    if listed.get(board.name) is some(targets) { have_timings(hardware, targets) }
+  } else {
+    (any check_board(_, _, checked, _) returned _ { checked == board.name })
+      or every group in groups {
+        if group.board == board.name { fit.fits(hardware, group.largest) }
+      }
   }
 }
 
-fn refusal(board: BoardName, target: Target) -> error.Error {
+spec fn have_timings(hardware: Hardware, targets: [Target]) -> Bool {
+  every target in targets { tolerance.has_timing(hardware, target) }
+}
+
+// ## For both
+
+fn users_of(edit tx: Tx, builder: Builder, chip: ChipName) -> List<Board> {
+  tx.all<Board>("select * from {access.boards(builder)} where chip = {chip} order by name")
+}
+
+data Listed is Row { board: Text, target: Target }
+
+type TargetsByBoard = Map<Text, List<Target>>
+
+// Leaves out the boards that have no limit on the error.
+fn targets_by_board(edit tx: Tx, builder: Builder, users: [Board]) -> TargetsByBoard {
+  names = users.filter(board => board.max_error_millihertz is not none).map(board => board.name)
+  var by_board = TargetsByBoard()
+  for row in tx.all<Listed>("select * from {access.modes(builder)} where board = any({names})") {
+    by_board.get_or_insert(row.board, []).push(row.target)
+  }
+
+  by_board
+}
+
+fn refusal(board: Str, target: Target) -> error.Error {
   hz = target.refresh_hz.text().without_trailing_zeros()
   error.with_sentence(
     error.conflict(code: "mode_would_not_fit"),
