@@ -166,12 +166,17 @@ data Listed is Row { board: Text, target: Target }
 
 type TargetsByBoard = Map<Text, List<Target>>
 
+// Reading 250,000 rows at once can take longer than a request may hold its core.
+const boards_per_read = 50
+
 // Leaves out the boards that have no limit on the error.
 fn targets_by_board(edit tx: Tx, builder: Builder, users: [Board]) -> TargetsByBoard {
   names = users.filter(board => board.max_error_millihertz is not none).map(board => board.name)
   var by_board = TargetsByBoard()
-  for row in tx.all<Listed>("select * from {access.modes(builder)} where board = any({names})") {
-    by_board.get_or_insert(row.board, []).push(row.target)
+  for batch in names.chunks(boards_per_read) {
+    for row in tx.all<Listed>("select * from {access.modes(builder)} where board = any({batch})") {
+      by_board.get_or_insert(row.board, []).push(row.target)
+    }
   }
 
   by_board

@@ -1,5 +1,6 @@
 #!/usr/bin/env python3
-# Saves a chip that a team's 1,000 full boards all use, alone and while scripts go on posting.
+# Saves a chip that a team's 1,000 full boards all use, alone and while scripts go on posting. It does
+# so again once each board has a limit on the error, when every mode needs a search.
 import json
 import os
 import shutil
@@ -39,12 +40,24 @@ def post_until(done, script):
     return posts
 
 
-def save_chip(most_lines):
+def save_chip(most_lines, **changes):
     began = time.monotonic()
-    chip = {**SLOWEST_CHIP, "maximums": {"vertical": {"total": most_lines}}}
+    chip = {**SLOWEST_CHIP, "maximums": {"vertical": {"total": most_lines}}, **changes}
     status, text = send(session, "PUT", f"{team}/chips/dc1", chip)
     print(f"saving the chip got {status} in {time.monotonic() - began:.2f} s")
     return status, text
+
+
+def save_chip_during_posts(most_lines):
+    done = threading.Event()
+    with ThreadPoolExecutor(SCRIPTS) as pool:
+        scripts = [pool.submit(post_until, done, script) for script in range(SCRIPTS)]
+        try:
+            status, text = save_chip(most_lines)
+            assert status == 204, text
+        finally:
+            done.set()
+        print(f"{sum(script.result() for script in scripts)} modes were posted meanwhile")
 
 
 if not shutil.which("psql"):
@@ -60,14 +73,8 @@ try:
     fill_boards()
 
     tallest = 480 + BOARDS - 1
-    done = threading.Event()
+    save_chip_during_posts(tallest + 1)
     with ThreadPoolExecutor(SCRIPTS) as pool:
-        scripts = [pool.submit(post_until, done, script) for script in range(SCRIPTS)]
-        try:
-            assert save_chip(tallest + 1)[0] == 204
-        finally:
-            done.set()
-        print(f"{sum(script.result() for script in scripts)} modes were posted meanwhile")
         list(pool.map(post, range(BOARDS)))
 
     # Only the last board's modes are too tall.
@@ -79,5 +86,18 @@ try:
     assert len(rows) == MODES
     assert all(int(row["h_total"]) <= 1200 and int(row["v_total"]) <= tallest for row in rows)
     assert all(int(row["divider"]) >= 100 for row in rows)
+
+    # The last board's limit is the largest error on its sheet, so it has no room to spare.
+    worst_row = max(rows, key=lambda row: float(row["error_millihertz"]))
+    worst = float(worst_row["error_millihertz"])
+    for board in range(BOARDS):
+        limit = worst if board == BOARDS - 1 else 10_000
+        call(session, "PUT", f"{team}/boards/b{board}", {"chip": "dc1", **LIMITS, "max_error_millihertz": limit})
+    save_chip_during_posts(tallest + 1)
+
+    others = [divider for divider in SLOWEST_CHIP["dividers"] if divider != int(worst_row["divider"])]
+    status, text = save_chip(tallest, dividers=others)
+    assert status == 409 and f" on the board b{BOARDS - 1} " in json.loads(text)["error"], text
+    assert all(float(row["error_millihertz"]) <= worst for row in read_sheet(session, f"{team}/boards/b{BOARDS - 1}"))
 finally:
     server.kill()

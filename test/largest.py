@@ -7,7 +7,7 @@ import time
 from concurrent.futures import ThreadPoolExecutor
 from fractions import Fraction
 
-from service import PASSWORD, SLOWEST_CHIP, call, chip_with, join_with_team, read_sheet, slow_target, start
+from service import PASSWORD, SLOWEST_CHIP, call, chip_with, join_with_team, read_sheet, send, slow_target, start
 
 MODES = 250
 
@@ -62,6 +62,19 @@ try:
     server.wait()
     server = start()
     assert download(key, board, SLOWEST_CHIP) == remembered
+
+    # The board takes a limit on the error just if every row is within it, and no timing changes.
+    call(session, "DELETE", f"{board}/modes?width=65535&height=65535&refresh_hz=10000")
+    remembered.pop()
+    worst = max(Fraction(row["error_millihertz"]) for row in remembered)
+    for limit, expected in [(worst - Fraction(1, 1000), 409), (worst, 204)]:
+        status, text = send(session, "PUT", board, {"chip": "dc1", "max_error_millihertz": float(limit)})
+        assert status == expected, text
+    assert download(key, board, SLOWEST_CHIP) == remembered
+    status, text = send(key, "POST", f"{board}/modes", targets[-1])
+    assert status == 409 and f" {json.loads(replies[-1])['error_millihertz']:.3f} " in text, text
+    call(session, "PUT", board, {"chip": "dc1"})
+    call(key, "POST", f"{board}/modes", targets[-1])
 
     # These give the longest frames that there can be.
     longest = chip_with(1, [65535], 65535)

@@ -58,10 +58,10 @@ def race_demotions(pool):
         assert [member["id"] for member in members() if member["role"] == "owner"] == [ids[owner]]
 
 
-def race_posts_with_limits(pool):
-    session, team = join_with_team("di")
+def race_posts_with_limits(pool, name, usual_board, on_chip, on_board, code):
+    session, team = join_with_team(name)
     chip, board = f"{team}/chips/dc1", f"{team}/boards/lcd"
-    unlimited = {chip: chip_with(594_000_000, [4, 8, 22], 16), board: {"chip": "dc1"}}
+    usual = {chip: chip_with(594_000_000, [4, 8, 22], 16), board: usual_board}
     target = {"width": 1024, "height": 600, "refresh_hz": 60}
 
     def outcome_after(delay, method, path, body):
@@ -70,14 +70,14 @@ def race_posts_with_limits(pool):
         return json.loads(text)["code"] if status == 409 else status
 
     for n in range(5 * ROUNDS):
-        for path, body in unlimited.items():
+        for path, body in usual.items():
             call(session, "PUT", path, body)
         path, lead = [chip, board][n % 2], (n % 25 - 12) / 4000
-        limited = {**unlimited[path], "maximums": {"horizontal": {"total": 1000}}}
+        limited = {**usual[path], **(on_chip if path == chip else on_board)}
         posting = pool.submit(outcome_after, -lead, "POST", f"{board}/modes", target)
         saving = pool.submit(outcome_after, lead, "PUT", path, limited)
         outcome = (posting.result(), saving.result(), len(read_sheet(session, board)))
-        assert outcome in [(200, "mode_would_not_fit", 1), ("no_horizontal_fit", 204, 0)], outcome
+        assert outcome in [(200, "mode_would_not_fit", 1), (code, 204, 0)], outcome
         call(session, "DELETE", board)
 
 
@@ -86,6 +86,10 @@ try:
     with ThreadPoolExecutor(2) as pool:
         race_invitations_with_new_passwords(pool)
         race_demotions(pool)
-        race_posts_with_limits(pool)
+        narrow = {"maximums": {"horizontal": {"total": 1000}}}
+        race_posts_with_limits(pool, "di", {"chip": "dc1"}, narrow, narrow, "no_horizontal_fit")
+        near = {"chip": "dc1", "max_error_millihertz": 100}
+        too_slow = {"pixel_clock_hz": {"max": 27_000_000}}
+        race_posts_with_limits(pool, "ed", near, {"dividers": [22]}, too_slow, "error_too_large")
 finally:
     server.kill()
