@@ -9,6 +9,12 @@ fn values_of(span: Span, cap: Int) -> List<Int> {
   List.filled_by((span.most else cap) - span.least + 1, i => span.least + i)
 }
 
+fn has_frame(ticks: Span, dividers: Dividers, totals: Totals) -> Bool {
+  require ticks.least <= 1 << 40
+
+  find_frame(ticks, dividers, totals) is not none
+}
+
 test "it agrees with listing every frame, for each small span of ticks" {
   dividers: Dividers = each([1], [3, 2])
   spans = spans_of([1, 2, 5, 9])

@@ -96,59 +96,88 @@ fn check_targets(board: Str, hardware: Hardware, targets: [Target], clearances: 
   }
 }
 
-// The largest numbers among a board's modes whose widths differ by multiples of eight. If that
-// fits, so do they all, as `fit.smaller_fits` proves. It says nothing of their errors.
-data Group is Row { board: Text, largest: Target }
-
-// A chip may have 250,000 modes. Reading just their groups keeps the transaction short enough to
-// commit while scripts go on posting. A join with the boards would take seconds whenever Postgres's
-// statistics are out of date.
 pub fn check_chip(edit tx: Tx, builder: Builder, name: ChipName, clearances: Clearances) {
   claim if succeeds {
     any chips.load(_, _, read) returned chip {
       read == name
-        and last Tx.all<Board> returned users
-        and last Tx.all<Group> returned groups
-        and last targets_by_board returned listed
-        and every board in users { is_checked(board, chip, groups, listed) }
+        and last users_of(_, _, used) returned users
+        and used == name
+        and check_sizes(_, _, chip, users) returned _
+        and check_errors(_, _, chip, users, _) returned _
     }
   }
 
   chip = chips.load(edit tx, access.chips(builder), name)
   users = users_of(edit tx, builder, name)
-  grouped = users.filter(board => board.max_error_millihertz is none).map(board => board.name)
+  check_sizes(edit tx, builder, chip, users)
+  check_errors(edit tx, builder, chip, users, clearances)
+}
+
+// The largest numbers among a board's modes whose widths differ by multiples of eight. If that
+// fits, so do they all, as `fit.smaller_fits` proves. It says nothing of their errors.
+data Group is Row { board: Text, largest: Target }
+
+// Checks the boards that have no limit on the error.
+//
+// A chip may have 250,000 modes. Reading just their groups keeps the transaction short enough to
+// commit while scripts go on posting. A join with the boards would take seconds whenever Postgres's
+// statistics are out of date.
+fn check_sizes(edit tx: Tx, builder: Builder, chip: Chip, users: [Board]) {
+  claim if succeeds {
+    last Tx.all<Group> returned groups and every board in users { has_room(board, chip, groups) }
+  }
+
+  names = users.filter(board => board.max_error_millihertz is none).map(board => board.name)
   groups = tx.all<Group>("""
     select board, max(width) as width, max(height) as height, max(refresh_hz) as refresh_hz
-    from {access.modes(builder)} where board = any({grouped})
+    from {access.modes(builder)} where board = any({names})
     group by board, width % 8
     """)
 
-  listed = targets_by_board(edit tx, builder, users)
   by_board = groups.group_by(group => group.board)
+  prove every group in groups { by_board.get(group.board) is some(own) and own.has(group) }
+
   for at, board in users {
-    invariant every done in users[..at] { is_checked(done, chip, groups, listed) }
+    invariant every done in users[..at] { has_room(done, chip, groups) }
 
     hardware = board.with_chip(chip)
-    if board.max_error_millihertz is not none {
-      check_targets(board.name, hardware, listed.get(board.name) else continue, clearances)
-    } else if by_board.get(board.name) is some(own)
+    if by_board.get(board.name) is some(own)
         and own.any(group => not fit.fits(hardware, group.largest)) {
-      check_board(edit tx, builder, board.name, clearances)
+      check_board(edit tx, builder, board.name, Map())
     }
+
+    prove has_room(board, chip, groups)
   }
 }
 
-// With a limit on the error, each of the board's modes has a timing. Without one, they were checked
-// one by one, or else each of its groups fits.
-spec fn is_checked(board: Board, chip: Chip, groups: [Group], listed: TargetsByBoard) -> Bool {
-  hardware = board.with_chip(chip)
-  if board.max_error_millihertz is not none {
-    if listed.get(board.name) is some(targets) { have_timings(hardware, targets) }
-  } else {
-    (any check_board(_, _, checked, _) returned _ { checked == board.name })
-      or every group in groups {
-        if group.board == board.name { fit.fits(hardware, group.largest) }
+// The board's modes were checked one by one, or else each of its groups fits.
+spec fn has_room(board: Board, chip: Chip, groups: [Group]) -> Bool {
+  (any check_board(_, _, checked, _) returned _ { checked == board.name })
+    or every group in groups {
+      if group.board == board.name { fit.fits(board.with_chip(chip), group.largest) }
+    }
+}
+
+// Checks the boards that have a limit on the error.
+fn check_errors(edit tx: Tx, builder: Builder, chip: Chip, users: [Board], clearances: Clearances) {
+  claim if succeeds {
+    last targets_by_board(_, _, asked) returned by_board
+      and asked == users
+      and every board in users {
+        if by_board.get(board.name) is some(targets) {
+          have_timings(board.with_chip(chip), targets)
+        }
       }
+  }
+
+  by_board = targets_by_board(edit tx, builder, users)
+  for at, board in users {
+    invariant every done in users[..at] {
+      if by_board.get(done.name) is some(targets) { have_timings(done.with_chip(chip), targets) }
+    }
+
+    targets = by_board.get(board.name) else continue
+    check_targets(board.name, board.with_chip(chip), targets, clearances)
   }
 }
 
@@ -159,6 +188,8 @@ spec fn have_timings(hardware: Hardware, targets: [Target]) -> Bool {
 // ## For both
 
 fn users_of(edit tx: Tx, builder: Builder, chip: ChipName) -> List<Board> {
+  claim if succeeds { last Tx.all<Board> returned result }
+
   tx.all<Board>("select * from {access.boards(builder)} where chip = {chip} order by name")
 }
 

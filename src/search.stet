@@ -26,6 +26,7 @@ pub fn Span.nearest(self, total: Int) -> Int { max(@least, min(total, @most else
 // Returns the numbers that are in the span once they're multiplied by `factor`, if there are any.
 pub fn Span.over(self, factor: Int) -> Span? {
   require factor >= 1
+  claim every n: Int { @has(n * factor) == (result is some(span) and span.has(n)) }
 
   least = @least.ceil_div(factor)
   most = @most.map(total => total / factor)

@@ -98,6 +98,20 @@ pub proof fn same_table_gives_same_timing(one: Hardware, other: Hardware, target
   }
 }
 
+// The limit on the error never changes which timing is best.
+pub proof fn error_limit_changes_nothing(limited: Hardware, other: Hardware, target: Target) {
+  require other == Hardware { ..limited, max_error_millihertz: other.max_error_millihertz }
+  claim fit.misfit_of(limited, target) == fit.misfit_of(other, target)
+  claim if fit.misfit_of(limited, target) is none { solve(limited, target) == solve(other, target) }
+
+  if fit.misfit_of(limited, target) is none {
+    (first, second) = (solve(limited, target), solve(other, target))
+    prove not is_preferred(first, second) and not is_preferred(second, first)
+    prove first.divider == second.divider and first.vertical.total == second.vertical.total
+    prove first.horizontal.total == second.horizontal.total
+  }
+}
+
 spec fn is_nearer(choice: Timing, other: Timing, chip: Chip, target: Target) -> Bool {
   (ticks, other_ticks) = (ticks_per_frame(choice), ticks_per_frame(other))
   has_smaller_error(chip.reference_hz, ticks, other_ticks, target.refresh_hz)
@@ -114,11 +128,11 @@ spec fn is_preferred(choice: Timing, other: Timing) -> Bool {
   }
 }
 
-spec fn ticks_per_frame(choice: Timing) -> Int {
+pub spec fn ticks_per_frame(choice: Timing) -> Int {
   choice.divider * choice.horizontal.total * choice.vertical.total
 }
 
-spec fn frame_of(choice: Timing) -> Frame {
+pub spec fn frame_of(choice: Timing) -> Frame {
   Frame {
     divider: choice.divider,
     blocks: choice.horizontal.total / 8,

@@ -1,5 +1,4 @@
 import json
-import ./fit { Misfit }
 import ./timing { Chip }
 
 // README's chip and board.
