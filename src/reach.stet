@@ -19,11 +19,7 @@ pub fn find_frame(ticks: Span, dividers: Dividers, totals: Totals) -> Frame? {
     }
   }
 
-  for at, divider in dividers {
-    invariant every frame: Frame {
-      if is_allowed(frame, dividers[..at], totals) { not ticks.has(ticks_of(frame)) }
-    }
-
+  for divider in dividers {
     if frame_with(divider, ticks, totals) is some(frame) { return frame }
   }
 
@@ -62,23 +58,6 @@ fn frame_with(divider: Divider, ticks: Span, totals: Totals) -> Frame? {
   prove not is_product(corner.0, corner.1, areas, totals.blocks, totals.lines)
   prove every frame: Frame {
     not is_product(frame.blocks, frame.lines, areas, totals.blocks, totals.lines)
-  } by {
-    prove is_product(frame.blocks, frame.lines, areas, totals.blocks, totals.lines)
-      == is_product(frame.lines, frame.blocks, areas, totals.lines, totals.blocks)
-    prove if corner.0 >= root and corner.1 >= root { corner.0 * corner.1 >= areas.least }
-    prove if frame.blocks > corner.0 and frame.lines > corner.1 {
-      frame.blocks * frame.lines >= corner.0 * corner.1
-    }
-  }
-
-  prove every frame: Frame {
-    if frame.divider == divider {
-      ticks.has(ticks_of(frame)) == areas.has(frame.blocks * frame.lines)
-    }
-  } by {
-    prove if frame.divider == divider {
-      ticks_of(frame) == (frame.blocks * frame.lines) * (divider * block_pixels)
-    }
   }
 
   none

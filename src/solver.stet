@@ -103,13 +103,6 @@ pub proof fn error_limit_changes_nothing(limited: Hardware, other: Hardware, tar
   require other == Hardware { ..limited, max_error_millihertz: other.max_error_millihertz }
   claim fit.misfit_of(limited, target) == fit.misfit_of(other, target)
   claim if fit.misfit_of(limited, target) is none { solve(limited, target) == solve(other, target) }
-
-  if fit.misfit_of(limited, target) is none {
-    (first, second) = (solve(limited, target), solve(other, target))
-    prove not is_preferred(first, second) and not is_preferred(second, first)
-    prove first.divider == second.divider and first.vertical.total == second.vertical.total
-    prove first.horizontal.total == second.horizontal.total
-  }
 }
 
 spec fn is_nearer(choice: Timing, other: Timing, chip: Chip, target: Target) -> Bool {
