@@ -56,7 +56,8 @@
 - Minimums are saved with each chip, so a team can have different ones for different chips.
 - A table is kept in ascending order, without repeats.
 - A board has each target once, and its sheet is in order of width, height and refresh.
-- A post that the solver is too busy for gets 503, and saves nothing.
+- A post that the solver is too busy for gets 503, and saves nothing. So may a save of a chip or a board
+  whose modes have a limit on the error. A chip's save is given two minutes.
 - A chip can't be deleted while a board uses it.
 - Anyone who can reach the service can sign up, and a forgotten password can't be reset.
 - Someone outside a team gets 404 from its routes. So does a path with a name that isn't allowed.

@@ -35,7 +35,8 @@ curl -s -X PUT $team/chips/dc1 -H "$me" --json '{
 curl -s -X PUT $team/boards/kiosk -H "$me" --json '{
   "chip": "dc1",
   "pixel_clock_hz": {"min": 26400000, "max": 46800000},
-  "maximums": {"horizontal": {"total": 1200}, "vertical": {"total": 650}}}'
+  "maximums": {"horizontal": {"total": 1200}, "vertical": {"total": 650}},
+  "max_error_millihertz": 100}'
 key="Authorization: Bearer $(curl -s $team/keys -H "$me" --json '{"label": "ci", "password": "a long password"}' | field key)"
 ```
 
@@ -58,8 +59,8 @@ The first reply is:
 
 The pixel clock is `reference_hz` / `divider`. `refresh_hz` is the exact ratio of `reference_hz` to
 divider × horizontal total × vertical total. `error_millihertz` is its distance from the target,
-rounded up to three places, so 0 means an exact match. A target that the clocks and limits can't reach
-still gets its best timing, so have your script check the error.
+rounded up to three places, so 0 means an exact match. On a board with no
+`max_error_millihertz`, a target that can't be reached still gets its best timing, however far off.
 
 ## Limits
 
@@ -71,14 +72,18 @@ a frame of 5000 by 495. Every limit is optional, and includes its end.
 | `front_porch`, `sync` and `back_porch`, in `maximums.horizontal` or `.vertical` | A chip or a board | 0 to 65,535 |
 | `total`, in the same places | A chip or a board | 1 to 65,535 |
 | `pixel_clock_hz.min` and `.max` | A board | 1 Hz to 10 GHz |
+| `max_error_millihertz` | A board | 0 to 10,000,000, with up to three decimal places |
 
 - Where the chip and the board both give a maximum, the lower one counts. A sync width stays at its
   minimum unless it has a maximum and both porches are at theirs.
-- If no timing is within the limits, a post gets 409 with the `code` `no_clock`, `no_horizontal_fit`
+- If no timing is within the clock range and the maximums, a post gets 409 with the `code` `no_clock`, `no_horizontal_fit`
   or `no_vertical_fit`, and saves nothing.
+- If the best timing is too fast or too slow by more than `max_error_millihertz`, the post gets 409
+  `error_too_large`, and saves nothing. The message gives that error, which on the board above is
+  11740.891 for 800x480 at 75 Hz. This limit never changes which timing is best.
 - Saving replaces the whole chip or board, so send every limit each time. The modes are then solved
-  again. If one would have no timing, the save gets 409 `mode_would_not_fit`, which names the mode and
-  its board. Delete that mode to go ahead.
+  again. If one would have no timing, or none within `max_error_millihertz`, the save gets 409
+  `mode_would_not_fit`, which names the mode and its board. Delete that mode to go ahead.
 
 ## Routes
 
@@ -125,6 +130,17 @@ These are **proved**, in src/solver.stet, for every chip, board and target in th
 - The refresh is the exact ratio, and the error is the exact one, rounded up by less than 0.001 mHz.
 - The same chip, limits and target give the same timing, whatever the table's order or repeats.
 
+### The limit on the error
+
+These are **proved**, in src/tolerance.stet, src/reach.stet and src/solver.stet:
+- A timing that's given is the one that the board would get without the limit, and its exact error is
+  within the limit.
+- A target is refused as too far off exactly when some timing is admissible, but none is near enough.
+  The refusal holds the best timing's error.
+- The quicker search that a save makes finds a timing exactly when a post would get one.
+
+The refusal's status, code and message are only **tested**.
+
 ### From the database to a reply or a sheet
 
 These are **proved**, in src/modes.stet, src/solutions.stet and src/sheet.stet:
@@ -135,7 +151,8 @@ These are **proved**, in src/modes.stet, src/solutions.stet and src/sheet.stet:
   Each row has the cache's answer for the board's chip and limits, with every number under its own heading.
 - A sheet's chip, limits and targets are read in one snapshot.
 - The cache is asked by the whole chip, limits and target, and is only ever given the solver's answer
-  for them. Neither a question nor an answer loses anything by being kept as JSON.
+  for them, if that's within the limit on the error. Neither a question nor an answer loses anything
+  by being kept as JSON.
 
 Those proofs stop at the SQL and at Stet's libraries. So it's only **tested** that the statements
 save and find the right rows, that the cache returns what it was given, and that a reply or a sheet
@@ -143,15 +160,21 @@ is sent as it was made. src/model.tests compares the server with a plain model, 
 
 ### Saved modes
 
-These are **proved**, in src/boards.stet, src/chips.stet, src/saved_modes.stet and src/fit.stet:
-- Saving a board succeeds only if, after its write, every mode read for it has an admissible timing.
-- Saving a chip succeeds only if, after its write, each board read for it passes that check, or has a
-  timing for the largest size of each group of modes read for it. A group's widths differ by multiples
-  of eight, and if its largest size has a timing, so has every size in it.
+These are **proved**, in src/boards.stet, src/chips.stet, src/saved_modes.stet, src/cleared.stet and
+src/fit.stet:
+- Saving a board succeeds only if, after its write, every mode read for it has an admissible timing
+  that's within any limit on the error.
+- Saving a chip succeeds only if, after its write, the same holds of every mode that's listed for one
+  of its boards. Modes are listed for the boards that limit the error, and read in groups for the rest.
+- It also succeeds only if each board passes a board's own check, or has an admissible timing for the
+  largest size of each group read for it. A group's widths differ by multiples of eight, and if its
+  largest size has an admissible timing, so has every size in it.
+- A save searches before its transaction. What it found is only relied on for the same mode, chip and
+  limits.
 
 That every saved mode always has a timing also rests on the SQL, and on Postgres's serializable
 transactions. So these are only **tested**:
-- That the statements find the right boards, modes and groups, that a save is refused only for a mode
+- That the right boards, modes and groups are read and listed, that a save is refused only for a mode
   that it names, and that it then changes nothing.
 - That posts, chips and boards which are saved at once leave no mode without a timing, in simulated
   races. test/races.py also races posts with new limits on the built program.
@@ -197,4 +220,5 @@ board's chip is one of its own team's. These are **tested**:
 - The largest table and board, on the built program. Its widest search takes about 40 ms, and a full
   sheet of those takes 10 to 15 s when nothing is cached.
 - Saving a chip that 1,000 full boards use, on the built program. That takes about 0.2 s, and under a
-  second while scripts post to those boards.
+  second while scripts post to those boards. If they all limit the error, it takes about 1.5 s, or 2 s
+  during posts. By hand, modes that were chosen to be hard to find took up to 46 s.
