@@ -82,6 +82,8 @@ fn prepare_board(
   board: BoardName,
   new: NewBoard,
 ) -> Prepared {
+  claim if succeeds { result.name == board }
+
   if new.pixel_clock_hz?.min is some(least)
       and new.pixel_clock_hz?.max is some(most)
       and least > most {

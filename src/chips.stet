@@ -73,6 +73,8 @@ fn show_chip(caller: SignedIn<Text>, team: Text, chip: ChipName) -> Chip {
 data Prepared { name: ChipName, chip: Chip, clearances: Clearances }
 
 fn prepare_chip(engineer: Engineer, take _: http.CallKey, chip: ChipName, new: Chip) -> Prepared {
+  claim if succeeds { result.name == chip }
+
   check_maximums("maximums.horizontal", new.maximums?.horizontal, new.minimums.horizontal)
   check_maximums("maximums.vertical", new.maximums?.vertical, new.minimums.vertical)
 

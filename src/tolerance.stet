@@ -161,8 +161,7 @@ spec fn is_near_enough(ticks: Int, hardware: Hardware, target: Target) -> Bool {
   }
 }
 
-// The exact error, too fast or too slow, is at most the limit. Both sides are multiplied by
-// `ticks`.
+// The exact error, either way, is at most the limit. Both sides are multiplied by `ticks`.
 spec fn is_within(limit: Thousandths, reference_hz: Int, ticks: Int, target: TargetHz) -> Bool {
   error_numerator(reference_hz, ticks, target) * 1_000 <= limit.units * ticks
 }
