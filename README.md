@@ -133,13 +133,14 @@ These are **proved**, in src/solver.stet, for every chip, board and target in th
 ### The limit on the error
 
 These are **proved**, in src/tolerance.stet, src/reach.stet and src/solver.stet:
-- A timing that's given is the one that the board would get without the limit, and its exact error is
-  within the limit.
+- The limit never changes a timing, and no timing is given whose exact error is above it.
 - A target is refused as too far off exactly when some timing is admissible, but none is near enough.
   The refusal holds the best timing's error.
-- The quicker search that a save makes finds a timing exactly when a post would get one.
+- Saving a chip or a board checks its modes by a quicker search. That passes a mode exactly when
+  solving it would give a timing.
 
-The refusal's status, code and message are only **tested**.
+It's only **tested** that each of the solver's refusals, here and above, reaches you with the right
+status, code and message, and that a post isn't refused when it shouldn't be.
 
 ### From the database to a reply or a sheet
 
@@ -154,28 +155,25 @@ These are **proved**, in src/modes.stet, src/solutions.stet and src/sheet.stet:
   for them, if that's within the limit on the error. Neither a question nor an answer loses anything
   by being kept as JSON.
 
-Those proofs stop at the SQL and at Stet's libraries. So it's only **tested** that the statements
-save and find the right rows, that the cache returns what it was given, and that a reply or a sheet
-is sent as it was made. src/model.tests compares the server with a plain model, across restarts.
+Those proofs begin with what's read from the database, and stop at Stet's libraries. So it's only
+**tested** that a chip or a board is saved with the table and limits that you sent, that the SQL
+finds the right rows, that the cache returns what it was given, and that a reply or a sheet is sent
+as it was made. src/model.tests compares the server with a plain model, across restarts.
 
 ### Saved modes
 
 These are **proved**, in src/boards.stet, src/chips.stet, src/saved_modes.stet, src/cleared.stet and
 src/fit.stet:
-- Saving a board succeeds only if, after its write, every mode read for it has an admissible timing
-  that's within any limit on the error.
-- Saving a chip succeeds only if, after its write, the same holds of every mode that's listed for one
-  of its boards. Modes are listed for the boards that limit the error, and read in groups for the rest.
-- It also succeeds only if each board passes a board's own check, or has an admissible timing for the
-  largest size of each group read for it. A group's widths differ by multiples of eight, and if its
-  largest size has an admissible timing, so has every size in it.
-- A save searches before its transaction. What it found is only relied on for the same mode, chip and
-  limits.
+- A board is saved only if each mode that was found for it still has a timing within all the limits.
+- A chip is saved only if the same holds of the modes that were found for its boards.
+- For a board with no limit on the error, a chip's save checks just the largest width and height in
+  each group of modes whose widths differ by multiples of eight. If that size fits, so does the group.
+- A save does most of its searching in advance, and that never changes whether a mode passes.
 
-That every saved mode always has a timing also rests on the SQL, and on Postgres's serializable
-transactions. So these are only **tested**:
-- That the right boards, modes and groups are read and listed, that a save is refused only for a mode
-  that it names, and that it then changes nothing.
+That every saved mode always has a timing also rests on finding the modes, and on Postgres's
+serializable transactions. Nor is it proved that a good save succeeds. So these are only **tested**:
+- That a save finds all of its boards and modes, and groups them rightly.
+- That `mode_would_not_fit` names a mode that wouldn't, and that the save then changes nothing.
 - That posts, chips and boards which are saved at once leave no mode without a timing, in simulated
   races. test/races.py also races posts with new limits on the built program.
 
@@ -193,7 +191,7 @@ These are **proved** or checked by the compiler, in src/main.stet and src/access
   write to members or invitations comes only after the library has accepted a password. That it was
   this owner's password is checked on every call.
 - Only one route can change a password.
-- A key can write to modes only through the function that adds one.
+- A key can change modes only by the code that adds one. What that code does is only tested.
 
 Those proofs trust the libraries to find who is signed in, to check a password, to look up a
 membership, its role or a key, and to limit each statement to its team. They don't show that a reply
@@ -221,4 +219,8 @@ board's chip is one of its own team's. These are **tested**:
   sheet of those takes 10 to 15 s when nothing is cached.
 - Saving a chip that 1,000 full boards use, on the built program. That takes about 0.2 s, and under a
   second while scripts post to those boards. If they all limit the error, it takes about 1.5 s, or 2 s
-  during posts. By hand, modes that were chosen to be hard to find took up to 46 s.
+  during posts.
+
+Two cases that no test covers are known to fail, as REVIEWS.md describes. A chip's save can get 500
+if boards that limit the error are saved at the same time. With a table that's crafted to be hard to
+search, it can use up its two minutes and get 503.
