@@ -68,3 +68,68 @@ The chip got that 500 in three tries of three.
   kept, and both copies gave the same sheets.
 - Hanging up on a sheet that others were waiting for, 400 sheets at once, and one team's posts while
   another asked for 399 of the slowest sheets.
+
+## 2027-01-07, a second review, at 5c98383
+
+I looked where the review above didn't, and found one more bug. I saw no wrong timing, no lost mode,
+and no way into another team. The code hasn't changed since that review, so its bug is still open.
+
+### Bug: a new team can't save its chip while a script posts one mode a second
+
+Input, with README's own chip and board:
+1. Begin with a service whose other teams have many modes, and whose statistics in Postgres are up to
+   date. I copied in most of 4.7 million modes by SQL, and ran `analyze mode`. The rest is all by HTTP.
+2. In a new team, save the chip `dc1`, and 1,000 boards like `kiosk`, from `board-0000` to `board-0999`.
+3. Take each width from 571 to 800, four at a time, and post it to every board, with height 480, at 60 Hz.
+4. Have one script go on posting a new mode each second, such as 400x460 at 60 Hz, to one board after
+   another.
+5. Save the chip with `"maximums": {"horizontal": {"total": 4096}}` added.
+
+The right answer is 204, since every mode fits. README says that such a save takes about 2 s during
+posts. NOTES.md allows 503 if the solver is too busy, and gives the save two minutes. Here the solver
+had almost nothing else to do.
+
+The save got this 503 after 12 or 13 s, in ten tries of ten:
+
+    {"error":"it can't be done now"}
+
+With ten or more posts a second, it got that in seven tries of seven, and the chip wasn't saved. The
+posts all got 200, but another team's took up to 2 s, where 0.01 s is usual.
+
+These made a difference:
+- With no posts, or only another team's, the save got 204 in 4 or 5 s.
+- Postgres didn't renew its statistics by itself, in the four minutes after step 3. Once I ran
+  `analyze mode` again, the save got 204 in five tries of five during posts, in at most 1.3 s.
+- If step 3 filled one board at a time, the save got 204 during posts, though it took up to 8 s.
+
+For a quicker start, I also saw it with just two other teams of 250,000 modes each. I set a third up
+by steps 1 to 3 of the review above, with a limit of 100 and names of 64 characters. I saved its chip
+straight away, while four callers deleted and posted modes, and got 503 in three tries of three.
+
+### For the owner to decide
+
+1. **May a save that its sender gave up on replace a later one?** With the crafted table above and 20
+   full boards, I sent a chip, hung up after 0.3 s, and saved a table of two dividers, which got 204.
+   Eight seconds later the chip had the abandoned table, and nobody was told. Likewise, a save with
+   `If-None-Match: *` or a wrong `If-Match` replaces the chip anyway. NOTES.md promises neither.
+2. **Is it enough that a new password ends a key within about three seconds?** I began a request with a
+   key, and held its body back until its maker's password change had been answered. Up to 2 s later, it
+   still saved a mode, or read a chip that was saved after the change. An old session could do that
+   read too, but not the write. From 3 s on, all got 503. New requests got 401 at once, and revoking
+   the key or removing its maker stopped even a held one.
+3. **Should names that look alike be allowed?** `ann` and `аnn`, with a Cyrillic first letter, can both
+   sign up. The list of members gives an owner only an id, a name and a role to choose a new owner by.
+
+### What I tried, and found right
+
+- Upgrading one database from 1b2f12f through 00267cd to this build. Sheets, limits, sessions and keys
+  were kept, and the invitation with no known maker had ended.
+- Cutting all of the server's connections to Postgres 25 times during 10,000 posts. Every mode that got
+  200 was kept. So were 13 others, as many as were told that theirs may have been done.
+- 30,000 saves, deletions, posts and downloads by 24 callers on two chips and two boards. None got a 5xx.
+- Filling and emptying a team with 64 callers, and 16 saves at once of a chip with 1,000 full boards.
+- Removing an engineer, logging them out or changing their password during their slow save of a chip.
+  Each save was refused, and changed nothing.
+- Eight people racing for one invitation, and a new key and a login racing a new password, 40 times each.
+- Odd numbers and paths when deleting a mode, odd ids, cursors and account names, empty groups of limits,
+  paging through 20 teams of one name, and a sheet's headers.
