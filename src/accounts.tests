@@ -1,5 +1,6 @@
 import keys
-import server/scenarios { anonymous, as_user }
+import tasks
+import server/scenarios { TestClient, anonymous, as_user, wait }
 import ./scenes { login_of, password_of, with_server }
 
 with scenarios
@@ -31,5 +32,70 @@ test "a new password ends the old one and its sessions" {
     expect anonymous().post("/login", login_of("ann")).status() == 401
     expect ann.post("/logout", "").status() == 401
     expect renewed.post("/logout", "").status() == 204
+  })
+}
+
+// ## After a theft
+
+fn new_session(name: Str) -> TestClient {
+  as_user(name).with_login(anonymous().post("/login", login_of(name)))
+}
+
+fn guess(thief: TestClient) -> Int {
+  thief.post("/password", scenes.password_change("a wrong guess", "the thief's own")).status()
+}
+
+// Runs `f` once the thief has sent 16 guesses a second for 30 s, and while more are coming.
+fn during_guesses(thief: TestClient, f: fn()) {
+  _ = tasks.all(
+    () => {
+      wait(30s)
+      f()
+    },
+    () => tasks.each_index(16 * 31, n => {
+      wait(1s * n / 16)
+      expect guess(thief) is 401 | 403 | 429
+    }),
+  )
+}
+
+test "wrong passwords don't hold up the end of all sessions, and keys and invitations stay" {
+  with_server(() => {
+    (stolen, ann) = (scenes.join("ann"), new_session("ann"))
+    team = scenes.add_team(ann, "displays")
+    (bo, _) = scenes.add_teammate(ann, team, "bo", "engineer")
+    (script, _) = scenes.add_script(ann, team)
+    invitation = scenes.invitation_from(ann, team)
+    change = scenes.password_change(password_of("ann"), "something else entirely")
+
+    during_guesses(stolen, () => {
+      expect ann.with_timeout(1s).post("/logout/all", "").status() == 204
+    })
+
+    for ended in [stolen, ann] {
+      expect ended.get("/teams").status() == 401
+      expect ended.post("/password", change).status() == 401
+    }
+
+    expect script.get("{team}/chips").status() == 200 and bo.get("{team}/chips").status() == 200
+    expect scenes.join("cy").post("/invitations/accept", invitation).status() == 200
+
+    wait(1m)
+    expect new_session("ann").post("/password", change).status() == 200
+  })
+}
+
+test "only a live session can end all sessions" {
+  with_server(() => {
+    (ended, ann) = (scenes.join("ann"), new_session("ann"))
+    team = scenes.add_team(ann, "displays")
+    (script, _) = scenes.add_script(ann, team)
+    expect ended.post("/logout", "").status() == 204
+
+    for caller in [anonymous(), ended, script] {
+      expect caller.post("/logout/all", "").status() == 401
+    }
+
+    expect ann.get("{team}/chips").status() == 200 and script.get("{team}/chips").status() == 200
   })
 }
