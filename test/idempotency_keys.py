@@ -6,7 +6,7 @@ import uuid
 from collections import Counter
 from concurrent.futures import ThreadPoolExecutor
 
-from service import PASSWORD, call, chip_with, join_with_team, send, start
+from service import PASSWORD, call, chip_with, join_with_team, log_in, send, start
 
 ALLOWANCE = 10_000
 
@@ -48,5 +48,12 @@ try:
     target = {"width": 1920, "height": 1080, "refresh_hz": 60}
     assert status_with_key(ann, ("POST", f"{team}/boards/b0/modes", target)) == 200
     assert status_with_key(bo, ("PUT", f"{bos_team}/chips/c0", chip)) == 204
+
+    # A thief may have used the allowance up, so it mustn't keep a session from being ended.
+    for path in ["/logout", "/logout/all"]:
+        session = log_in("ann")
+        assert status_with_key(session, ("POST", path)) == 204, path
+        assert send(session, "GET", "/teams")[0] == 401
+    assert send(ann, "GET", "/teams")[0] == 401
 finally:
     server.kill()

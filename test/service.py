@@ -7,6 +7,7 @@ import os
 import socket
 import subprocess
 import time
+from contextlib import closing
 
 PORT = int(os.environ["PORT"])
 PASSWORD = "a long password for tests"
@@ -23,19 +24,17 @@ def start():
     raise AssertionError("the server didn't start")
 
 
-def send(token, method, path, body=None, idempotency_key=None):
-    """Returns a reply's status and text."""
+def send(token, method, path, body=None, idempotency_key=None, timeout=60):
+    """Returns a reply's status and text. After `timeout` seconds it hangs up, and raises TimeoutError."""
     headers = {"Content-Type": "application/json"}
     if token:
         headers["Authorization"] = f"Bearer {token}"
     if idempotency_key:
         headers["Idempotency-Key"] = idempotency_key
-    connection = http.client.HTTPConnection("127.0.0.1", PORT, timeout=60)
-    connection.request(method, path, body and json.dumps(body), headers)
-    response = connection.getresponse()
-    text = response.read().decode()
-    connection.close()
-    return response.status, text
+    with closing(http.client.HTTPConnection("127.0.0.1", PORT, timeout=timeout)) as connection:
+        connection.request(method, path, body and json.dumps(body), headers)
+        response = connection.getresponse()
+        return response.status, response.read().decode()
 
 
 def call(token, method, path, body=None):
@@ -49,6 +48,10 @@ def join_with_team(name):
     """Returns a new account's session, and the path of a team that it owns."""
     session = json.loads(call(None, "POST", "/join", {"name": name, "password": PASSWORD}))["token"]
     return session, "/teams/" + json.loads(call(session, "POST", "/teams", {"name": name}))["id"]
+
+
+def log_in(name):
+    return json.loads(call(None, "POST", "/login", {"name": name, "password": PASSWORD}))["token"]
 
 
 def read_sheet(token, board):
