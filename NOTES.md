@@ -27,6 +27,7 @@
 12. My post gets `error_too_large` only if no timing within the other limits is near enough to its
     target.
 13. My board's limit on the error never changes which timing is best.
+14. Someone with my session but not my password can't stop me from ending that session.
 
 ## Other rules
 - A timing is admissible if it keeps rules 1 and 2 and every maximum of the chip and the board, and
@@ -79,5 +80,5 @@
   200 chips, 1,000 boards, 1,000 keys and 100 unused invitations, and a board can have 250 modes. One
   more gets 409. Each quota is for one account or team, however many accounts someone has.
 - An account can send 10,000 changes a day with an `idempotency-key` header, and one more gets 429. A
-  change without the header isn't limited, and posting a mode isn't counted. Each copy of the server
-  keeps its own count, until it restarts.
+  change without the header isn't limited, and posting a mode or logging out isn't counted. Each copy
+  of the server keeps its own count, until it restarts.

@@ -94,6 +94,7 @@ pages, so pass its `next` as `?after=` for the rest.
 |-|-|-|
 | `POST /join`, `POST /login` | Anyone | Take `name` and `password`, and return a session's `token` |
 | `POST /logout`, `POST /password` | Signed in | The second takes `old_password` and `new_password`, and ends your sessions, keys and invitations |
+| `POST /logout/all` | Signed in | End all of your sessions, including this one. Keys and invitations stay |
 | `POST /teams`, `GET /teams` | Signed in | Create a team from its `name` and own it, or list yours |
 | `POST /invitations/accept` | Signed in | Join a team as an engineer, by an invitation's `code` |
 | `POST`, `DELETE …/invitations` | Owner | Make a `code` with your `password`, or cancel all the unused ones |
@@ -112,6 +113,16 @@ pages, so pass its `next` as `?after=` for the rest.
 An owner is an engineer too. Names of teams, chips and boards have 1 to 64 of `a-z`, `0-9`, `-` and
 `_`. A reference is up to 10 GHz, and a table has 1 to 256 dividers. A divider, width or height is 1
 to 65,535, and a minimum is 0 to 65,535. A target is 1 to 10,000 Hz, with up to three decimal places.
+
+## If someone has your session
+
+They can use up your account's password guesses, and then even the right password gets 429. So:
+
+1. Log in, with `POST /login`.
+2. End all of your sessions with `POST /logout/all`. It takes no password, and guesses never hold it up.
+3. Log in again.
+4. Change your password with `POST /password`. If their guesses have left a wait, that gets 429 until
+   it's over. The change also ends your keys and invitations.
 
 ## What's proved, and what's tested
 
@@ -202,6 +213,8 @@ never depends on another team's data. So these are only **tested**:
   share the processor and the cache's room, so an outsider can tell that the service is busy.
 - That each role and key can do what it should, and that adding a mode removes no other.
 - That an owner can't be removed, that a refused request changes nothing, and the limit on guesses.
+- That `POST /logout/all` ends every session of the account and nothing else, whatever a thief is
+  sending. test/theft.py tries that on the built program.
 - When a key, a session or an invitation ends, and that a team always has an owner.
   src/roster_model.tests compares members and invitations with a plain model.
 - That a new password ends its account's invitations, even one that's being made or accepted at that

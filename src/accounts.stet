@@ -6,6 +6,7 @@ import server/auth
 import server/http { Anyone, NoLimit, Request, Response, SignedIn }
 import server/members
 import server/members_sql
+import server/session
 import server/verbs { Verbs }
 import ./access
 import ./database
@@ -19,6 +20,7 @@ pub fn add_routes(edit router: http.Router<Text>) {
   })
 
   router.write("POST /logout", log_out)
+  router.write("POST /logout/all", log_out_everywhere)
 }
 
 // Sessions and keys are both bearer tokens.
@@ -39,6 +41,10 @@ fn log_in(_: Anyone<NoLimit>, request: Request) -> Response {
 fn log_out(caller: SignedIn<Text>, request: Request) -> Response {
   members.log_out(request, caller, database.accounts)
 }
+
+// This takes no password, since a stolen session can use up the account's guesses. The library's
+// `members.end_sessions` would end the account's keys too.
+fn log_out_everywhere(caller: SignedIn<Text>) { session.end_all(caller.id) }
 
 data PasswordChange is Json { old_password: Password, new_password: Password }
 

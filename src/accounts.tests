@@ -85,6 +85,16 @@ test "wrong passwords don't hold up the end of all sessions, and keys and invita
   })
 }
 
+test "the steps after a theft work while the thief is guessing" {
+  with_server(() => during_guesses(scenes.join("ann"), () => {
+    expect new_session("ann").post("/logout/all", "").status() == 204
+    ann = new_session("ann")
+    wait(30s)
+    change = scenes.password_change(password_of("ann"), "something else entirely")
+    expect ann.post("/password", change).status() == 200
+  }))
+}
+
 test "only a live session can end all sessions" {
   with_server(() => {
     (ended, ann) = (scenes.join("ann"), new_session("ann"))

@@ -22,8 +22,10 @@ pub CountingKeys is http.Order<Text> {
   }
 }
 
-// Posting a mode keeps no key, and a build script may do it any number of times.
+// Posting a mode keeps no key, and a build script may do it any number of times. A thief can use up
+// the allowance, so logging out mustn't need any. Each logout takes a login, which bounds its keys.
 fn may_keep_key(route: http.Match, pattern: Str) -> Bool {
   is_posting_mode = route.method == "POST" and pattern.ends_with("/boards/:board/modes")
-  route.writes and route.needs_caller and not is_posting_mode
+  is_logging_out = pattern is "/logout" | "/logout/all"
+  route.writes and route.needs_caller and not is_posting_mode and not is_logging_out
 }
