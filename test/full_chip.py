@@ -2,16 +2,11 @@
 # Saves a chip that a team's 1,000 full boards all use, alone and while scripts go on posting. It does
 # so again once each board has a limit on the error, when every mode needs a search.
 import json
-import os
-import shutil
-import subprocess
-import sys
 import threading
 import time
 from concurrent.futures import ThreadPoolExecutor
-from pathlib import Path
 
-from service import SLOWEST_CHIP, call, join_with_team, read_sheet, send, start
+from service import SLOWEST_CHIP, call, join_with_team, read_sheet, require_psql, run_sql, send, start
 
 BOARDS, MODES, SCRIPTS = 1_000, 250, 4
 LIMITS = {"pixel_clock_hz": {"max": 10**8}, "maximums": {"horizontal": {"total": 1200}}}
@@ -19,10 +14,9 @@ LIMITS = {"pixel_clock_hz": {"max": 10**8}, "maximums": {"horizontal": {"total":
 
 def fill_boards():
     """Leaves one place on each board. Posting this many modes would take minutes."""
-    statement = f"""
+    run_sql(f"""
         insert into mode select team_id, name, 800 + n, 480 + substr(name, 2)::int, 60
-        from board, generate_series(1, {MODES - 1}) n"""
-    subprocess.run(["psql", "-qXc", statement, os.environ["DATABASE_URL"]], check=True)
+        from board, generate_series(1, {MODES - 1}) n""")
 
 
 def post(board):
@@ -60,10 +54,7 @@ def save_chip_during_posts(most_lines):
         print(f"{sum(script.result() for script in scripts)} modes were posted meanwhile")
 
 
-if not shutil.which("psql"):
-    Path(os.environ["SKIP_FILE"]).write_text("psql isn't installed")
-    sys.exit()
-
+require_psql()
 server = start()
 try:
     session, team = join_with_team("ann")

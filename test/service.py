@@ -4,10 +4,13 @@ import csv
 import http.client
 import json
 import os
+import shutil
 import socket
 import subprocess
+import sys
 import time
 from contextlib import closing
+from pathlib import Path
 
 PORT = int(os.environ["PORT"])
 PASSWORD = "a long password for tests"
@@ -58,6 +61,35 @@ def read_sheet(token, board):
     return list(csv.DictReader(call(token, "GET", f"{board}/modes.csv").splitlines()))
 
 
+def read_boards(token, team):
+    boards, after = [], ""
+    while after is not None:
+        page = json.loads(call(token, "GET", f"{team}/boards?after={after}"))
+        boards += page["items"]
+        after = page.get("next")
+    return boards
+
+
+def require_psql():
+    if not shutil.which("psql"):
+        Path(os.environ["SKIP_FILE"]).write_text("psql isn't installed")
+        sys.exit()
+
+
+def run_sql(statement):
+    subprocess.run(["psql", "-qXc", statement, os.environ["DATABASE_URL"]], check=True)
+
+
+def add_boards(session, team, count, board, targets):
+    """Adds b0, b1 and so on, and gives each target to all of them in turn. Posting would take minutes."""
+    for n in range(count):
+        call(session, "PUT", f"{team}/boards/b{n}", board)
+    run_sql(f"""
+        insert into mode select team_id, name, width, height, refresh_hz
+        from json_populate_recordset(null::mode, '{json.dumps(targets)}') target (_, __), board
+        where team_id = '{team.removeprefix("/teams/")}' order by width, height, refresh_hz, name""")
+
+
 def chip_with(reference_hz, dividers, each_minimum):
     axis = dict.fromkeys(["front_porch", "sync", "back_porch"], each_minimum)
     minimums = {"horizontal": axis, "vertical": axis}
@@ -70,3 +102,29 @@ SLOWEST_CHIP = chip_with(10**10, list(range(1, 257)), 0)
 
 def slow_target(height):
     return {"width": 1, "height": height, "refresh_hz": 1.001}
+
+
+MINIMUMS = {
+    "horizontal": {"front_porch": 16, "sync": 32, "back_porch": 16},
+    "vertical": {"front_porch": 3, "sync": 5, "back_porch": 6},
+}
+
+# Only the last divider gives exactly 1 Hz on a hard board, so a save searches all of the others first.
+HARD_CHIP = {
+    "reference_hz": 9_929_606_400,
+    "dividers": [n for n in range(1, 8209) if 151_200 % n == 0] + [8209],
+    "minimums": MINIMUMS,
+}
+HARD_TARGETS = [{"width": width, "height": 480, "refresh_hz": 1} for width in range(551, 801)]
+
+
+def hard_board(across=65_535):
+    maximums = {"horizontal": {"total": across}, "vertical": {"total": 8208}}
+    return {"chip": "dc1", "max_error_millihertz": 0, "maximums": maximums}
+
+
+def join_with_hard_boards(name, count):
+    session, team = join_with_team(name)
+    call(session, "PUT", f"{team}/chips/dc1", HARD_CHIP)
+    add_boards(session, team, count, hard_board(), HARD_TARGETS)
+    return session, team
