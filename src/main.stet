@@ -21,11 +21,13 @@ import ./boards
 import ./chips
 import ./database
 import ./modes
+import ./reach
 import ./retries
 import ./roster
 import ./saved_modes
 import ./script_keys
 import ./solutions
+import ./solver
 import ./teams
 import ./timing { Timing }
 
@@ -47,6 +49,11 @@ claim before solutions.timing_for(_, _, _) inside http.run_route { db.transactio
 claim before modes.add_mode(_, _, _, target, hardware) inside http.run_route {
   last solutions.timing_for(_, hardware, target) returned _
 }
+
+// Only these two search, and they do it on a helper thread. So no search holds a transaction open,
+// keeps a core from other requests or is stopped for its CPU time.
+claim never uses reach.find_frame except [saved_modes.clear]
+claim never uses solver.solve except [solutions.timing_for]
 
 // A sheet's targets are read in the same snapshot as its chip and limits. So are those that a
 // change is checked against, which share its transaction.
