@@ -28,7 +28,7 @@ pub Role is Row
 data Membership is Row { role: Role }
 type Members = tables.Seats<Membership>
 
-data InTeam { team: Text }
+pub data InTeam { team: Text }
 
 fn admit_member(edit tx: Tx, caller: SignedIn<Text>, team: Str) -> (owned.Tenant, Membership) {
   claim if succeeds { Admits.admit_in returned _ }

@@ -11,6 +11,7 @@ import ./access { Builder, Engineer }
 import ./chips
 import ./names { BoardName, ChipName }
 import ./saved_modes { Clearances }
+import ./saves { Save }
 import ./timing { Chip, ClockRange, Hardware, MaxErrorMillihertz, Maximums }
 
 const max_boards_per_team = 1_000
@@ -20,10 +21,7 @@ pub fn add_routes(edit router: http.Router<Text>) {
     access.builder_routes,
     group => group.read_with_access("GET /teams/:team/boards", list_boards),
   )
-  router.with_errors(
-    saved_modes.errors,
-    group => group.change_after("PUT /teams/:team/boards/:board", prepare_board, save_board),
-  )
+  saves.add_route(edit router, "PUT /teams/:team/boards/:board", read_save)
   router.change("DELETE /teams/:team/boards/:board", delete_board)
 }
 
@@ -74,15 +72,8 @@ data NewBoard is Json {
   max_error_millihertz: MaxErrorMillihertz? = none,
 }
 
-data Prepared { name: BoardName, board: Board, clearances: Clearances }
-
-fn prepare_board(
-  engineer: Engineer,
-  take _: http.CallKey,
-  board: BoardName,
-  new: NewBoard,
-) -> Prepared {
-  claim if succeeds { result.name == board }
+fn read_save(board: BoardName, new: NewBoard) -> Save {
+  claim if succeeds { result is :board(name, _) and name == board }
 
   if new.pixel_clock_hz?.min is some(least)
       and new.pixel_clock_hz?.max is some(most)
@@ -98,16 +89,20 @@ fn prepare_board(
     max_error_millihertz: new.max_error_millihertz,
   }
 
-  clearances = saved_modes.clear_board(engineer.as_builder(), wanted)
-  Prepared { name: board, board: wanted, clearances }
+  :board(board, wanted)
 }
 
-fn save_board(engineer: Engineer, edit tx: Tx, prepared: Prepared) {
+pub fn write(
+  edit tx: Tx,
+  engineer: Engineer,
+  board: BoardName,
+  new: Board,
+  clearances: Clearances,
+) {
   claim if succeeds {
-    after Tx.execute returned _ { saved_modes.check_board(_, _, prepared.name, _) returned _ }
+    after Tx.execute returned _ { saved_modes.check_board(_, _, board, _) returned _ }
   }
 
-  (board, new) = (prepared.name, prepared.board)
   chip =
     tx.one<Text>("select name from {access.chips(engineer.as_builder())} where name = {new.chip}")
   _ = error.check_field("chip", chip, "isn't one of the team's chips")
@@ -123,7 +118,7 @@ fn save_board(engineer: Engineer, edit tx: Tx, prepared: Prepared) {
     set chip = excluded.chip, pixel_clock_hz = excluded.pixel_clock_hz,
       maximums = excluded.maximums, max_error_millihertz = excluded.max_error_millihertz
     """)
-  saved_modes.check_board(edit tx, engineer.as_builder(), board, prepared.clearances)
+  saved_modes.check_board(edit tx, engineer.as_builder(), board, clearances)
 }
 
 fn delete_board(engineer: Engineer, edit tx: Tx, board: BoardName) {

@@ -10,6 +10,7 @@ import server/verbs { Verbs }
 import ./access { Chips, Engineer }
 import ./names { ChipName }
 import ./saved_modes { Clearances }
+import ./saves { Save }
 import ./timing {
   AxisMaximums, AxisMinimums, Chip, Divider, Dividers, Maximums, Minimums, ReferenceHz,
 }
@@ -22,13 +23,7 @@ pub fn add_routes(edit router: http.Router<Text>) {
     group.read_with_access("GET /teams/:team/chips/:chip", show_chip)
   })
 
-  router.with(
-    saved_modes.chip_limits,
-    slow => slow.with_errors(
-      saved_modes.errors,
-      group => group.change_after("PUT /teams/:team/chips/:chip", prepare_chip, save_chip),
-    ),
-  )
+  saves.add_route(edit router, "PUT /teams/:team/chips/:chip", read_save)
   router.change("DELETE /teams/:team/chips/:chip", delete_chip)
 }
 
@@ -70,25 +65,19 @@ fn show_chip(caller: SignedIn<Text>, team: Text, chip: ChipName) -> Chip {
   db.snapshot(tx => load(edit tx, access.chips(builder), chip))
 }
 
-data Prepared { name: ChipName, chip: Chip, clearances: Clearances }
-
-fn prepare_chip(engineer: Engineer, take _: http.CallKey, chip: ChipName, new: Chip) -> Prepared {
-  claim if succeeds { result.name == chip }
+fn read_save(chip: ChipName, new: Chip) -> Save {
+  claim if succeeds { result is :chip(name, _) and name == chip }
 
   check_maximums("maximums.horizontal", new.maximums?.horizontal, new.minimums.horizontal)
   check_maximums("maximums.vertical", new.maximums?.vertical, new.minimums.vertical)
-
-  ordered = Chip { ..new, dividers: in_order(new.dividers) }
-  clearances = saved_modes.clear_chip(engineer.as_builder(), chip, ordered)
-  Prepared { name: chip, chip: ordered, clearances }
+  :chip(chip, Chip { ..new, dividers: in_order(new.dividers) })
 }
 
-fn save_chip(engineer: Engineer, edit tx: Tx, prepared: Prepared) {
+pub fn write(edit tx: Tx, engineer: Engineer, chip: ChipName, new: Chip, clearances: Clearances) {
   claim if succeeds {
-    after Tx.execute returned _ { saved_modes.check_chip(_, _, prepared.name, _) returned _ }
+    after Tx.execute returned _ { saved_modes.check_chip(_, _, chip, _) returned _ }
   }
 
-  (chip, new) = (prepared.name, prepared.chip)
   chips = access.editable_chips(engineer)
   others = row.required(tx.one<Int>("select count(*) from {chips} where name <> {chip}"))
   if others >= max_chips_per_team { fail error.conflict(code: "too_many_chips") }
@@ -101,7 +90,7 @@ fn save_chip(engineer: Engineer, edit tx: Tx, prepared: Prepared) {
     set reference_hz = excluded.reference_hz, dividers = excluded.dividers,
       minimums = excluded.minimums, maximums = excluded.maximums
     """)
-  saved_modes.check_chip(edit tx, engineer.as_builder(), chip, prepared.clearances)
+  saved_modes.check_chip(edit tx, engineer.as_builder(), chip, clearances)
 }
 
 fn check_maximums(field: Str, maximums: AxisMaximums?, minimums: AxisMinimums) {

@@ -10,17 +10,21 @@ fn exact_board(reference_hz: ReferenceHz) -> Hardware {
 fn at_hz(refresh_hz: TargetHz) -> Target { Target { width: 8, height: 1, refresh_hz } }
 
 test "only targets that have timings are cleared" {
-  expect Cleared(exact_board(8_000), [at_hz(50), at_hz(60), at_hz(70)]) fails NoTiming {
+  expect by_search(exact_board(8_000), [at_hz(50), at_hz(60), at_hz(70)], none) fails NoTiming {
     target: at_hz(60),
   }
 }
 
 test "a clearance covers neither a new target nor other hardware" {
-  earlier = Cleared(exact_board(8_000), [at_hz(50)])
-  check(exact_board(8_000), [at_hz(50), at_hz(100)], earlier)
-  expect check(exact_board(8_000), [at_hz(50), at_hz(60)], earlier) fails NoTiming {
+  earlier = by_search(exact_board(8_000), [at_hz(50)], none)
+  expect earlier.covers(exact_board(8_000), [at_hz(50)])
+  expect not earlier.covers(exact_board(8_000), [at_hz(50), at_hz(100)])
+  expect not earlier.covers(exact_board(16_000), [at_hz(50)])
+
+  _ = by_search(exact_board(8_000), [at_hz(50), at_hz(100)], earlier)
+  expect by_search(exact_board(8_000), [at_hz(50), at_hz(60)], earlier) fails NoTiming {
     target: at_hz(60),
   }
 
-  expect check(exact_board(8_001), [at_hz(50)], earlier) fails NoTiming { target: at_hz(50) }
+  expect by_search(exact_board(8_001), [at_hz(50)], earlier) fails NoTiming { target: at_hz(50) }
 }

@@ -4,9 +4,8 @@
 // post reads what those writes change, and writes what these checks read, so the database never
 // commits both unless one has seen the other.
 //
-// Under a limit on the error, each mode needs a search. A transaction that made them all would lose
-// to every post, so they're made before it. It reads the modes again, and only searches for those
-// that have been posted since, or whose hardware has changed.
+// Under a limit on the error, each mode needs a search. Those are made before the transaction,
+// which never makes one.
 import cores
 import error
 import json
@@ -16,24 +15,23 @@ import server/http
 import ./access { Builder }
 import ./boards { Board }
 import ./chips
-import ./cleared { Cleared }
+import ./cleared { Cleared, NoTiming, have_timings }
 import ./fit
 import ./modes
 import ./names { BoardName, ChipName }
 import ./timing { Chip, Hardware, Target }
-import ./tolerance
-
-// With 1,000 full boards of the hardest modes that we know, a chip's searches take under a minute.
-pub const chip_limits = http.Options { time_limit: 120s }
 
 // What was cleared for each board, by its name.
 pub type Clearances = Map<Text, Cleared>
 
+// The transaction found a mode that hasn't been searched for on the hardware as it now is.
+pub data NotCleared {}
+
 // ## Before the transaction
 
 // Takes the board as it's about to be saved. If its chip is missing, the transaction says so.
-pub fn clear_board(builder: Builder, board: Board) -> Clearances {
-  if board.max_error_millihertz is none { return Map() }
+pub fn clear_board(builder: Builder, board: Board, edit clearances: Clearances) {
+  if board.max_error_millihertz is none { return }
 
   (chip, targets) = db.snapshot(
     tx => (
@@ -41,36 +39,34 @@ pub fn clear_board(builder: Builder, board: Board) -> Clearances {
       targets_by_board(edit tx, builder, [board]),
     )
   ) catch error.Error { status: 404, .. } {
-    return Map()
+    return
   }
 
-  clear([board], chip, targets)
+  clear([board], chip, targets, edit clearances)
 }
 
 // Takes the chip as it's about to be saved.
-pub fn clear_chip(builder: Builder, name: ChipName, chip: Chip) -> Clearances {
+pub fn clear_chip(builder: Builder, name: ChipName, chip: Chip, edit clearances: Clearances) {
   (users, targets) = db.snapshot(tx => {
     found = users_of(edit tx, builder, name)
     listed = targets_by_board(edit tx, builder, found)
     (found, listed)
   })
 
-  clear(users, chip, targets)
+  clear(users, chip, targets, edit clearances)
 }
 
-fn clear(users: [Board], chip: Chip, by_board: TargetsByBoard) -> Clearances {
-  var clearances = Clearances()
+fn clear(users: [Board], chip: Chip, by_board: TargetsByBoard, edit clearances: Clearances) {
   for board in users {
     targets = by_board.get(board.name) else continue
     hardware = board.with_chip(chip)
-    done = cores.compute(() => Cleared(hardware, targets)) catch misfit {
+    earlier: read Cleared? = clearances.get(board.name)
+    done = cores.compute(() => cleared.by_search(hardware, targets, earlier)) catch misfit {
       fail refusal(board.name, misfit.target)
     }
 
     clearances[board.name] = done else fail error.unavailable("the solver is busy")
   }
-
-  clearances
 }
 
 // ## In the transaction
@@ -89,10 +85,15 @@ pub fn check_board(edit tx: Tx, builder: Builder, board: BoardName, clearances: 
 }
 
 fn check_targets(board: Str, hardware: Hardware, targets: [Target], clearances: Clearances) {
-  claim succeeds == have_timings(hardware, targets)
+  claim if succeeds { have_timings(hardware, targets) }
+  claim if fails error.Error { .. } { not have_timings(hardware, targets) }
 
-  cleared.check(hardware, targets, clearances.get(board)) catch misfit {
-    fail refusal(board, misfit.target)
+  if hardware.max_error_millihertz is none {
+    _ = cleared.by_size(hardware, targets) catch misfit { fail refusal(board, misfit.target) }
+  } else if not targets.is_empty() {
+    if not (clearances.get(board) is some(done) and done.covers(hardware, targets)) {
+      fail NotCleared {}
+    }
   }
 }
 
@@ -179,10 +180,6 @@ fn check_errors(edit tx: Tx, builder: Builder, chip: Chip, users: [Board], clear
     targets = by_board.get(board.name) else continue
     check_targets(board.name, board.with_chip(chip), targets, clearances)
   }
-}
-
-spec fn have_timings(hardware: Hardware, targets: [Target]) -> Bool {
-  every target in targets { tolerance.has_timing(hardware, target) }
 }
 
 // ## For both

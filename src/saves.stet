@@ -1,0 +1,104 @@
+// The steps of a save of a chip or a board.
+//
+// Its searches come before its transaction, which commits only if they cover the rows as they then
+// are. If they don't, the save searches what has changed, and tries again.
+import error
+import type_parts
+import server/db { Tx }
+import server/http { Call, Input, Response, SignedIn }
+import server/repeats
+import server/verbs
+import ./access { Builder, Engineer }
+import ./boards { Board }
+import ./chips
+import ./names { BoardName, ChipName }
+import ./saved_modes { Clearances, NotCleared }
+import ./timing { Chip }
+
+pub type Save = chip(ChipName, Chip) | board(BoardName, Board)
+
+const limits = http.Options { time_limit: 120s }
+
+// `read_save` takes the request's inputs, as a handler does. The library's `change_after` won't do,
+// since it can't go back from its transaction to search again.
+pub fn add_route<A: record of Input>(
+  edit router: http.Router<Text>,
+  route: Route<A>,
+  read_save: pure fn(..A) -> Save fails error.Error,
+) {
+  from read_save
+
+  router.with(limits, slow => slow.with_errors(saved_modes.errors, group => {
+    group.writes(route.planned, call => {
+      _ = admit(call)
+      carry_out<A>(call, read_save(..call.inputs<A>()))
+    })
+  }))
+}
+
+fn carry_out<A: record of Input>(call: Call<SignedIn<Text>>, save: Save) -> Response {
+  key = repeats.key_sent(call)
+  var clearances = Clearances()
+
+  // A repeat gets its first reply, whatever a search would say now.
+  if key is not none and commit<A>(call, key, save, clearances) is some(reply) { return reply }
+
+  loop {
+    save.clear(admit(call).as_builder(), edit clearances)
+    if commit<A>(call, key, save, clearances) is some(reply) { return reply }
+  }
+}
+
+// Returns none, and changes nothing, if a mode still needs a search.
+fn commit<A: record of Input>(
+  call: Call<SignedIn<Text>>,
+  key: repeats.Key?,
+  save: Save,
+  clearances: Clearances,
+) -> Response? {
+  verbs.change_once<http.Router<Text>, Engineer, A, (), NotCleared>(
+    call,
+    key,
+    :optional,
+    (engineer, tx) => save.write(edit tx, engineer, clearances),
+  ) catch NotCleared(_) {
+    none
+  }
+}
+
+fn Save.clear(self, builder: Builder, edit clearances: Clearances) {
+  match self {
+    :chip(name, chip) => saved_modes.clear_chip(builder, name, chip, edit clearances)
+    :board(_, board) => saved_modes.clear_board(builder, board, edit clearances)
+  }
+}
+
+fn Save.write(self, edit tx: Tx, engineer: Engineer, clearances: Clearances) {
+  match self {
+    :chip(name, chip) => chips.write(edit tx, engineer, name, chip, clearances)
+    :board(name, board) => boards.write(edit tx, engineer, name, board, clearances)
+  }
+}
+
+fn admit(call: Call<SignedIn<Text>>) -> Engineer {
+  db.snapshot(tx => Engineer.admit(call.verified(), call.inputs<access.InTeam>(), edit tx))
+}
+
+// A method and a path. It doesn't compile unless each `:name` is the team or one of the inputs, A.
+pub type Route<A> { planned: read http.Planned<http.Writes, SignedIn<Text>> }
+
+pub Route<A: record of Input> is FromLiteral<()> {
+  fn plan(pieces: [Str], _known: [type_parts.Nothing?]) -> http.Planned<http.Writes, SignedIn<Text>>
+      fails type_parts.Refused {
+    http.plan<http.Writes, Text, SignedIn<Text>>(
+      pieces[0],
+      Engineer.checks,
+      http.taken_by<A>,
+      http.taken_by<access.InTeam>,
+    )
+  }
+
+  fn fill(plan: http.Planned<http.Writes, SignedIn<Text>>, .._holes: ()) -> Route<A> {
+    Route { planned: plan }
+  }
+}
