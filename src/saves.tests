@@ -1,0 +1,130 @@
+// A save is held up at each of its steps in turn, while later requests go on.
+import keys
+import tasks
+import server/scenarios { Checkpoint, Reply, TestClient, becomes_true, checkpoint }
+import ./scenes { add_team, join, sample_chip, with_server }
+
+with scenarios
+with Keys, keys.KeyChecks = scenes.database_keys()
+
+// The team begins with the chips dc1 and spare, and with the board kiosk on dc1.
+table Item  | path: Str      | neighbor: Str {
+  used_chip | "chips/dc1"    | "boards/dc1"
+  spare     | "chips/spare"  | "chips/dc1"
+  new_chip  | "chips/new"    | "boards/new"
+  board     | "boards/kiosk" | "chips/dc1"
+  new_board | "boards/new"   | "boards/kiosk"
+}
+
+// Each version has a number of its own, which is easy to find in a reply.
+table Version | mark: Str {
+  first       | "5001"
+  slow        | "5002"
+  later       | "5003"
+}
+
+fn Version.body(self, path: Str) -> Text {
+  maximums = `"maximums":{"horizontal":{"total":MARK}}`.replace("MARK", @mark)
+  if path.starts_with("chips") { return sample_chip.replace(`"mini`, "{maximums},\"mini") }
+  "\{\"chip\":\"dc1\",\"max_error_millihertz\":100,{maximums}\}"
+}
+
+type Step = save(Version) | delete | save_neighbor | save_in_other_team | post
+
+data Team { client: TestClient, path: Text }
+
+fn new_team(client: TestClient) -> Team {
+  team = Team { client, path: add_team(client, "displays") }
+  for path in ["chips/dc1", "chips/spare", "boards/kiosk"] {
+    expect team.save(path, :first).status() == 204
+  }
+
+  team
+}
+
+fn Team.save(self, path: Str, version: Version) -> Reply {
+  @client.put("{@path}/{path}", version.body(path))
+}
+
+fn Team.version_of(self, path: Str) -> Version? {
+  shown = if path.starts_with("chips") {
+    copy @client.get("{@path}/{path}").body
+  } else {
+    boards = @client.get("{@path}/boards")
+    listed = List.filled_by(boards.int_at("items.size"), n => boards.json_at("items.{n}"))
+    copy try listed.first_where(
+      board => board.contains("\"name\":\"{path.trim_prefix("boards/")}\"")
+    )
+  }
+
+  copy Version.all.first_where(version => shown.contains(version.mark))
+}
+
+// The server logs a change as it starts to work on it.
+fn wait_for_saves(count: Int, since: Checkpoint) {
+  expect becomes_true(1m, () => since.log_lines().count(line => line.contains(" PUT ")) >= count)
+}
+
+fn is_overtaken(reply: Reply) -> Bool {
+  reply.status() == 409 and reply.text_at("code") == "changed_meanwhile"
+}
+
+fn race(item: Item, steps: [Step]) {
+  with_server(() => {
+    ann = join("ann")
+    (team, other) = (new_team(ann), new_team(ann))
+    (before, since) = (team.version_of(item.path), checkpoint())
+
+    (slow, replies) = simulate(
+      only: [:slow],
+      () => tasks.all(
+        () => team.save(item.path, :slow),
+        () => {
+          wait_for_saves(1, since)
+          steps.map(step => match step {
+            :save(version) => team.save(item.path, version)
+            :delete => ann.delete("{team.path}/{item.path}")
+            :save_neighbor => team.save(item.neighbor, :later)
+            :save_in_other_team => other.save(item.path, :later)
+            :post => ann.post("{team.path}/boards/kiosk/modes", scenes.full_hd)
+          })
+        },
+      ),
+    )
+
+    // A transaction that's held up for seconds is rolled back with 503.
+    var expected = if slow.status() == 204 { some(Version.slow) } else { before }
+    var is_changed = false
+    for at, step in steps {
+      if is_overtaken(replies[at]) { expect slow.status() == 204 and step is :save(_) }
+      if replies[at].status() == 204 and step is :save(_) | :delete {
+        expected = if step is :save(version) { some(version) } else { none }
+        is_changed = true
+      }
+    }
+
+    expect slow.status() is 204 | 503 or (is_overtaken(slow) and is_changed)
+    expect team.version_of(item.path) == expected
+  })
+}
+
+test "a save never undoes a later save, even one that changed nothing" {
+  race(each(Item.used_chip, :new_chip, :board), [:save(:first)])
+}
+
+test "a save never undoes a later deletion" { race(each(Item.spare, :board), [:delete]) }
+
+test "a save is overtaken even if what it names ends up as it began" {
+  (item, steps) = each(
+    (Item.board, [Step.delete, :save(:first)]),
+    (Item.new_chip, [Step.save(:later), :delete]),
+    (Item.new_board, [Step.save(:later), :delete]),
+  )
+
+  race(item, steps)
+}
+
+test "nothing else overtakes a save" {
+  // A chip that's in use can't be deleted, and nor can a board that isn't there yet.
+  race(each(Item.used_chip, :new_board), [:delete, :save_neighbor, :save_in_other_team, :post])
+}
