@@ -28,6 +28,7 @@
     target.
 13. My board's limit on the error never changes which timing is best.
 14. Someone with my session but not my password can't stop me from ending that session.
+15. Once my save or deletion has succeeded, no save that was already under way undoes it.
 
 ## Other rules
 - A timing is admissible if it keeps rules 1 and 2 and every maximum of the chip and the board, and
@@ -53,6 +54,10 @@
 - Saving a chip or a board gets 409 `mode_would_not_fit`, and changes nothing, if a saved mode would
   be left with no admissible timing, or with none within its board's limit on the error. The message
   names one such mode and its board.
+- A save gets 409 `changed_meanwhile`, and changes nothing, if another save or deletion of that very
+  chip or board succeeded while it was under way. So of two that overlap, the first to finish wins,
+  even if they're alike. A save is under way once the server has all of it and has looked its sender
+  up. It goes on if they hang up.
 - If a chip or a board changes while a post is being solved, the post is solved again.
 - Minimums are saved with each chip, so a team can have different ones for different chips.
 - A table is kept in ascending order, without repeats.

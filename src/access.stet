@@ -261,6 +261,17 @@ pub fn editable_modes(engineer: Engineer) -> sql.Writable<Modes> { writable<Mode
 // This is all that a key can write to.
 pub fn modes_to_add_to(builder: Builder) -> sql.Writable<Modes> { writable<Modes>(builder.team) }
 
+pub type LastChanges {}
+
+LastChanges is tables.OfTenant {
+  name = "last_change"
+  tenant_column = "team_id"
+}
+
+pub fn last_changes(engineer: Engineer) -> sql.Writable<LastChanges> {
+  writable<LastChanges>(engineer.team)
+}
+
 // ## The rules that main.stet claims of every request
 
 // The request has shown that its caller is in the team or has one of its keys or invitations, or it

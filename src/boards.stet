@@ -9,6 +9,7 @@ import server/row
 import server/verbs { Verbs }
 import ./access { Builder, Engineer }
 import ./chips
+import ./last_change
 import ./names { BoardName, ChipName }
 import ./saved_modes { Clearances }
 import ./saves { Save }
@@ -123,4 +124,5 @@ pub fn write(
 
 fn delete_board(engineer: Engineer, edit tx: Tx, board: BoardName) {
   tx.must_change("delete from {access.editable_boards(engineer)} where name = {board}")
+  last_change.record_deletion(edit tx, engineer, last_change.Item { kind: :board, name: board })
 }

@@ -8,6 +8,7 @@ import server/owned
 import server/row
 import server/verbs { Verbs }
 import ./access { Chips, Engineer }
+import ./last_change
 import ./names { ChipName }
 import ./saved_modes { Clearances }
 import ./saves { Save }
@@ -123,4 +124,5 @@ fn delete_chip(engineer: Engineer, edit tx: Tx, chip: ChipName) {
   }
 
   tx.must_change("delete from {access.editable_chips(engineer)} where name = {chip}")
+  last_change.record_deletion(edit tx, engineer, last_change.Item { kind: :chip, name: chip })
 }

@@ -103,5 +103,18 @@ pub Migrations is db.Schema {
       "add_board_max_error",
       "alter table board add column max_error_millihertz numeric(11, 3)",
     ).block_rollback(),
+    // This only matters to saves that are under way, so an older build can do without it.
+    db.step(
+      "create_last_change",
+      """
+        create table last_change (
+          team_id text not null references team,
+          kind text not null,
+          name text not null,
+          number bigserial,
+          made_at timestamptz not null default now(),
+          primary key (team_id, kind, name))
+        """,
+    ).ignorable(),
   ]
 }

@@ -25,6 +25,7 @@ import ./reach
 import ./retries
 import ./roster
 import ./saved_modes
+import ./saves
 import ./script_keys
 import ./solutions
 import ./solver
@@ -94,11 +95,16 @@ claim before access.admit_builder(_, team) inside http.run_route {
 claim before access.editable_chips(engineer) inside http.run_route { engineer.is_checked() }
 claim before access.editable_boards(engineer) inside http.run_route { engineer.is_checked() }
 claim before access.editable_modes(engineer) inside http.run_route { engineer.is_checked() }
+claim before access.last_changes(engineer) inside http.run_route { engineer.is_checked() }
 claim before access.key_holder(engineer) inside http.run_route { engineer.is_checked() }
 claim before access.editable_members(owner, _) inside http.run_route { owner.is_checked() }
 claim before access.remove_engineer(_, owner, _) inside http.run_route { owner.is_checked() }
 claim before access.invitations(owner, _) inside http.run_route { owner.is_checked() }
 claim before access.cancel_invitations(_, owner) inside http.run_route { owner.is_checked() }
+
+// Each change to a chip or a board is recorded, so that no save which is under way can undo it.
+claim never uses access.editable_chips except [saves.Save.write, chips.delete_chip]
+claim never uses access.editable_boards except [saves.Save.write, boards.delete_board]
 
 // The exceptions are that a key may add a mode, and that a new password ends its invitations.
 claim never uses access.modes_to_add_to except [modes.add_mode]
@@ -132,6 +138,7 @@ claim never uses access.writable except [
   access.end_own_invitations,
   access.editable_modes,
   access.modes_to_add_to,
+  access.last_changes,
   access.new_team,
   access.join_by_invitation,
 ]

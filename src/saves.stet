@@ -11,6 +11,7 @@ import server/verbs
 import ./access { Builder, Engineer }
 import ./boards { Board }
 import ./chips
+import ./last_change
 import ./names { BoardName, ChipName }
 import ./saved_modes { Clearances, NotCleared }
 import ./timing { Chip }
@@ -30,22 +31,33 @@ pub fn add_route<A: record of Input>(
 
   router.with(limits, slow => slow.with_errors(saved_modes.errors, group => {
     group.writes(route.planned, call => {
-      _ = admit(call)
-      carry_out<A>(call, read_save(..call.inputs<A>()))
+      began = Clock.monotonic()
+      engineer = db.snapshot(tx => admit(edit tx, call))
+      save = read_save(..call.inputs<A>())
+      seen = last_change.look(engineer, save.item(), began)
+      carry_out<A>(call, engineer, save, seen)
     })
   }))
 }
 
-fn carry_out<A: record of Input>(call: Call<SignedIn<Text>>, save: Save) -> Response {
+fn carry_out<A: record of Input>(
+  call: Call<SignedIn<Text>>,
+  engineer: Engineer,
+  save: Save,
+  seen: last_change.Seen,
+) -> Response {
   key = repeats.key_sent(call)
   var clearances = Clearances()
 
   // A repeat gets its first reply, whatever a search would say now.
-  if key is not none and commit<A>(call, key, save, clearances) is some(reply) { return reply }
+  if key is not none and commit<A>(call, key, save, seen, clearances) is some(reply) {
+    return reply
+  }
 
+  save.clear(engineer.as_builder(), edit clearances)
   loop {
-    save.clear(admit(call).as_builder(), edit clearances)
-    if commit<A>(call, key, save, clearances) is some(reply) { return reply }
+    if commit<A>(call, key, save, seen, clearances) is some(reply) { return reply }
+    save.clear(db.snapshot(tx => admit(edit tx, call)).as_builder(), edit clearances)
   }
 }
 
@@ -54,15 +66,23 @@ fn commit<A: record of Input>(
   call: Call<SignedIn<Text>>,
   key: repeats.Key?,
   save: Save,
+  seen: last_change.Seen,
   clearances: Clearances,
 ) -> Response? {
   verbs.change_once<http.Router<Text>, Engineer, A, (), NotCleared>(
     call,
     key,
     :optional,
-    (engineer, tx) => save.write(edit tx, engineer, clearances),
+    (engineer, tx) => save.write(edit tx, engineer, seen, clearances),
   ) catch NotCleared(_) {
     none
+  }
+}
+
+fn Save.item(self) -> last_change.Item {
+  match self {
+    :chip(name, _) => last_change.Item { kind: :chip, name }
+    :board(name, _) => last_change.Item { kind: :board, name }
   }
 }
 
@@ -73,15 +93,22 @@ fn Save.clear(self, builder: Builder, edit clearances: Clearances) {
   }
 }
 
-fn Save.write(self, edit tx: Tx, engineer: Engineer, clearances: Clearances) {
+fn Save.write(
+  self,
+  edit tx: Tx,
+  engineer: Engineer,
+  seen: last_change.Seen,
+  clearances: Clearances,
+) {
+  last_change.record_save(edit tx, engineer, seen)
   match self {
     :chip(name, chip) => chips.write(edit tx, engineer, name, chip, clearances)
     :board(name, board) => boards.write(edit tx, engineer, name, board, clearances)
   }
 }
 
-fn admit(call: Call<SignedIn<Text>>) -> Engineer {
-  db.snapshot(tx => Engineer.admit(call.verified(), call.inputs<access.InTeam>(), edit tx))
+fn admit(edit tx: Tx, call: Call<SignedIn<Text>>) -> Engineer {
+  Engineer.admit(call.verified(), call.inputs<access.InTeam>(), edit tx)
 }
 
 // A method and a path. It doesn't compile unless each `:name` is the team or one of the inputs, A.

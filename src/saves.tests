@@ -1,7 +1,8 @@
 // A save is held up at each of its steps in turn, while later requests go on.
 import keys
 import tasks
-import server/scenarios { Checkpoint, Reply, TestClient, becomes_true, checkpoint }
+import server/scenarios { Checkpoint, Reply, TestClient, becomes_true, checkpoint, wait }
+import server/test_db
 import ./scenes { add_team, join, sample_chip, with_server }
 
 with scenarios
@@ -127,4 +128,38 @@ test "a save is overtaken even if what it names ends up as it began" {
 test "nothing else overtakes a save" {
   // A chip that's in use can't be deleted, and nor can a board that isn't there yet.
   race(each(Item.used_chip, :new_board), [:delete, :save_neighbor, :save_in_other_team, :post])
+}
+
+test "a repeat that's under way beside its first try doesn't undo a later save either" {
+  with_server(() => {
+    team = new_team(join("ann"))
+    keyed = Team { ..team, client: team.client.with_header("idempotency-key", "one") }
+    since = checkpoint()
+    replies = simulate(only: [:slow], () => tasks.map_index(3, i => {
+      if i < 2 { return keyed.save("chips/dc1", :slow) }
+      wait_for_saves(2, since)
+      team.save("chips/dc1", :later)
+    }))
+
+    if replies[2].status() == 204 { expect team.version_of("chips/dc1") == :later }
+
+    // Neither of the two overtakes the other.
+    if replies[..2].any(is_overtaken) { expect replies[2].status() == 204 }
+  })
+}
+
+test "deleted names are forgotten, once no save can need them" {
+  with_server(() => {
+    team = new_team(join("ann"))
+    for prefix in ["old", "new"] {
+      wait(2h)
+      for n in 0..200 {
+        expect team.save("boards/{prefix}{n}", :first).status() == 204
+        expect team.client.delete("{team.path}/boards/{prefix}{n}").status() == 204
+      }
+    }
+
+    expect test_db.rows("select left(name, 3), count(*) from last_change group by 1")
+      == [["new", "200"]]
+  })
 }
