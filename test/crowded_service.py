@@ -1,0 +1,84 @@
+#!/usr/bin/env python3
+# A new team saves a chip of 1,000 boards while its script posts, and while another team works. The
+# database's statistics know only the other teams' modes, so it plans the new team's reads badly.
+import itertools
+import json
+import os
+import threading
+import time
+from concurrent.futures import ThreadPoolExecutor
+
+from service import MINIMUMS, add_boards, call, join_with_team, require_psql, run_sql, start
+
+OTHER_TEAMS = int(os.environ.get("OTHER_TEAMS", 1))
+BOARDS = 1_000
+CHIP = {"reference_hz": 594_000_000, "dividers": [4, 8, 22], "minimums": MINIMUMS}
+KIOSK = {
+    "chip": "dc1",
+    "pixel_clock_hz": {"min": 26_400_000, "max": 46_800_000},
+    "maximums": {"horizontal": {"total": 1200}, "vertical": {"total": 650}},
+    "max_error_millihertz": 100,
+}
+
+
+def join_with_kiosks(name, count, widths):
+    session, team = join_with_team(name)
+    call(session, "PUT", f"{team}/chips/dc1", CHIP)
+    add_boards(session, team, count, KIOSK, [{"width": width, "height": 480, "refresh_hz": 60} for width in widths])
+    return session, team
+
+
+def post_own():
+    target = {"width": 400, "height": 460, "refresh_hz": 60}
+    timing = json.loads(call(ann, "POST", f"{anns_team}/boards/b{next(next_board) % BOARDS}/modes", target))
+    totals = (timing["horizontal"]["total"], timing["vertical"]["total"])
+    assert (timing["divider"], totals, timing["error_millihertz"]) == (22, (720, 625), 0), timing
+
+
+def post_strangers():
+    target = {"width": 800, "height": 480, "refresh_hz": 60}
+    assert json.loads(call(bo, "POST", f"{bos_team}/boards/b0/modes", target))["error_millihertz"] == 6.401
+
+
+def seconds_for(f):
+    began = time.monotonic()
+    f()
+    return time.monotonic() - began
+
+
+def longest_of(post, rate, done):
+    longest = seconds_for(post)
+    while not done.wait(1 / rate):
+        longest = max(longest, seconds_for(post))
+    return longest
+
+
+def save_during_posts(rate):
+    """Returns the longest that the other team waited."""
+    done, chip = threading.Event(), {**CHIP, "maximums": {"horizontal": {"total": 4096}}}
+    with ThreadPoolExecutor(2) as pool:
+        own, strangers = pool.submit(longest_of, post_own, rate, done), pool.submit(longest_of, post_strangers, 20, done)
+        try:
+            took = seconds_for(lambda: call(ann, "PUT", f"{anns_team}/chips/dc1", chip))
+        finally:
+            done.set()
+    print(f"at {rate} posts a second, the save took {took:.2f} s,", end=" ")
+    print(f"its team's posts {own.result():.3f} s, and a stranger's {strangers.result():.3f} s")
+    return strangers.result()
+
+
+require_psql()
+server = start()
+try:
+    run_sql("alter table mode set (autovacuum_enabled = false)")
+    for n in range(OTHER_TEAMS):
+        join_with_kiosks(f"old{n}", BOARDS, range(551, 801))
+    bo, bos_team = join_with_kiosks("bo", 1, [])
+    run_sql("analyze board, chip, mode")
+    ann, anns_team = join_with_kiosks("ann", BOARDS, range(571, 801))
+    next_board = itertools.count()
+
+    # A busy machine may hold up any one request, but a save that held others up would do so each time.
+    assert min([save_during_posts(rate) for rate in [1, 10, 100]]) < 0.5
+finally:
+    server.kill()
