@@ -79,6 +79,10 @@ pub fn write(edit tx: Tx, engineer: Engineer, chip: ChipName, new: Chip, clearan
     after Tx.execute returned _ { saved_modes.check_chip(_, _, chip, _) returned _ }
   }
 
+  // A chip may have 250,000 modes. A transaction that read them would lose to every post, and the
+  // library would pause all teams' writes to let it finish.
+  claim never uses access.modes
+
   chips = access.editable_chips(engineer)
   others = row.required(tx.one<Int>("select count(*) from {chips} where name <> {chip}"))
   if others >= max_chips_per_team { fail error.conflict(code: "too_many_chips") }
