@@ -258,8 +258,19 @@ Modes is tables.OfTenant {
 pub fn modes(builder: Builder) -> sql.Rows<Modes> { readable<Modes>(builder.team) }
 pub fn editable_modes(engineer: Engineer) -> sql.Writable<Modes> { writable<Modes>(engineer.team) }
 
+pub type LastPosts {}
+
+LastPosts is tables.OfTenant {
+  name = "last_post"
+  tenant_column = "team_id"
+}
+
+pub fn last_posts(builder: Builder) -> sql.Rows<LastPosts> { readable<LastPosts>(builder.team) }
+
 // This is all that a key can write to.
-pub fn modes_to_add_to(builder: Builder) -> sql.Writable<Modes> { writable<Modes>(builder.team) }
+pub fn modes_to_add_to(builder: Builder) -> (sql.Writable<Modes>, sql.Writable<LastPosts>) {
+  (writable<Modes>(builder.team), writable<LastPosts>(builder.team))
+}
 
 pub type LastChanges {}
 

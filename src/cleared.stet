@@ -28,7 +28,7 @@ pub fn by_search(hardware: Hardware, targets: [Target], earlier: read Cleared?) 
 
 // With no limit on the error, a target that fits has a timing, so this needs no search.
 pub fn by_size(hardware: Hardware, targets: [Target]) -> Cleared {
-  proved require hardware.max_error_millihertz is none
+  proved require hardware.max_error_millihertz is none or targets.is_empty()
   claim succeeds == have_timings(hardware, targets)
   claim if succeeds { result.covers(hardware, targets) }
   claim if fails NoTiming { target } {

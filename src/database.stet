@@ -116,5 +116,18 @@ pub Migrations is db.Schema {
           primary key (team_id, kind, name))
         """,
     ).ignorable(),
+    // A chip's save would miss the modes that an older build added meanwhile, so that mustn't
+    // start.
+    db.step(
+      "create_last_post",
+      """
+        create table last_post (
+          team_id text not null references team,
+          board text not null,
+          number bigserial,
+          primary key (team_id, board),
+          foreign key (team_id, board) references board on delete cascade)
+        """,
+    ).block_rollback(),
   ]
 }

@@ -20,7 +20,8 @@ pub fn look(engineer: Engineer, item: Item, began: MonotonicTime) -> Seen {
   asked = Clock.monotonic()
   var number = number_before(engineer, item, asked - began)
 
-  // The database counts back from when it gets the question, so one that was held up is asked again.
+  // The database counts back from when it gets the question, so one that was held up is asked
+  // again.
   if Clock.monotonic() - asked > 10ms {
     number = number_before(engineer, item, Clock.monotonic() - began)
   }

@@ -72,11 +72,19 @@ fn add_mode(edit tx: Tx, builder: Builder, board: BoardName, target: Target, sol
 
   if boards.hardware_of(edit tx, builder, board) != solved_for { fail HardwareChanged {} }
 
-  modes = access.modes_to_add_to(builder)
-  tx.execute("""
+  (modes, last_posts) = access.modes_to_add_to(builder)
+  added = tx.execute_and_count("""
     insert into {modes} (board, width, height, refresh_hz)
     values ({board}, {target.width}, {target.height}, {target.refresh_hz})
     on conflict (team_id, board, width, height, refresh_hz) do nothing
+    """)
+
+  if added == 0 { return }
+
+  // A chip's save goes by this number to tell that a board has a new mode. None is used twice.
+  tx.execute("""
+    insert into {last_posts} (board) values ({board})
+    on conflict (team_id, board) do update set number = excluded.number
     """)
 
   count = row.required(tx.one<Int>("select count(*) from {modes} where board = {board}"))

@@ -1,30 +1,40 @@
 // Refuses a change to a chip or a board that would leave a saved mode with no timing.
 //
-// Each check follows its write, in the same transaction, so it sees the rows as they would be. A
-// post reads what those writes change, and writes what these checks read, so the database never
-// commits both unless one has seen the other.
+// The modes are cleared before the transaction, since a chip may have 250,000, and under a limit on
+// the error each needs a search. The transaction checks that what was cleared is still what's
+// there.
 //
-// Under a limit on the error, each mode needs a search. Those are made before the transaction,
-// which never makes one.
+// Each check follows its write, so it sees the rows as they would be. A post reads what those
+// writes change, and writes what these checks read, so the database never commits both unless one
+// has seen the other.
 import cores
 import error
 import json
 import sql { Row }
 import server/db { Tx }
 import server/http
-import ./access { Builder }
+import ./access { Boards, Builder }
 import ./boards { Board }
 import ./chips
-import ./cleared { Cleared, NoTiming, have_timings }
+import ./cleared { Cleared, have_timings }
 import ./fit
 import ./modes
 import ./names { BoardName, ChipName }
 import ./timing { Chip, Hardware, Target }
 
-// What was cleared for each board, by its name.
-pub type Clearances = Map<Text, Cleared>
+// A board that uses a chip. While its last post stays the same, it has gained no mode.
+data User { board: Board, last_post: Int? }
 
-// The transaction found a mode that hasn't been searched for on the hardware as it now is.
+// A board, and the targets to check for it, as they were at one moment.
+data Found { user: User, targets: List<Target> }
+
+// Only `clear` makes one.
+pub type Clearance { user: User, cleared: Cleared }
+
+// These are kept by the board's name.
+pub type Clearances = Map<Text, Clearance>
+
+// The transaction found a board or a mode that hasn't been cleared for the hardware as it now is.
 pub data NotCleared {}
 
 // ## Before the transaction
@@ -33,40 +43,131 @@ pub data NotCleared {}
 pub fn clear_board(builder: Builder, board: Board, edit clearances: Clearances) {
   if board.max_error_millihertz is none { return }
 
-  (chip, targets) = db.snapshot(
-    tx => (
-      chips.load(edit tx, access.chips(builder), board.chip),
-      targets_by_board(edit tx, builder, [board]),
-    )
-  ) catch error.Error { status: 404, .. } {
+  // A board's transaction reads the modes themselves, so it has no use for the last post.
+  user = User { board, last_post: none }
+  (chip, all_found) = db.snapshot(tx => {
+    loaded = chips.load(edit tx, access.chips(builder), board.chip)
+    found = find_targets(edit tx, builder, loaded, [user])
+    (loaded, found)
+  }) catch error.Error { status: 404, .. } {
     return
   }
 
-  clear([board], chip, targets, edit clearances)
+  for found in all_found { clearances[board.name] = clear(found, chip, clearances) }
 }
 
-// Takes the chip as it's about to be saved.
+// Other requests wait for the core, and may wait for the connection, while these are read.
+const boards_per_read = 20
+
+// Takes the chip as it's about to be saved, and clears the boards that aren't cleared for it yet.
 pub fn clear_chip(builder: Builder, name: ChipName, chip: Chip, edit clearances: Clearances) {
-  (users, targets) = db.snapshot(tx => {
-    found = users_of(edit tx, builder, name)
-    listed = targets_by_board(edit tx, builder, found)
-    (found, listed)
-  })
+  claim before clear(_, tried, _) { tried == chip }
 
-  clear(users, chip, targets, edit clearances)
+  users = db.snapshot(tx => users_of(edit tx, builder, access.boards(builder), name))
+  names = users.filter(user => not is_cleared(user, chip, clearances)).map(user => user.board.name)
+
+  var all_found = List<Found>()
+  for batch in names.chunks(boards_per_read) {
+    some_boards = access.boards(builder).where("name = any({batch})")
+    all_found += db.snapshot(
+      tx => find_targets(edit tx, builder, chip, users_of(edit tx, builder, some_boards, name))
+    )
+  }
+
+  for found in all_found {
+    clearances[found.user.board.name] = clear(found, chip, clearances)
+  }
 }
 
-fn clear(users: [Board], chip: Chip, by_board: TargetsByBoard, edit clearances: Clearances) {
-  for board in users {
-    targets = by_board.get(board.name) else continue
-    hardware = board.with_chip(chip)
-    earlier: read Cleared? = clearances.get(board.name)
-    done = cores.compute(() => cleared.by_search(hardware, targets, earlier)) catch misfit {
-      fail refusal(board.name, misfit.target)
-    }
-
-    clearances[board.name] = done else fail error.unavailable("the solver is busy")
+fn clear(found: Found, chip: Chip, clearances: Clearances) -> Clearance {
+  claim if succeeds {
+    result.user == found.user
+      and result.cleared.hardware == found.user.board.with_chip(chip)
+      and have_timings(found.user.board.with_chip(chip), found.targets)
   }
+
+  (board, targets) = (found.user.board, found.targets)
+  hardware = board.with_chip(chip)
+  earlier: read Cleared? = clearances.get(board.name)?.cleared
+  done = {
+    if hardware.max_error_millihertz is none or targets.is_empty() {
+      cleared.by_size(hardware, targets)
+    } else {
+      cores.compute(() => cleared.by_search(hardware, targets, earlier))
+        else fail error.unavailable("the solver is busy")
+    }
+  } catch cleared.NoTiming { target } {
+    fail refusal(board.name, target)
+  }
+
+  Clearance { user: found.user, cleared: done }
+}
+
+// Gives each board its modes, or just their groups if it has no limit on the error and those all
+// fit. A group's largest numbers may not fit together, though each of its modes does.
+fn find_targets(edit tx: Tx, builder: Builder, chip: Chip, users: [User]) -> List<Found> {
+  claim if succeeds { result.map(found => found.user) == users }
+  claim if succeeds {
+    last list_groups(_, _, grouped) returned groups
+      and last list_modes(_, _, listed) returned rows
+      and every found in result {
+        board = found.user.board
+        (listed.has(board.name) and found.targets == targets_for(board, rows))
+          or (board.max_error_millihertz is none
+            and grouped.has(board.name)
+            and found.targets == targets_for(board, groups))
+      }
+  }
+
+  all_boards = users.map(user => user.board)
+  unlimited = all_boards.filter(board => board.max_error_millihertz is none)
+  groups = list_groups(edit tx, builder, unlimited.map(board => board.name))
+
+  names = all_boards.filter(board => not has_room(board, chip, groups)).map(board => board.name)
+  rows = list_modes(edit tx, builder, names)
+  users.map(user => {
+    board = user.board
+    Found { user, targets: targets_for(board, if names.has(board.name) { rows } else { groups }) }
+  })
+}
+
+fn has_room(board: Board, chip: Chip, groups: [Listed]) -> Bool {
+  hardware = board.with_chip(chip)
+  hardware.max_error_millihertz is none
+    and targets_for(board, groups).all(largest => fit.fits(hardware, largest))
+}
+
+data Listed is Row { board: Text, target: Target }
+
+fn targets_for(board: Board, rows: [Listed]) -> List<Target> {
+  claim every row in rows {
+    if row.board == board.name { result.has(row.target) }
+  }
+
+  rows.filter(row => row.board == board.name).map(row => row.target)
+}
+
+// Each board has a subquery of its own, which `offset 0` keeps apart. Otherwise, while its
+// statistics don't know the team, Postgres reads all of the team's modes each time.
+fn list_modes(edit tx: Tx, builder: Builder, names: [Text]) -> List<Listed> {
+  claim if succeeds { last Tx.all<Listed> returned result }
+
+  tx.all<Listed>("""
+    select own.* from unnest({names}::text[]) asked (name), lateral (
+      select * from {access.modes(builder)} where mode.board = asked.name offset 0) own
+    """)
+}
+
+// Lists the largest numbers among a board's modes whose widths differ by multiples of eight. If
+// that fits, so do they all, as `fit.smaller_fits` proves. It says nothing of their errors.
+fn list_groups(edit tx: Tx, builder: Builder, names: [Text]) -> List<Listed> {
+  claim if succeeds { last Tx.all<Listed> returned result }
+
+  tx.all<Listed>("""
+    select asked.name as board, own.* from unnest({names}::text[]) asked (name), lateral (
+      select max(width) as width, max(height) as height, max(refresh_hz) as refresh_hz
+      from {access.modes(builder)} where mode.board = asked.name group by width % 8) own
+    """)
 }
 
 // ## In the transaction
@@ -90,10 +191,8 @@ fn check_targets(board: Str, hardware: Hardware, targets: [Target], clearances: 
 
   if hardware.max_error_millihertz is none {
     _ = cleared.by_size(hardware, targets) catch misfit { fail refusal(board, misfit.target) }
-  } else if not targets.is_empty() {
-    if not (clearances.get(board) is some(done) and done.covers(hardware, targets)) {
-      fail NotCleared {}
-    }
+  } else if not (clearances.get(board) is some(done) and done.cleared.covers(hardware, targets)) {
+    fail NotCleared {}
   }
 }
 
@@ -101,113 +200,42 @@ pub fn check_chip(edit tx: Tx, builder: Builder, name: ChipName, clearances: Cle
   claim if succeeds {
     any chips.load(_, _, read) returned chip {
       read == name
-        and last users_of(_, _, used) returned users
+        and last users_of(_, _, _, used) returned users
         and used == name
-        and check_sizes(_, _, chip, users) returned _
-        and check_errors(_, _, chip, users, _) returned _
+        and every user in users {
+          clearances.get(user.board.name) is some(done)
+            and done.user == user
+            and done.cleared.hardware == user.board.with_chip(chip)
+        }
     }
   }
 
   chip = chips.load(edit tx, access.chips(builder), name)
-  users = users_of(edit tx, builder, name)
-  check_sizes(edit tx, builder, chip, users)
-  check_errors(edit tx, builder, chip, users, clearances)
-}
-
-// The largest numbers among a board's modes whose widths differ by multiples of eight. If that
-// fits, so do they all, as `fit.smaller_fits` proves. It says nothing of their errors.
-data Group is Row { board: Text, largest: Target }
-
-// Checks the boards that have no limit on the error.
-//
-// A chip may have 250,000 modes. Reading just their groups keeps the transaction short enough to
-// commit while scripts go on posting. A join with the boards would take seconds whenever Postgres's
-// statistics are out of date.
-fn check_sizes(edit tx: Tx, builder: Builder, chip: Chip, users: [Board]) {
-  claim if succeeds {
-    last Tx.all<Group> returned groups and every board in users { has_room(board, chip, groups) }
-  }
-
-  names = users.filter(board => board.max_error_millihertz is none).map(board => board.name)
-  groups = tx.all<Group>("""
-    select board, max(width) as width, max(height) as height, max(refresh_hz) as refresh_hz
-    from {access.modes(builder)} where board = any({names})
-    group by board, width % 8
-    """)
-
-  by_board = groups.group_by(group => group.board)
-  prove every group in groups { by_board.get(group.board) is some(own) and own.has(group) }
-
-  for at, board in users {
-    invariant every done in users[..at] { has_room(done, chip, groups) }
-
-    hardware = board.with_chip(chip)
-    if by_board.get(board.name) is some(own)
-        and own.any(group => not fit.fits(hardware, group.largest)) {
-      check_board(edit tx, builder, board.name, Map())
-    }
-
-    prove has_room(board, chip, groups)
-  }
-}
-
-// The board's modes were checked one by one, or else each of its groups fits.
-spec fn has_room(board: Board, chip: Chip, groups: [Group]) -> Bool {
-  (any check_board(_, _, checked, _) returned _ { checked == board.name })
-    or every group in groups {
-      if group.board == board.name { fit.fits(board.with_chip(chip), group.largest) }
-    }
-}
-
-// Checks the boards that have a limit on the error.
-fn check_errors(edit tx: Tx, builder: Builder, chip: Chip, users: [Board], clearances: Clearances) {
-  claim if succeeds {
-    last targets_by_board(_, _, asked) returned by_board
-      and asked == users
-      and every board in users {
-        if by_board.get(board.name) is some(targets) {
-          have_timings(board.with_chip(chip), targets)
-        }
-      }
-  }
-
-  by_board = targets_by_board(edit tx, builder, users)
-  for at, board in users {
-    invariant every done in users[..at] {
-      if by_board.get(done.name) is some(targets) { have_timings(done.with_chip(chip), targets) }
-    }
-
-    targets = by_board.get(board.name) else continue
-    check_targets(board.name, board.with_chip(chip), targets, clearances)
-  }
+  users = users_of(edit tx, builder, access.boards(builder), name)
+  if not users.all(user => is_cleared(user, chip, clearances)) { fail NotCleared {} }
 }
 
 // ## For both
 
-fn users_of(edit tx: Tx, builder: Builder, chip: ChipName) -> List<Board> {
-  claim if succeeds { last Tx.all<Board> returned result }
-
-  tx.all<Board>("select * from {access.boards(builder)} where chip = {chip} order by name")
+fn is_cleared(user: User, chip: Chip, clearances: Clearances) -> Bool {
+  clearances.get(user.board.name) is some(done)
+    and done.user == user
+    and done.cleared.hardware == user.board.with_chip(chip)
 }
 
-data Listed is Row { board: Text, target: Target }
+data LastPost is Row { board: Text, number: Int }
 
-type TargetsByBoard = Map<Text, List<Target>>
-
-// Reading 250,000 rows at once can take longer than a request may hold its core.
-const boards_per_read = 50
-
-// Leaves out the boards that have no limit on the error.
-fn targets_by_board(edit tx: Tx, builder: Builder, users: [Board]) -> TargetsByBoard {
-  names = users.filter(board => board.max_error_millihertz is not none).map(board => board.name)
-  var by_board = TargetsByBoard()
-  for batch in names.chunks(boards_per_read) {
-    for row in tx.all<Listed>("select * from {access.modes(builder)} where board = any({batch})") {
-      by_board.get_or_insert(row.board, []).push(row.target)
-    }
+// A join would be slow whenever Postgres's statistics are out of date.
+fn users_of(edit tx: Tx, builder: Builder, among: sql.Rows<Boards>, chip: ChipName) -> List<User> {
+  claim if succeeds {
+    last Tx.all<Board> returned found and result.map(user => user.board) == found
   }
 
-  by_board
+  found = tx.all<Board>("select * from {among} where chip = {chip} order by name")
+  names = found.map(board => board.name)
+  posts = tx.all<LastPost>("select * from {access.last_posts(builder)} where board = any({names})")
+  numbers = Map.of(posts, post => (post.board, post.number))
+  found.map(board => User { board, last_post: numbers.get(board.name) })
 }
 
 fn refusal(board: Str, target: Target) -> error.Error {

@@ -40,7 +40,7 @@ pub fn add_route<A: record of Input>(
   }))
 }
 
-fn carry_out<A: record of Input>(
+inline fn carry_out<A: record of Input>(
   call: Call<SignedIn<Text>>,
   engineer: Engineer,
   save: Save,
