@@ -13,6 +13,9 @@ limits src/main.stet
   // Only its question keeps one team's entries from another's.
   only src/solutions may use cached.any_answer
 
+  // A save's turn is written apart from the change that its idempotency key stands for.
+  only src/turns may use db.beside_the_request
+
   // Any other opt-out could be a way round those lines.
   only src/script_keys may use idempotency_sql.write
   nobody may use other opt-outs

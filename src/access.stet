@@ -283,6 +283,16 @@ pub fn last_changes(engineer: Engineer) -> sql.Writable<LastChanges> {
   writable<LastChanges>(engineer.team)
 }
 
+pub type Turns {}
+
+Turns is tables.OfTenant {
+  name = "turn"
+  tenant_column = "team_id"
+}
+
+pub fn turns(builder: Builder) -> sql.Rows<Turns> { readable<Turns>(builder.team) }
+pub fn editable_turns(engineer: Engineer) -> sql.Writable<Turns> { writable<Turns>(engineer.team) }
+
 // ## The rules that main.stet claims of every request
 
 // The request has shown that its caller is in the team or has one of its keys or invitations, or it

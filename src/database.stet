@@ -129,5 +129,18 @@ pub Migrations is db.Schema {
           foreign key (team_id, board) references board on delete cascade)
         """,
     ).block_rollback(),
+    db.step(
+      "create_turn",
+      """
+        create table turn (
+          team_id text not null references team,
+          id bigserial,
+          chip text not null,
+          board text,
+          holds_posts boolean not null default false,
+          ends_at timestamptz not null,
+          primary key (team_id, id))
+        """,
+    ).ignorable(),
   ]
 }

@@ -96,6 +96,7 @@ claim before access.editable_chips(engineer) inside http.run_route { engineer.is
 claim before access.editable_boards(engineer) inside http.run_route { engineer.is_checked() }
 claim before access.editable_modes(engineer) inside http.run_route { engineer.is_checked() }
 claim before access.last_changes(engineer) inside http.run_route { engineer.is_checked() }
+claim before access.editable_turns(engineer) inside http.run_route { engineer.is_checked() }
 claim before access.key_holder(engineer) inside http.run_route { engineer.is_checked() }
 claim before access.editable_members(owner, _) inside http.run_route { owner.is_checked() }
 claim before access.remove_engineer(_, owner, _) inside http.run_route { owner.is_checked() }
@@ -139,6 +140,7 @@ claim never uses access.writable except [
   access.editable_modes,
   access.modes_to_add_to,
   access.last_changes,
+  access.editable_turns,
   access.new_team,
   access.join_by_invitation,
 ]

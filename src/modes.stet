@@ -14,6 +14,7 @@ import ./names { BoardName }
 import ./sheet
 import ./solutions
 import ./timing { ActiveLength, Hardware, Target, TargetHz, Timing }
+import ./turns
 
 const max_modes_per_board = 250
 
@@ -55,6 +56,7 @@ fn solve_mode(caller: SignedIn<Text>, team: Text, board: BoardName, target: Targ
   loop {
     hardware = db.snapshot(tx => boards.hardware_of(edit tx, builder, board))
     solved = solutions.timing_for(builder.team_id(), hardware, target)
+    turns.wait_to_post(builder, board)
     save_mode(builder, board, target, hardware) catch HardwareChanged(_) { continue }
     return solved
   }

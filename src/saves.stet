@@ -1,7 +1,7 @@
 // The steps of a save of a chip or a board.
 //
 // Its searches come before its transaction, which commits only if they cover the rows as they then
-// are. If they don't, the save searches what has changed, and tries again.
+// are. If they don't, the save takes a turn, searches what has changed, and tries again.
 import error
 import type_parts
 import server/db { Tx }
@@ -15,6 +15,7 @@ import ./last_change
 import ./names { BoardName, ChipName }
 import ./saved_modes { Clearances, NotCleared }
 import ./timing { Chip }
+import ./turns
 
 pub type Save = chip(ChipName, Chip) | board(BoardName, Board)
 
@@ -32,7 +33,7 @@ pub fn add_route<A: record of Input>(
   router.with(limits, slow => slow.with_errors(saved_modes.errors, group => {
     group.writes(route.planned, call => {
       began = Clock.monotonic()
-      engineer = db.snapshot(tx => admit(edit tx, call))
+      engineer = admit(call)
       save = read_save(..call.inputs<A>())
       seen = last_change.look(engineer, save.item(), began)
       carry_out<A>(call, engineer, save, seen)
@@ -50,15 +51,26 @@ inline fn carry_out<A: record of Input>(
   var clearances = Clearances()
 
   // A repeat gets its first reply, whatever a search would say now.
-  if key is not none and commit<A>(call, key, save, seen, clearances) is some(reply) {
-    return reply
+  if key is not none {
+    turns.wait_to_save(engineer.as_builder(), save.place())
+    if commit<A>(call, key, save, seen, clearances) is some(reply) { return reply }
   }
 
   save.clear(engineer.as_builder(), edit clearances)
-  loop {
-    if commit<A>(call, key, save, seen, clearances) is some(reply) { return reply }
-    save.clear(db.snapshot(tx => admit(edit tx, call)).as_builder(), edit clearances)
-  }
+  turns.wait_to_save(admit(call).as_builder(), save.place())
+  if commit<A>(call, key, save, seen, clearances) is some(reply) { return reply }
+
+  // Posts go on for one more try. That leaves them to wait only while their own modes are cleared.
+  turns.in_turn(
+    admit(call),
+    save.place(),
+    turn => loop {
+      admitted = admit(call)
+      turn.keep_during(admitted, () => save.clear(admitted.as_builder(), edit clearances))
+      if commit<A>(call, key, save, seen, clearances) is some(reply) { return reply }
+      turn.hold_posts(admit(call))
+    },
+  )
 }
 
 // Returns none, and changes nothing, if a mode still needs a search.
@@ -86,6 +98,13 @@ fn Save.item(self) -> last_change.Item {
   }
 }
 
+fn Save.place(self) -> turns.Place {
+  match self {
+    :chip(name, _) => turns.Place { chip: name, board: none }
+    :board(name, board) => turns.Place { chip: board.chip, board: name }
+  }
+}
+
 fn Save.clear(self, builder: Builder, edit clearances: Clearances) {
   match self {
     :chip(name, chip) => saved_modes.clear_chip(builder, name, chip, edit clearances)
@@ -107,8 +126,9 @@ fn Save.write(
   }
 }
 
-fn admit(edit tx: Tx, call: Call<SignedIn<Text>>) -> Engineer {
-  Engineer.admit(call.verified(), call.inputs<access.InTeam>(), edit tx)
+// An Engineer stops working if their role changes, so they're admitted again after a search.
+fn admit(call: Call<SignedIn<Text>>) -> Engineer {
+  db.snapshot(tx => Engineer.admit(call.verified(), call.inputs<access.InTeam>(), edit tx))
 }
 
 // A method and a path. It doesn't compile unless each `:name` is the team or one of the inputs, A.
