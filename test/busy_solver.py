@@ -1,6 +1,6 @@
 #!/usr/bin/env python3
-# Posts modes while more of the widest searches are waiting than the server can take. A scene can't
-# show this, since its solver is never busy.
+# Posts modes and saves boards while more of the widest searches are waiting than the server can take.
+# A scene can't show this, since its solver is never busy.
 import os
 import select
 import socket
@@ -10,7 +10,7 @@ from pathlib import Path
 
 from service import PORT, SLOWEST_CHIP, call, chip_with, join_with_team, read_sheet, send, slow_target, start
 
-DOWNLOADS, POSTS = 300, 40
+DOWNLOADS, POSTS, SAVES = 300, 40, 40
 
 
 def start_on_one_core():
@@ -42,6 +42,12 @@ try:
         for height in [1_000 + n, 2_000 + n]:
             call(session, "POST", f"{board}/modes", slow_target(height))
 
+    call(session, "PUT", f"{team}/chips/dc2", chip_with(8_000, [1], 0))
+    exact_boards = [f"{team}/boards/exact{n}" for n in range(SAVES)]
+    for board in exact_boards:
+        call(session, "PUT", board, {"chip": "dc2"})
+        call(session, "POST", f"{board}/modes", {"width": 8, "height": 1, "refresh_hz": 50})
+
     # With a new table, each of those sheets has searches of its own.
     call(session, "PUT", f"{team}/chips/dc1", SLOWEST_CHIP)
     downloads = [begin_download(session, board) for board in others]
@@ -51,10 +57,16 @@ try:
         return send(session, "POST", f"{kiosk}/modes", slow_target(height))[0]
 
     heights = range(1, POSTS + 1)
-    with ThreadPoolExecutor(POSTS) as pool:
+    with ThreadPoolExecutor(POSTS + SAVES) as pool:
+        limited = {"chip": "dc2", "max_error_millihertz": 0}
+        saves = [pool.submit(call, session, "PUT", board, limited) for board in exact_boards]
         statuses = dict(zip(heights, pool.map(post, heights)))
-    for download in downloads:
-        download.close()
+        for download in downloads:
+            download.close()
+
+    # A save isn't turned away as a post is, since it mustn't fail for what its team is doing.
+    for save in saves:
+        save.result()
     print(Counter(statuses.values()))
 
     solved = [height for height in heights if statuses[height] == 200]
