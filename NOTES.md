@@ -29,6 +29,8 @@
 13. My board's limit on the error never changes which timing is best.
 14. Someone with my session but not my password can't stop me from ending that session.
 15. Once my save or deletion has succeeded, no save that was already under way undoes it.
+16. A save that every mode fits doesn't fail just because my team is posting modes, or saving other
+    chips and boards.
 
 ## Other rules
 - A timing is admissible if it keeps rules 1 and 2 and every maximum of the chip and the board, and
@@ -62,8 +64,8 @@
 - Minimums are saved with each chip, so a team can have different ones for different chips.
 - A table is kept in ascending order, without repeats.
 - A board has each target once, and its sheet is in order of width, height and refresh.
-- A post that the solver is too busy for gets 503, and saves nothing. So may a save of a chip or a board
-  whose modes have a limit on the error. A chip's save is given two minutes.
+- A post that the solver is too busy for gets 503, and saves nothing. A save of a chip or a board waits
+  for the solver instead, within its two minutes.
 - A chip can't be deleted while a board uses it.
 - Anyone who can reach the service can sign up, and a forgotten password can't be reset.
 - Someone outside a team gets 404 from its routes. So does a path with a name that isn't allowed.

@@ -53,7 +53,7 @@ claim before modes.add_mode(_, _, _, target, hardware) inside http.run_route {
 
 // Only these two search, and they do it on a helper thread. So no search holds a transaction open,
 // keeps a core from other requests or is stopped for its CPU time.
-claim never uses reach.find_frame except [saved_modes.clear]
+claim never uses reach.find_frame except [saved_modes.search]
 claim never uses solver.solve except [solutions.timing_for]
 
 // A sheet's targets are read in the same snapshot as its chip and limits. So are those that a

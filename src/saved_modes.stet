@@ -11,6 +11,7 @@ import cores
 import error
 import json
 import sql { Row }
+import tasks
 import server/db { Tx }
 import server/http
 import ./access { Boards, Builder }
@@ -93,14 +94,24 @@ fn clear(found: Found, chip: Chip, clearances: Clearances) -> Clearance {
     if hardware.max_error_millihertz is none or targets.is_empty() {
       cleared.by_size(hardware, targets)
     } else {
-      cores.compute(() => cleared.by_search(hardware, targets, earlier))
-        else fail error.unavailable("the solver is busy")
+      search(hardware, targets, earlier)
     }
   } catch cleared.NoTiming { target } {
     fail refusal(board.name, target)
   }
 
   Clearance { user: found.user, cleared: done }
+}
+
+// If the solver is busy, this waits for as long as the request may take.
+fn search(hardware: Hardware, targets: [Target], earlier: read Cleared?) -> Cleared {
+  loop {
+    if cores.compute(() => cleared.by_search(hardware, targets, earlier)) is some(done) {
+      return done
+    }
+
+    if tasks.sleep(100ms) is not :woke { fail error.unavailable("a save ran out of time") }
+  }
 }
 
 // Gives each board its modes, or just their groups if it has no limit on the error and those all
