@@ -163,3 +163,31 @@ test "deleted names are forgotten, once no save can need them" {
       == [["new", "200"]]
   })
 }
+
+test "a save that a post overtakes succeeds, and is done just once" {
+  path = each("chips/dc1", "boards/kiosk")
+  with_server(() => {
+    ann = join("ann")
+    team = new_team(ann)
+    keyed = Team { ..team, client: ann.with_header("idempotency-key", "one") }
+    since = checkpoint()
+    (saved, _) = simulate(
+      only: [:slow],
+      () => tasks.all(
+        () => keyed.save(path, :slow),
+        () => {
+          wait_for_saves(1, since)
+          ann.post("{team.path}/boards/kiosk/modes", scenes.full_hd)
+        },
+      ),
+    )
+
+    // A transaction that's held up for seconds is rolled back with 503.
+    expect saved.status() is 204 | 503
+    expect keyed.save(path, :slow).status() == 204 and team.version_of(path) == :slow
+
+    // The repeat of a save that took a turn isn't done again.
+    expect team.save(path, :later).status() == 204
+    expect keyed.save(path, :slow).status() == 204 and team.version_of(path) == :later
+  })
+}
