@@ -108,8 +108,11 @@ pub fn write(
     tx.one<Text>("select name from {access.chips(engineer.as_builder())} where name = {new.chip}")
   _ = error.check_field("chip", chip, "isn't one of the team's chips")
 
+  // Counting conflicts with the save of any other board, so it's only done for a new one.
   boards = access.editable_boards(engineer)
-  others = row.required(tx.one<Int>("select count(*) from {boards} where name <> {board}"))
+  others = row.required(tx.one<Int>("""
+    select count(*) from {boards} where not exists (select 1 from {boards} own where own.name = {board})
+    """))
   if others >= max_boards_per_team { fail error.conflict(code: "too_many_boards") }
 
   tx.execute("""

@@ -161,8 +161,9 @@ fn targets_for(board: Board, rows: [Listed]) -> List<Target> {
 // Each board has a subquery of its own, which `offset 0` keeps apart. Otherwise, while its
 // statistics don't know the team, Postgres reads all of the team's modes each time.
 fn list_modes(edit tx: Tx, builder: Builder, names: [Text]) -> List<Listed> {
-  claim if succeeds { last Tx.all<Listed> returned result }
+  claim if succeeds and not names.is_empty() { last Tx.all<Listed> returned result }
 
+  if names.is_empty() { return [] }
   tx.all<Listed>("""
     select own.* from unnest({names}::text[]) asked (name), lateral (
       select * from {access.modes(builder)} where mode.board = asked.name offset 0) own
@@ -172,8 +173,9 @@ fn list_modes(edit tx: Tx, builder: Builder, names: [Text]) -> List<Listed> {
 // Lists the largest numbers among a board's modes whose widths differ by multiples of eight. If
 // that fits, so do they all, as `fit.smaller_fits` proves. It says nothing of their errors.
 fn list_groups(edit tx: Tx, builder: Builder, names: [Text]) -> List<Listed> {
-  claim if succeeds { last Tx.all<Listed> returned result }
+  claim if succeeds and not names.is_empty() { last Tx.all<Listed> returned result }
 
+  if names.is_empty() { return [] }
   tx.all<Listed>("""
     select asked.name as board, own.* from unnest({names}::text[]) asked (name), lateral (
       select max(width) as width, max(height) as height, max(refresh_hz) as refresh_hz
