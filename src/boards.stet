@@ -126,6 +126,6 @@ pub fn write(
 }
 
 fn delete_board(engineer: Engineer, edit tx: Tx, board: BoardName) {
-  tx.must_change("delete from {access.editable_boards(engineer)} where name = {board}")
   last_change.record_deletion(edit tx, engineer, last_change.Item { kind: :board, name: board })
+  tx.must_change("delete from {access.editable_boards(engineer)} where name = {board}")
 }

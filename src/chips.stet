@@ -130,6 +130,6 @@ fn delete_chip(engineer: Engineer, edit tx: Tx, chip: ChipName) {
     fail error.conflict("A board still uses that chip.", code: "chip_in_use")
   }
 
-  tx.must_change("delete from {access.editable_chips(engineer)} where name = {chip}")
   last_change.record_deletion(edit tx, engineer, last_change.Item { kind: :chip, name: chip })
+  tx.must_change("delete from {access.editable_chips(engineer)} where name = {chip}")
 }

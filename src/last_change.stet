@@ -64,3 +64,5 @@ pub fn record_deletion(edit tx: Tx, engineer: Engineer, item: Item) {
     tx.execute("delete from {changes} where made_at < now() - {kept_for}")
   }
 }
+
+pub spec fn is_recorded() -> Bool { record_save returned _ or record_deletion called }

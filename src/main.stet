@@ -20,12 +20,12 @@ import ./accounts
 import ./boards
 import ./chips
 import ./database
+import ./last_change
 import ./modes
 import ./reach
 import ./retries
 import ./roster
 import ./saved_modes
-import ./saves
 import ./script_keys
 import ./solutions
 import ./solver
@@ -103,9 +103,10 @@ claim before access.remove_engineer(_, owner, _) inside http.run_route { owner.i
 claim before access.invitations(owner, _) inside http.run_route { owner.is_checked() }
 claim before access.cancel_invitations(_, owner) inside http.run_route { owner.is_checked() }
 
-// Each change to a chip or a board is recorded, so that no save which is under way can undo it.
-claim never uses access.editable_chips except [saves.Save.write, chips.delete_chip]
-claim never uses access.editable_boards except [saves.Save.write, boards.delete_board]
+// Each change to a chip or a board is recorded, so that no save which is under way can undo it. The
+// record comes first, or a save and a deletion could each hold the row that the other needs.
+claim before access.editable_chips(_) inside http.run_route { last_change.is_recorded() }
+claim before access.editable_boards(_) inside http.run_route { last_change.is_recorded() }
 
 // The exceptions are that a key may add a mode, and that a new password ends its invitations.
 claim never uses access.modes_to_add_to except [modes.add_mode]

@@ -2,8 +2,10 @@
 # A scene's statements take no time and its hashes are fast, so this runs the races over who is in a
 # team, and over limits, on the built program too.
 import json
+import random
 import time
 from concurrent.futures import ThreadPoolExecutor
+from urllib.parse import urlencode
 
 from service import PASSWORD, call, chip_with, join_with_team, read_sheet, send, start
 
@@ -81,6 +83,33 @@ def race_posts_with_limits(pool, name, usual_board, on_chip, on_board, code):
         call(session, "DELETE", board)
 
 
+def race_everything():
+    """Each mode fits only some of these limits, so a sheet would be refused if one were saved wrongly."""
+    session, team = join_with_team("flo")
+
+    def act(seed):
+        pick = random.Random(seed).choice
+        board, chip = f"{team}/boards/{pick('abc')}", pick("xy")
+        maximums = pick([None] + [{"horizontal": {"total": total}} for total in [800, 1000, 1200]])
+        target = {"width": pick([640, 800, 1024]), "height": 480, "refresh_hz": pick([50, 60])}
+        table = chip_with(594_000_000, pick([[4, 8, 22], [22], [21]]), 16)
+        request, expected = pick([
+            (("PUT", f"{team}/chips/{chip}", {**table, "maximums": maximums}), [204, 409]),
+            (("PUT", board, {"chip": chip, "maximums": maximums, "max_error_millihertz": pick([None, 1, 100])}), [204, 409]),
+            (("DELETE", board), [204, 404]),
+            (("POST", f"{board}/modes", target), [200, 404, 409]),
+            (("DELETE", f"{board}/modes?{urlencode(target)}"), [204, 404]),
+            (("GET", f"{board}/modes.csv"), [200, 404]),
+        ])
+        status, text = send(session, *request)
+        assert status in expected, (request, status, text)
+
+    for chip in "xy":
+        call(session, "PUT", f"{team}/chips/{chip}", chip_with(594_000_000, [22], 16))
+    with ThreadPoolExecutor(8) as pool:
+        list(pool.map(act, range(100 * ROUNDS)))
+
+
 server = start()
 try:
     with ThreadPoolExecutor(2) as pool:
@@ -91,5 +120,6 @@ try:
         near = {"chip": "dc1", "max_error_millihertz": 100}
         too_slow = {"pixel_clock_hz": {"max": 27_000_000}}
         race_posts_with_limits(pool, "ed", near, {"dividers": [22]}, too_slow, "error_too_large")
+    race_everything()
 finally:
     server.kill()
