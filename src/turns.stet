@@ -20,7 +20,7 @@ const lasts_for = 5s
 // ## Having a turn
 
 // Runs `f` in a turn, which holds up saves.
-pub fn in_turn<R: Owned>(
+pub inline fn in_turn<R: Owned>(
   engineer: Engineer,
   place: Place,
   f: fn(Turn) -> R fails error.Error,
