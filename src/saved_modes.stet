@@ -29,8 +29,8 @@ data User { board: Board, last_post: Int? }
 // A board, and the targets to check for it, as they were at one moment.
 data Found { user: User, targets: List<Target> }
 
-// Only `clear` makes one.
-pub type Clearance { user: User, cleared: Cleared }
+pub type Clearance { found: Found, cleared: Cleared }
+  claim have_timings(@cleared.hardware, @found.targets)
 
 // These are kept by the board's name.
 pub type Clearances = Map<Text, Clearance>
@@ -62,7 +62,9 @@ const boards_per_read = 20
 
 // Takes the chip as it's about to be saved, and clears the boards that aren't cleared for it yet.
 pub fn clear_chip(builder: Builder, name: ChipName, chip: Chip, edit clearances: Clearances) {
-  claim before clear(_, tried, _) { tried == chip }
+  claim before clear(found, tried, _) {
+    tried == chip and any find_targets(_, _, _, _) returned read { read.has(found) }
+  }
 
   users = db.snapshot(tx => users_of(edit tx, builder, access.boards(builder), name))
   names = users.filter(user => not is_cleared(user, chip, clearances)).map(user => user.board.name)
@@ -82,9 +84,7 @@ pub fn clear_chip(builder: Builder, name: ChipName, chip: Chip, edit clearances:
 
 fn clear(found: Found, chip: Chip, clearances: Clearances) -> Clearance {
   claim if succeeds {
-    result.user == found.user
-      and result.cleared.hardware == found.user.board.with_chip(chip)
-      and have_timings(found.user.board.with_chip(chip), found.targets)
+    result.found == found and result.cleared.hardware == found.user.board.with_chip(chip)
   }
 
   (board, targets) = (found.user.board, found.targets)
@@ -100,7 +100,7 @@ fn clear(found: Found, chip: Chip, clearances: Clearances) -> Clearance {
     fail refusal(board.name, target)
   }
 
-  Clearance { user: found.user, cleared: done }
+  Clearance { found, cleared: done }
 }
 
 // If the solver is busy, this waits for as long as the request may take.
@@ -217,8 +217,8 @@ pub fn check_chip(edit tx: Tx, builder: Builder, name: ChipName, clearances: Cle
         and used == name
         and every user in users {
           clearances.get(user.board.name) is some(done)
-            and done.user == user
-            and done.cleared.hardware == user.board.with_chip(chip)
+            and done.found.user == user
+            and have_timings(user.board.with_chip(chip), done.found.targets)
         }
     }
   }
@@ -232,7 +232,7 @@ pub fn check_chip(edit tx: Tx, builder: Builder, name: ChipName, clearances: Cle
 
 fn is_cleared(user: User, chip: Chip, clearances: Clearances) -> Bool {
   clearances.get(user.board.name) is some(done)
-    and done.user == user
+    and done.found.user == user
     and done.cleared.hardware == user.board.with_chip(chip)
 }
 
