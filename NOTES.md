@@ -1,9 +1,9 @@
 # Notes
 
 ## Open questions
-- Should a board be able to take a `max_error_millihertz` that one of its saved modes is already
-  outside? The ticket only speaks of posts. It's one more limit, so for now rules 10 and 11 cover it,
-  and that save is refused. So is a change to a chip or a board that would put a mode outside it.
+- When two saves of one chip or board overlap, should the one that was sent last win? The ticket says
+  that no save which was already under way undoes one that succeeded. So for now the first to finish
+  wins, and the other gets 409 `changed_meanwhile`, even if it was sent later.
 
 ## Rules that must always hold
 1. My horizontal total is a multiple of eight, and is never less than the active width plus the
@@ -56,10 +56,8 @@
 - Saving a chip or a board gets 409 `mode_would_not_fit`, and changes nothing, if a saved mode would
   be left with no admissible timing, or with none within its board's limit on the error. The message
   names one such mode and its board.
-- A save gets 409 `changed_meanwhile`, and changes nothing, if another save or deletion of that very
-  chip or board succeeded while it was under way. So of two that overlap, the first to finish wins,
-  even if they're alike. A save is under way once the server has all of it and has looked its sender
-  up. It goes on if they hang up.
+- A save is under way once the server has all of it and has looked its sender up. Any save or deletion
+  that succeeds after that counts for `changed_meanwhile`, even one that changes nothing.
 - If a chip or a board changes while a post is being solved, the post is solved again.
 - Minimums are saved with each chip, so a team can have different ones for different chips.
 - A table is kept in ascending order, without repeats.
@@ -68,6 +66,8 @@
   for the solver instead, within its two minutes.
 - A chip can't be deleted while a board uses it.
 - Anyone who can reach the service can sign up, and a forgotten password can't be reset.
+- Account names that only look alike, such as `ann` with a Latin and a Cyrillic a, are different names.
+- A request that began before a password change may still finish within about three seconds of it.
 - Someone outside a team gets 404 from its routes. So does a path with a name that isn't allowed.
 - A key is shown once. It ends when any engineer of its team revokes it, or when its maker is removed
   from the team or changes their password. It gets 401 from a route that doesn't take keys.

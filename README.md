@@ -14,7 +14,7 @@ Build it with `stet build`, and give it a database on Postgres 14 or later. It c
 It listens on `HOST` and `PORT`, which default to 127.0.0.1 and 8080. Once it's deployed, list the
 names that it's called by in `HOSTS`. Any number of copies can share the database. When you upgrade,
 stop the older copies first, since one that's still serving goes by its own rules on who may do what,
-and knows nothing of limits.
+and knows nothing of limits or of saves that are under way.
 
 ## An example
 
@@ -84,6 +84,26 @@ a frame of 5000 by 495. Every limit is optional, and includes its end.
 - Saving replaces the whole chip or board, so send every limit each time. The modes are then solved
   again. If one would have no timing, or none within `max_error_millihertz`, the save gets 409
   `mode_would_not_fit`, which names the mode and its board. Delete that mode to go ahead.
+
+## Saving while others work
+
+A save checks every mode that it affects, which can take a while, and it goes on if you hang up.
+
+- It never undoes a save or a deletion of the same chip or board that succeeded while it was under
+  way. It gets 409 `changed_meanwhile` instead, and changes nothing. Read what's there now, and send
+  it again if you still want it. `If-Match` and `If-None-Match` are ignored.
+- Your team can go on posting modes, and saving other chips and boards. If that overtakes the save, it
+  checks what changed, and meanwhile the saves of that chip's boards wait, or of that board's chip. If
+  it's overtaken again, the posts to its boards wait too. That's usually well under a
+  second, but with 50 boards that are hard to search, saves waited 8 s and posts 0.1 s. If a server
+  stops during that, they wait up to 5 s more.
+- A save has two minutes, including any waiting. A chip whose modes need more searching than that gets
+  503, and nothing changes. To go ahead, save the table as a new chip, and then save each board with
+  that as its `chip`. Each of those has two minutes of its own. Then delete the old chip.
+- Other teams don't wait while a save reads or searches, but they do share the processor and the
+  database's connections. Their posts took up to 0.03 s during a save of 1,000 full boards, and 0.1 s
+  during 16 at once. Also, if a transaction keeps conflicting with others, all teams' writes pause while
+  it tries alone. A save's takes some milliseconds, and no pause lasts over 2 s.
 
 ## Routes
 
@@ -173,20 +193,29 @@ as it was made. src/model.tests compares the server with a plain model, across r
 
 ### Saved modes
 
-These are **proved**, in src/boards.stet, src/chips.stet, src/saved_modes.stet, src/cleared.stet and
-src/fit.stet:
-- A board is saved only if each mode that was found for it still has a timing within all the limits.
-- A chip is saved only if the same holds of the modes that were found for its boards.
-- For a board with no limit on the error, a chip's save checks just the largest width and height in
+These are **proved**, in src/boards.stet, src/chips.stet, src/saved_modes.stet, src/cleared.stet,
+src/fit.stet and src/main.stet:
+- A board is saved only if each mode that its transaction found has a timing within all the limits.
+- A chip is saved only if the same holds, for each board that its transaction found, of the modes that
+  were found for that board beforehand, while it had the same limits and the same last post.
+- For a board with no limit on the error, a chip's save may check just the largest width and height in
   each group of modes whose widths differ by multiples of eight. If that size fits, so does the group.
-- A save does most of its searching in advance, and that never changes whether a mode passes.
+- Using an earlier search's results never changes whether a mode passes.
+- A chip's transaction reads no modes, and a save searches only in the one function that uses a helper
+  thread.
+- No request writes a chip or a board without first calling the code that records a change.
 
 That every saved mode always has a timing also rests on finding the modes, and on Postgres's
 serializable transactions. Nor is it proved that a good save succeeds. So these are only **tested**:
-- That a save finds all of its boards and modes, and groups them rightly.
+- That a save finds all of its boards and modes, and groups them rightly. Also that a board's last post
+  is read with its modes, and gets a new number with each new one.
 - That `mode_would_not_fit` names a mode that wouldn't, and that the save then changes nothing.
 - That posts, chips and boards which are saved at once leave no mode without a timing, in simulated
-  races. test/races.py also races posts with new limits on the built program.
+  races. test/races.py also races them on the built program.
+- That no save undoes a later save or deletion, and that nothing else gives it `changed_meanwhile`.
+  src/saves.tests holds a save up at each of its steps, and test/last_save.py runs slow ones.
+- That a save succeeds while its team keeps posting, saving or keeping the solver busy, and that only
+  the work which could overtake it waits. test/crowded_service.py times another team's posts.
 
 ### Teams and roles
 
@@ -230,10 +259,9 @@ board's chip is one of its own team's. These are **tested**:
 - That none of some 3,000 generated requests makes the server panic or answer 500.
 - The largest table and board, on the built program. Its widest search takes about 40 ms, and a full
   sheet of those takes 10 to 15 s when nothing is cached.
-- Saving a chip that 1,000 full boards use, on the built program. That takes about 0.2 s, and under a
-  second while scripts post to those boards. If they all limit the error, it takes about 1.5 s, or 2 s
-  during posts.
+- Saving a chip that 1,000 full boards use, on the built program. That takes about 0.3 s, and under a
+  second while scripts post to those boards, even if they all limit the error. With a table that's
+  crafted to be hard to search, it takes about 0.15 s for each board.
 
-Two cases that no test covers are known to fail, as REVIEWS.md describes. A chip's save can get 500
-if boards that limit the error are saved at the same time. With a table that's crafted to be hard to
-search, it can use up its two minutes and get 503.
+slow/run.sh has two checks that take minutes, so the gate leaves them out. One saves a chip beside five
+million modes of other teams, and the other uses up a save's two minutes.
