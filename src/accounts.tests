@@ -18,7 +18,7 @@ test "a session needs the password, and ends at logout" {
     _ = scenes.join("ann")
     expect anonymous().post("/login", `{"name":"ann","password":"a wrong guess"}`).status() == 401
 
-    ann = as_user("ann").with_login(anonymous().post("/login", login_of("ann")))
+    ann = scenes.log_in("ann")
     expect ann.post("/logout", "").status() == 204
     expect ann.post("/logout", "").status() == 401
   })
@@ -36,10 +36,6 @@ test "a new password ends the old one and its sessions" {
 }
 
 // ## After a theft
-
-fn new_session(name: Str) -> TestClient {
-  as_user(name).with_login(anonymous().post("/login", login_of(name)))
-}
 
 fn guess(thief: TestClient) -> Int {
   thief.post("/password", scenes.password_change("a wrong guess", "the thief's own")).status()
@@ -61,7 +57,7 @@ fn during_guesses(thief: TestClient, f: fn()) {
 
 test "wrong passwords don't hold up the end of all sessions, and keys and invitations stay" {
   with_server(() => {
-    (stolen, ann) = (scenes.join("ann"), new_session("ann"))
+    (stolen, ann) = (scenes.join("ann"), scenes.log_in("ann"))
     team = scenes.add_team(ann, "displays")
     (bo, _) = scenes.add_teammate(ann, team, "bo", "engineer")
     (script, _) = scenes.add_script(ann, team)
@@ -81,14 +77,14 @@ test "wrong passwords don't hold up the end of all sessions, and keys and invita
     expect scenes.join("cy").post("/invitations/accept", invitation).status() == 200
 
     wait(1m)
-    expect new_session("ann").post("/password", change).status() == 200
+    expect scenes.log_in("ann").post("/password", change).status() == 200
   })
 }
 
 test "the steps after a theft work while the thief is guessing" {
   with_server(() => during_guesses(scenes.join("ann"), () => {
-    expect new_session("ann").post("/logout/all", "").status() == 204
-    ann = new_session("ann")
+    expect scenes.log_in("ann").post("/logout/all", "").status() == 204
+    ann = scenes.log_in("ann")
     wait(30s)
     change = scenes.password_change(password_of("ann"), "something else entirely")
     expect ann.post("/password", change).status() == 200
@@ -97,7 +93,7 @@ test "the steps after a theft work while the thief is guessing" {
 
 test "only a live session can end all sessions" {
   with_server(() => {
-    (ended, ann) = (scenes.join("ann"), new_session("ann"))
+    (ended, ann) = (scenes.join("ann"), scenes.log_in("ann"))
     team = scenes.add_team(ann, "displays")
     (script, _) = scenes.add_script(ann, team)
     expect ended.post("/logout", "").status() == 204

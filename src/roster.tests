@@ -122,7 +122,7 @@ test "an owner has to be made an engineer before they're removed" {
   with_server(() => {
     ann = join("ann")
     team = add_team(ann, "displays")
-    anns_membership = "{team}/members/{ann.get("{team}/members").text_at("items.0.id")}"
+    anns_membership = scenes.membership_of(ann, team)
     (bo, bos_membership) = add_teammate(ann, team, "bo", "owner")
 
     expect refusal(bo.delete(anns_membership)) == "409 is_owner"
@@ -190,7 +190,7 @@ test "an owner can't leave a team without one" {
   with_server(() => {
     ann = join("ann")
     team = add_team(ann, "displays")
-    own = "{team}/members/{ann.get("{team}/members").text_at("items.0.id")}"
+    own = scenes.membership_of(ann, team)
     expect ann.delete(own).status() == 409
     expect scenes.set_role(ann, own, "engineer").status() == 409
   })
@@ -200,7 +200,7 @@ test "when two owners demote each other at once, one stays" {
   with_server(() => {
     ann = join("ann")
     team = add_team(ann, "displays")
-    anns_membership = "{team}/members/{ann.get("{team}/members").text_at("items.0.id")}"
+    anns_membership = scenes.membership_of(ann, team)
     (bo, bos_membership) = add_teammate(ann, team, "bo", "owner")
 
     demotions = [(ann, bos_membership), (bo, anns_membership)]
@@ -220,7 +220,7 @@ test "when two owners remove each other at once, both stay" {
   with_server(() => {
     ann = join("ann")
     team = add_team(ann, "displays")
-    anns_membership = "{team}/members/{ann.get("{team}/members").text_at("items.0.id")}"
+    anns_membership = scenes.membership_of(ann, team)
     (bo, bos_membership) = add_teammate(ann, team, "bo", "owner")
 
     removals = [(ann, bos_membership), (bo, anns_membership)]
@@ -329,7 +329,7 @@ test "a refused password change and a logout end no invitation, and those who jo
     expect ann.post("/logout", "").status() == 204
     expect eve.post("/invitations/accept", invitation).status() == 200
 
-    returned = as_user("ann").with_login(anonymous().post("/login", scenes.login_of("ann")))
+    returned = scenes.log_in("ann")
     expect change_password(returned).status() == 200
     expect eve.get("{team}/members").text_at("items.1.role") == "engineer"
   })

@@ -1,6 +1,5 @@
 // A proof can't see what a statement does, so this compares the server with a plain model of who is
 // in two teams, and of which codes still let someone in.
-import json
 import keys
 import server/scenarios { TestClient, anonymous, as_user }
 import ./access { Role }
@@ -116,8 +115,7 @@ fn Model.act(edit self, by: Person, action: Action) {
     }
     :log_out => {
       expect me.client.post("/logout", "").status() == 204
-      login = json.object().put("name", by.name).put("password", me.password).finish()
-      @accounts[Int(by)].client = as_user(by.name).with_login(anonymous().post("/login", login))
+      @accounts[Int(by)].client = scenes.log_in(by.name, me.password)
     }
   }
 }

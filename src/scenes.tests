@@ -23,8 +23,8 @@ pub fn run_sql(statement: Sql) {
 
 pub fn password_of(name: Str) -> Text { "{name} has a long password" }
 
-pub fn login_of(name: Str) -> Text {
-  json.object().put("name", name).put("password", password_of(name)).finish()
+pub fn login_of(name: Str, password: Text? = none) -> Text {
+  json.object().put("name", name).put("password", password else password_of(name)).finish()
 }
 
 pub fn password_change(old_password: Str, new_password: Str) -> Text {
@@ -35,9 +35,26 @@ pub fn join(name: Str) -> TestClient {
   as_user(name).with_login(anonymous().post("/join", login_of(name)))
 }
 
+// Starts another session. It needs a password only if that has been changed.
+pub fn log_in(name: Str, password: Text? = none) -> TestClient {
+  as_user(name).with_login(anonymous().post("/login", login_of(name, password)))
+}
+
 // Returns the new team's path.
 pub fn add_team(owner: TestClient, name: Str) -> Text {
   "/teams/{owner.post("/teams", json.object().put("name", name).finish()).text_at("id")}"
+}
+
+// Returns the path of the member's own membership.
+pub fn membership_of(member: TestClient, team: Str) -> Text {
+  listed = member.get("{team}/members")
+  for at in 0..listed.int_at("items.size") {
+    if listed.text_at("items.{at}.name") == member.name {
+      return "{team}/members/{listed.text_at("items.{at}.id")}"
+    }
+  }
+
+  panic("a member is in their own team's list")
 }
 
 pub fn with_password(password: Str) -> Text { json.object().put("password", password).finish() }

@@ -37,7 +37,7 @@ test "a team counts against its creator even after they've been removed from it"
   with_server(() => {
     ann = join("ann")
     team = scenes.add_team(ann, "handed-over")
-    anns_membership = "{team}/members/{ann.get("{team}/members").text_at("items.0.id")}"
+    anns_membership = scenes.membership_of(ann, team)
     (bo, _) = scenes.add_teammate(ann, team, "bo", "owner")
     expect scenes.set_role(bo, anns_membership, "engineer").status() == 204
     expect bo.delete(anns_membership).status() == 204
