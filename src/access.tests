@@ -4,7 +4,8 @@ import server/request_search
 import server/scenarios { Reply, TestClient }
 import server/test_db
 import server/two_worlds
-import ./scenes { add_script, add_team, add_teammate, full_hd, join, sample_chip, with_server }
+import ./samples { full_hd, hd1 }
+import ./scenes { add_script, add_team, add_teammate, join, with_server }
 
 with scenarios
 with Keys, keys.KeyChecks = scenes.database_keys()
@@ -20,10 +21,8 @@ fn set_up_team(name: Str) -> Customer {
   (revoked_script, revoked_key) = add_script(owner, team)
 
   // A sheet has only numbers, so it's known by its chip's reference.
-  own_chip = sample_chip.replace(
-    "594000000",
-    if name == access_test.names[0] { "5941738263" } else { "7382956147" },
-  )
+  own_chip =
+    hd1.replace("594000000", if name == access_test.names[0] { "5941738263" } else { "7382956147" })
   for chip in ["{name}-chip", "{name}-spare"] { _ = owner.put("{team}/chips/{chip}", own_chip) }
   board = "{team}/boards/{name}-board"
   limits = `"pixel_clock_hz":{"min":1000,"max":9000000000},"maximums":{"horizontal":{"sync":99,"total":4000}},"max_error_millihertz":9000000.5`
@@ -76,7 +75,7 @@ test "teams that use the same names get their own sheets" {
     _ = ann.post("{anns_board}/modes", full_hd)
     before = ann.get("{anns_board}/modes.csv").body
 
-    _ = bo.put("{bos_team}/chips/dc1", sample_chip.replace("[4,8,22]", "[3]"))
+    _ = bo.put("{bos_team}/chips/hd1", hd1.replace("[4,8,22]", "[3]"))
     expect bo.post("{bos_board}/modes", full_hd).int_at("divider") == 3
     expect bo.post("{bos_board}/modes", full_hd.replace("1920", "800")).status() == 200
     expect ann.get("{anns_board}/modes.csv").body == before
@@ -85,8 +84,8 @@ test "teams that use the same names get their own sheets" {
 }
 
 fn work_in_secret(owner: TestClient, team: Str) -> Reply {
-  expect owner.put("{team}/chips/dc1", sample_chip.replace("[4,8,22]", "[3]")).status() == 204
-  expect owner.put("{team}/chips/secret", sample_chip).status() == 204
+  expect owner.put("{team}/chips/hd1", hd1.replace("[4,8,22]", "[3]")).status() == 204
+  expect owner.put("{team}/chips/secret", hd1).status() == 204
   expect owner.put("{team}/boards/secret", `{"chip":"secret"}`).status() == 204
   owner.post("{team}/boards/kiosk/modes", full_hd.replace("1920", "800"))
 }
@@ -115,7 +114,7 @@ test "no outsider can tell what a team has saved" {
         _ = outsider.post("{guessed}/boards/kiosk/modes", full_hd.replace("1920", "800"))
         _ = outsider.get("{guessed}/boards/kiosk/modes.csv")
         _ = outsider.put("{guessed}/boards/secret", `{"chip":"secret"}`)
-        _ = outsider.put("{guessed}/chips/secret", sample_chip)
+        _ = outsider.put("{guessed}/chips/secret", hd1)
         _ = outsider.delete("{guessed}/chips/secret")
         _ = outsider.put("{guessed}/members/{anns_id}", demotion)
         _ = outsider.delete("{guessed}/members/{anns_id}")

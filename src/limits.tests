@@ -6,21 +6,11 @@ import server/scenarios { Reply, TestClient }
 import server/test_db
 import ./database
 import ./main
+import ./samples { bare, dc1, dc1_with, lcd, lcd_within, with_member }
 import ./scenes { add_team, join, with_server }
 
 with scenarios
 with Keys, keys.KeyChecks = scenes.database_keys()
-
-const dc1: Str = `{"reference_hz":594000000,"dividers":[4,8,22],"minimums":{"horizontal":{"front_porch":16,"sync":32,"back_porch":16},"vertical":{"front_porch":3,"sync":5,"back_porch":6}}}`
-const bare: Str = `{"chip":"dc1"}`
-const lcd: Str = `{"chip":"dc1","pixel_clock_hz":{"min":26400000,"max":46800000},"maximums":{"horizontal":{"total":1200},"vertical":{"total":650}}}`
-
-fn with_member(object: Str, name: Str, value: Str) -> Text {
-  "{object[..object.size - 1]},\"{name}\":{value}\}"
-}
-
-fn lcd_within(limit: Str) -> Text { with_member(lcd, "max_error_millihertz", limit) }
-fn dc1_with(maximums: Str) -> Text { with_member(dc1, "maximums", maximums) }
 
 data Team { client: TestClient, path: Text }
 

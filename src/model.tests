@@ -4,6 +4,7 @@ import json
 import keys
 import server/scenarios { Reply, TestClient, kill, start }
 import ./fit { Misfit }
+import ./samples { hd1 }
 import ./scenes { add_team, join, with_server }
 import ./solver
 import ./timing { Chip, ClockRange, Hardware, Maximums, Target, Thousandths, Timing }
@@ -12,7 +13,7 @@ with scenarios
 with Keys, keys.KeyChecks = scenes.database_keys()
 
 type TeamName = displays | cameras
-type ChipName = dc1 | dc2
+type ChipName = hd1 | hd2
 type BoardName = kiosk | tablet
 
 // These differ in each part of a chip.
@@ -25,7 +26,7 @@ table Design | from: Str   | to: Str {
   short      | `"mini`     | `"maximums":{"vertical":{"total":700}},"mini`
 }
 
-fn Design.body(self) -> Text { scenes.sample_chip.replace(@from, @to) }
+fn Design.body(self) -> Text { hd1.replace(@from, @to) }
 
 table Panel | clock: Str                        | maximums: Str                             | max_error: Str {
   unlimited | "null"                            | "null"                                    | "null"
@@ -204,10 +205,10 @@ fn Team.compare_sheets(self, client: TestClient) {
 
 // Most steps would be refused by an empty team.
 const first_actions: List<Action> = [
-  :save_chip(:dc1, :sample),
-  :save_chip(:dc2, :divided),
-  :save_board(:kiosk, :dc1, :unlimited),
-  :save_board(:tablet, :dc2, :unlimited),
+  :save_chip(:hd1, :sample),
+  :save_chip(:hd2, :divided),
+  :save_board(:kiosk, :hd1, :unlimited),
+  :save_board(:tablet, :hd2, :unlimited),
   :solve(:kiosk, :strip),
   :solve(:kiosk, :wide),
   :solve(:kiosk, :tall),
@@ -215,7 +216,7 @@ const first_actions: List<Action> = [
   :solve(:kiosk, :small),
   :solve(:tablet, :tall),
   :solve(:tablet, :odd),
-  :save_board(:kiosk, :dc1, :lenient),
+  :save_board(:kiosk, :hd1, :lenient),
 ]
 
 test "every reply and sheet is the solver's, for the board and its chip as they are now" (

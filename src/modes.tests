@@ -2,7 +2,8 @@ import keys
 import tasks
 import server/scenarios { kill, set_peer, start }
 import server/test_db
-import ./scenes { add_board, add_team, full_hd, join, sample_chip, with_server }
+import ./samples { full_hd, hd1 }
+import ./scenes { add_board, add_team, join, with_server }
 
 with scenarios
 with Keys, keys.KeyChecks = scenes.database_keys()
@@ -36,10 +37,10 @@ test "a target is solved against the table as it is now" {
     modes = "{add_board(ann, team, "kiosk")}/modes"
     expect ann.post(modes, full_hd).int_at("divider") == 4
 
-    expect ann.put("{team}/chips/dc1", sample_chip.replace("[4,8,22]", "[8]")).status() == 204
+    expect ann.put("{team}/chips/hd1", hd1.replace("[4,8,22]", "[8]")).status() == 204
     expect ann.post(modes, full_hd).int_at("divider") == 8
 
-    expect ann.put("{team}/chips/dc1", sample_chip.replace("88", "500")).status() == 204
+    expect ann.put("{team}/chips/hd1", hd1.replace("88", "500")).status() == 204
     expect ann.post(modes, full_hd).int_at("horizontal.front_porch") == 500
   })
 }

@@ -310,9 +310,9 @@ test "a new password ends its account's invitations in every team, and nobody el
       expect reply.status() == 404 and reply.body == eve.post("/invitations/accept", canceled).body
     }
 
-    expect eve.get("{team}/chips/dc1").status() == 404
+    expect eve.get("{team}/chips/hd1").status() == 404
     expect eve.post("/invitations/accept", bos).status() == 200
-    expect eve.get("{team}/chips/dc1").status() == 200
+    expect eve.get("{team}/chips/hd1").status() == 200
   })
 }
 

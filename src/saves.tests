@@ -3,17 +3,18 @@ import keys
 import tasks
 import server/scenarios { Checkpoint, Reply, TestClient, becomes_true, checkpoint, wait }
 import server/test_db
-import ./scenes { add_team, join, sample_chip, with_server }
+import ./samples { full_hd, hd1 }
+import ./scenes { add_team, join, with_server }
 
 with scenarios
 with Keys, keys.KeyChecks = scenes.database_keys()
 
-// The team begins with the chips dc1 and spare, and with the board kiosk on dc1.
+// The team begins with the chips hd1 and spare, and with the board kiosk on hd1.
 table Item  | path: Str      | neighbor: Str {
-  used_chip | "chips/dc1"    | "boards/dc1"
-  spare     | "chips/spare"  | "chips/dc1"
+  used_chip | "chips/hd1"    | "boards/hd1"
+  spare     | "chips/spare"  | "chips/hd1"
   new_chip  | "chips/new"    | "boards/new"
-  board     | "boards/kiosk" | "chips/dc1"
+  board     | "boards/kiosk" | "chips/hd1"
   new_board | "boards/new"   | "boards/kiosk"
 }
 
@@ -26,8 +27,8 @@ table Version | mark: Str {
 
 fn Version.body(self, path: Str) -> Text {
   maximums = `"maximums":{"horizontal":{"total":MARK}}`.replace("MARK", @mark)
-  if path.starts_with("chips") { return sample_chip.replace(`"mini`, "{maximums},\"mini") }
-  "\{\"chip\":\"dc1\",\"max_error_millihertz\":100,{maximums}\}"
+  if path.starts_with("chips") { return hd1.replace(`"mini`, "{maximums},\"mini") }
+  "\{\"chip\":\"hd1\",\"max_error_millihertz\":100,{maximums}\}"
 }
 
 type Step = save(Version) | delete | save_neighbor | save_in_other_team | post
@@ -36,7 +37,7 @@ data Team { client: TestClient, path: Text }
 
 fn new_team(client: TestClient) -> Team {
   team = Team { client, path: add_team(client, "displays") }
-  for path in ["chips/dc1", "chips/spare", "boards/kiosk"] {
+  for path in ["chips/hd1", "chips/spare", "boards/kiosk"] {
     expect team.save(path, :first).status() == 204
   }
 
@@ -87,7 +88,7 @@ fn race(item: Item, steps: [Step]) {
             :delete => ann.delete("{team.path}/{item.path}")
             :save_neighbor => team.save(item.neighbor, :later)
             :save_in_other_team => other.save(item.path, :later)
-            :post => ann.post("{team.path}/boards/kiosk/modes", scenes.full_hd)
+            :post => ann.post("{team.path}/boards/kiosk/modes", full_hd)
           })
         },
       ),
@@ -136,12 +137,12 @@ test "a repeat that's under way beside its first try doesn't undo a later save e
     keyed = Team { ..team, client: team.client.with_header("idempotency-key", "one") }
     since = checkpoint()
     replies = simulate(only: [:slow], () => tasks.map_index(3, i => {
-      if i < 2 { return keyed.save("chips/dc1", :slow) }
+      if i < 2 { return keyed.save("chips/hd1", :slow) }
       wait_for_saves(2, since)
-      team.save("chips/dc1", :later)
+      team.save("chips/hd1", :later)
     }))
 
-    if replies[2].status() == 204 { expect team.version_of("chips/dc1") == :later }
+    if replies[2].status() == 204 { expect team.version_of("chips/hd1") == :later }
 
     // Neither of the two overtakes the other.
     if replies[..2].any(is_overtaken) { expect replies[2].status() == 204 }
@@ -165,7 +166,7 @@ test "deleted names are forgotten, once no save can need them" {
 }
 
 test "a save that a post overtakes succeeds, and is done just once" {
-  path = each("chips/dc1", "boards/kiosk")
+  path = each("chips/hd1", "boards/kiosk")
   with_server(() => {
     ann = join("ann")
     team = new_team(ann)
@@ -177,7 +178,7 @@ test "a save that a post overtakes succeeds, and is done just once" {
         () => keyed.save(path, :slow),
         () => {
           wait_for_saves(1, since)
-          ann.post("{team.path}/boards/kiosk/modes", scenes.full_hd)
+          ann.post("{team.path}/boards/kiosk/modes", full_hd)
         },
       ),
     )

@@ -8,6 +8,7 @@ import server/scenarios { Reply, TestClient, anonymous, as_user }
 import server/test_db
 import ./database
 import ./main
+import ./samples { hd1 }
 
 // The test database accepts any client, so its password is empty.
 pub fn database_keys() -> FakeKeys { FakeKeys.with_keys([("DATABASE_URL", "".bytes)]) }
@@ -89,17 +90,12 @@ pub fn add_teammate(owner: TestClient, team: Str, name: Str, role: Str) -> (Test
   (teammate, membership)
 }
 
-// A chip that can drive 1080p60 exactly, with its standard totals of 2200 by 1125.
-pub const sample_chip: Str = `{"reference_hz":594000000,"dividers":[4,8,22],"minimums":{"horizontal":{"front_porch":88,"sync":44,"back_porch":48},"vertical":{"front_porch":4,"sync":5,"back_porch":6}}}`
-
-// Saves the sample chip as dc1, and a board that uses it. Returns the board's path.
+// Saves the chip hd1, and a board that uses it. Returns the board's path.
 pub fn add_board(engineer: TestClient, team: Str, name: Str) -> Text {
-  expect engineer.put("{team}/chips/dc1", sample_chip).status() == 204
-  expect engineer.put("{team}/boards/{name}", `{"chip":"dc1"}`).status() == 204
+  expect engineer.put("{team}/chips/hd1", hd1).status() == 204
+  expect engineer.put("{team}/boards/{name}", `{"chip":"hd1"}`).status() == 204
   "{team}/boards/{name}"
 }
-
-pub const full_hd: Str = `{"width":1920,"height":1080,"refresh_hz":60}`
 
 pub fn request_key(engineer: TestClient, team: Str) -> Reply {
   body = json.object()

@@ -1,9 +1,10 @@
 import keys
 import tasks
 import server/scenarios { as_user }
+import ./samples { full_hd, hd1 }
 import ./scenes {
-  add_board, add_script, add_team, add_teammate, full_hd, join, password_change, password_of,
-  request_key, sample_chip, with_server,
+  add_board, add_script, add_team, add_teammate, join, password_change, password_of, request_key,
+  with_server,
 }
 
 with scenarios
@@ -16,11 +17,11 @@ test "a key solves and downloads for its own team, and not for its maker's other
     (board, other_board) = (add_board(ann, team, "kiosk"), add_board(ann, other_team, "kiosk"))
     (script, _) = add_script(ann, team)
 
-    expect script.get("{team}/chips/dc1").body == sample_chip
+    expect script.get("{team}/chips/hd1").body == hd1
     expect script.post("{board}/modes", full_hd).int_at("horizontal.total") == 2200
     expect script.get("{board}/modes.csv").body.lines().size == 2
 
-    expect script.get("{other_team}/chips/dc1").status() == 404
+    expect script.get("{other_team}/chips/hd1").status() == 404
     expect script.post("{other_board}/modes", full_hd).status() == 404
     expect script.get("{other_board}/modes.csv").status() == 404
   })
@@ -33,7 +34,7 @@ test "a key can't change a table, delete anything or manage the team" {
     board = add_board(ann, team, "kiosk")
     (script, key) = add_script(ann, team)
 
-    expect script.put("{team}/chips/dc1", sample_chip).status() == 401
+    expect script.put("{team}/chips/hd1", hd1).status() == 401
     expect script.delete("{board}/modes?width=1920&height=1080&refresh_hz=60").status() == 401
     expect script.delete(board).status() == 401 and script.delete(key).status() == 401
     expect script.get("{team}/members").status() == 401

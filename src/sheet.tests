@@ -1,7 +1,8 @@
 import keys
 import tasks
 import server/scenarios { Reply }
-import ./scenes { add_board, add_team, full_hd, join, sample_chip, with_server }
+import ./samples { full_hd, hd1 }
+import ./scenes { add_board, add_team, join, with_server }
 
 with scenarios
 with Keys, keys.KeyChecks = scenes.database_keys()
@@ -43,11 +44,11 @@ test "a sheet follows its chip's minimums, and its board's chip" {
     _ = ann.post("{board}/modes", full_hd)
     expect column(ann.get("{board}/modes.csv"), "h_sync") == ["44"]
 
-    _ = ann.put("{team}/chips/dc1", sample_chip.replace("44", "60"))
+    _ = ann.put("{team}/chips/hd1", hd1.replace("44", "60"))
     expect column(ann.get("{board}/modes.csv"), "h_sync") == ["60"]
 
-    _ = ann.put("{team}/chips/dc2", sample_chip.replace("[4,8,22]", "[3]"))
-    _ = ann.put(board, `{"chip":"dc2"}`)
+    _ = ann.put("{team}/chips/hd2", hd1.replace("[4,8,22]", "[3]"))
+    _ = ann.put(board, `{"chip":"hd2"}`)
     expect column(ann.get("{board}/modes.csv"), "divider") == ["3"]
   })
 }
@@ -65,7 +66,7 @@ test "a sheet that's downloaded while its table changes has one table's timings"
       if i == 0 {
         ann.get("{board}/modes.csv")
       } else {
-        ann.put("{team}/chips/dc1", sample_chip.replace("44", "60"))
+        ann.put("{team}/chips/hd1", hd1.replace("44", "60"))
       }
     })
 

@@ -1,11 +1,10 @@
 import json
+import ./samples
 import ./timing { Chip }
 
 // README's chip and board.
 fn kiosk(limit: MaxErrorMillihertz?) -> Hardware {
-  hardware = json.decode<Hardware>(
-    `{"chip":{"reference_hz":594000000,"dividers":[4,8,22],"minimums":{"horizontal":{"front_porch":16,"sync":32,"back_porch":16},"vertical":{"front_porch":3,"sync":5,"back_porch":6}}},"pixel_clock_hz":{"min":26400000,"max":46800000},"maximums":{"horizontal":{"total":1200},"vertical":{"total":650}}}`
-  )
+  hardware = json.decode<Hardware>(samples.lcd.replace(`"dc1"`, samples.dc1))
   Hardware { ..hardware, max_error_millihertz: limit }
 }
 

@@ -1,16 +1,17 @@
 import keys
 import server/scenarios { Reply }
-import ./scenes { add_board, add_team, full_hd, join, sample_chip, with_server }
+import ./samples { full_hd, hd1 }
+import ./scenes { add_board, add_team, join, with_server }
 
 with scenarios
 with Keys, keys.KeyChecks = scenes.database_keys()
 
 table Work    | method: Str | path: Str             | body: Str {
-  chip        | "PUT"       | "chips/dc1"           | sample_chip
-  other_chip  | "PUT"       | "chips/dc2"           | sample_chip
-  board       | "PUT"       | "boards/kiosk"        | `{"chip":"dc1"}`
-  other_board | "PUT"       | "boards/tablet"       | `{"chip":"dc1"}`
-  far_board   | "PUT"       | "boards/far"          | `{"chip":"dc2"}`
+  chip        | "PUT"       | "chips/hd1"           | hd1
+  other_chip  | "PUT"       | "chips/hd2"           | hd1
+  board       | "PUT"       | "boards/kiosk"        | `{"chip":"hd1"}`
+  other_board | "PUT"       | "boards/tablet"       | `{"chip":"hd1"}`
+  far_board   | "PUT"       | "boards/far"          | `{"chip":"hd2"}`
   post        | "POST"      | "boards/kiosk/modes"  | full_hd
   other_post  | "POST"      | "boards/tablet/modes" | full_hd
   far_post    | "POST"      | "boards/far/modes"    | full_hd
@@ -41,7 +42,7 @@ test "a turn holds up only the work that could overtake its save, and ends by it
     for work in Work.all {
       scenes.run_sql("""
         insert into turn (team_id, chip, board, holds_posts, ends_at)
-        values ({team.trim_prefix("/teams/")}, 'dc1', {board}, {holds_posts}, now() + {lasts_for})
+        values ({team.trim_prefix("/teams/")}, 'hd1', {board}, {holds_posts}, now() + {lasts_for})
         """)
       expect not has_to_wait(() => ann.call(work.method, "{other_team}/{work.path}", work.body))
       expect has_to_wait(() => ann.call(work.method, "{team}/{work.path}", work.body))
