@@ -2,64 +2,16 @@
 import keys
 import sql
 import tasks
-import server/scenarios { Reply, TestClient }
+import server/scenarios { Reply }
 import server/test_db
 import ./database
 import ./main
 import ./samples { bare, dc1, dc1_with, lcd, lcd_within, with_member }
-import ./scenes { add_team, join, with_server }
+import ./scenes { join }
+import ./team_scenes { Team, bad_field_in, conflict_in, summary, with_team }
 
 with scenarios
 with Keys, keys.KeyChecks = scenes.database_keys()
-
-data Team { client: TestClient, path: Text }
-
-// The team has the chip dc1, and the boards bare and lcd.
-fn with_team(scene: fn(Team)) {
-  with_server(() => {
-    ann = join("ann")
-    team = Team { client: ann, path: add_team(ann, "displays") }
-    team.save("chips/dc1", dc1)
-    team.save("boards/bare", bare)
-    team.save("boards/lcd", lcd)
-    scene(team)
-  })
-}
-
-fn Team.get(self, path: Str) -> Reply { @client.get("{@path}/{path}") }
-fn Team.put(self, path: Str, body: Str) -> Reply { @client.put("{@path}/{path}", body) }
-fn Team.save(self, path: Str, body: Str) { expect @put(path, body).status() == 204 }
-
-fn Team.post(self, board: Str, width: Int, height: Int, hz: Int = 60) -> Reply {
-  target = "\{\"width\":{width},\"height\":{height},\"refresh_hz\":{hz}\}"
-  @client.post("{@path}/boards/{board}/modes", target)
-}
-
-fn Team.rows(self, board: Str) -> List<Text> {
-  sheet = @get("boards/{board}/modes.csv")
-  expect sheet.status() == 200
-  sheet.body.lines()[1..].map(line => copy line)
-}
-
-// Gives the divider, each axis as front porch/sync/back porch and total, and then the error.
-fn summary(reply: Reply) -> Text {
-  axes = ["horizontal", "vertical"].map(axis => {
-    lengths = ["front_porch", "sync", "back_porch"].map(name => "{reply.int_at("{axis}.{name}")}")
-    "{lengths.join("/")} {reply.int_at("{axis}.total")}"
-  })
-
-  "{reply.int_at("divider")}, {axes.join(", ")}, {reply.json_at("error_millihertz")}"
-}
-
-fn conflict_in(reply: Reply) -> Text {
-  expect reply.status() == 409
-  reply.text_at("code")
-}
-
-fn bad_field_in(reply: Reply) -> Text {
-  expect reply.status() == 400
-  reply.text_at("field")
-}
 
 // ## Saving limits
 
@@ -223,10 +175,6 @@ test "chips and boards from before there were limits have none" {
 
 // ## The limit on the error
 
-fn Team.add_board_within(self, limit: Str, name: Str = "panel") {
-  @save("boards/{name}", lcd_within(limit))
-}
-
 // Returns the error that the message gives.
 fn excess_in(reply: Reply) -> Text {
   expect conflict_in(reply) == "error_too_large"
@@ -350,8 +298,7 @@ test "a change that would leave a mode with no timing is refused, until the mode
     }
 
     team.save("boards/lcd", lcd.replace("1200", "1088"))
-    mode = "{team.path}/boards/lcd/modes?width=1024&height=600&refresh_hz=60"
-    expect team.client.delete(mode).status() == 204
+    expect team.delete("boards/lcd/modes?width=1024&height=600&refresh_hz=60").status() == 204
     team.save("boards/lcd", lcd.replace("1200", "1087"))
   })
 }
@@ -394,8 +341,7 @@ test "a board can't take an error limit that one of its modes is outside" {
     team.save("boards/lcd", lcd_within("11740.891"))
     expect team.rows("lcd") == rows
 
-    mode = "{team.path}/boards/lcd/modes?width=800&height=480&refresh_hz=75"
-    expect team.client.delete(mode).status() == 204
+    expect team.delete("boards/lcd/modes?width=800&height=480&refresh_hz=75").status() == 204
     expect misfit_in(team.put("boards/lcd", lcd_within("0"))) == "800x480 at 60 Hz on the board lcd"
     team.save("boards/lcd", lcd_within("6.401"))
     expect team.rows("lcd") == rows[..2]
@@ -438,13 +384,12 @@ test "a save that's sent again under its idempotency key isn't done twice, unles
   )
 
   with_team(team => {
-    keyed = Team { ..team, client: team.client.with_header("idempotency-key", "one") }
+    keyed = team.with_header("idempotency-key", "one")
     team.add_board_within("100")
     expect team.post("panel", 800, 480).status() == 200
     expect misfit_in(keyed.put(path, strict)) == "800x480 at 60 Hz on the board panel"
 
-    mode = "{team.path}/boards/panel/modes?width=800&height=480&refresh_hz=60"
-    expect team.client.delete(mode).status() == 204
+    expect team.delete("boards/panel/modes?width=800&height=480&refresh_hz=60").status() == 204
     keyed.save(path, strict)
     expect conflict_in(keyed.put(path, other)) == "key_reused"
 

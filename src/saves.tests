@@ -3,8 +3,9 @@ import keys
 import tasks
 import server/scenarios { Checkpoint, Reply, TestClient, becomes_true, checkpoint, wait }
 import server/test_db
-import ./samples { full_hd, hd1 }
-import ./scenes { add_team, join, with_server }
+import ./samples { hd1 }
+import ./scenes { join, with_server }
+import ./team_scenes { Team }
 
 with scenarios
 with Keys, keys.KeyChecks = scenes.database_keys()
@@ -33,26 +34,24 @@ fn Version.body(self, path: Str) -> Text {
 
 type Step = save(Version) | delete | save_neighbor | save_in_other_team | post
 
-data Team { client: TestClient, path: Text }
-
-fn new_team(client: TestClient) -> Team {
-  team = Team { client, path: add_team(client, "displays") }
+fn set_up_team(owner: TestClient) -> Team {
+  team = team_scenes.new_team(owner)
   for path in ["chips/hd1", "chips/spare", "boards/kiosk"] {
-    expect team.save(path, :first).status() == 204
+    team.save(path, Version.first.body(path))
   }
 
   team
 }
 
-fn Team.save(self, path: Str, version: Version) -> Reply {
-  @client.put("{@path}/{path}", version.body(path))
+fn put_version(team: Team, path: Str, version: Version) -> Reply {
+  team.put(path, version.body(path))
 }
 
-fn Team.version_of(self, path: Str) -> Version? {
+fn version_of(team: Team, path: Str) -> Version? {
   shown = if path.starts_with("chips") {
-    copy @client.get("{@path}/{path}").body
+    copy team.get(path).body
   } else {
-    boards = @client.get("{@path}/boards")
+    boards = team.get("boards")
     listed = List.filled_by(boards.int_at("items.size"), n => boards.json_at("items.{n}"))
     copy try listed.first_where(
       board => board.contains("\"name\":\"{path.trim_prefix("boards/")}\"")
@@ -74,21 +73,21 @@ fn is_overtaken(reply: Reply) -> Bool {
 fn race(item: Item, steps: [Step]) {
   with_server(() => {
     ann = join("ann")
-    (team, other) = (new_team(ann), new_team(ann))
-    (before, since) = (team.version_of(item.path), checkpoint())
+    (team, other) = (set_up_team(ann), set_up_team(ann))
+    (before, since) = (version_of(team, item.path), checkpoint())
 
     (slow, replies) = simulate(
       only: [:slow],
       () => tasks.all(
-        () => team.save(item.path, :slow),
+        () => put_version(team, item.path, :slow),
         () => {
           wait_for_saves(1, since)
           steps.map(step => match step {
-            :save(version) => team.save(item.path, version)
-            :delete => ann.delete("{team.path}/{item.path}")
-            :save_neighbor => team.save(item.neighbor, :later)
-            :save_in_other_team => other.save(item.path, :later)
-            :post => ann.post("{team.path}/boards/kiosk/modes", full_hd)
+            :save(version) => put_version(team, item.path, version)
+            :delete => team.delete(item.path)
+            :save_neighbor => put_version(team, item.neighbor, :later)
+            :save_in_other_team => put_version(other, item.path, :later)
+            :post => team.post("kiosk", 1920, 1080)
           })
         },
       ),
@@ -106,7 +105,7 @@ fn race(item: Item, steps: [Step]) {
     }
 
     expect slow.status() is 204 | 503 or (is_overtaken(slow) and is_changed)
-    expect team.version_of(item.path) == expected
+    expect version_of(team, item.path) == expected
   })
 }
 
@@ -133,16 +132,16 @@ test "nothing else overtakes a save" {
 
 test "a repeat that's under way beside its first try doesn't undo a later save either" {
   with_server(() => {
-    team = new_team(join("ann"))
-    keyed = Team { ..team, client: team.client.with_header("idempotency-key", "one") }
+    team = set_up_team(join("ann"))
+    keyed = team.with_header("idempotency-key", "one")
     since = checkpoint()
     replies = simulate(only: [:slow], () => tasks.map_index(3, i => {
-      if i < 2 { return keyed.save("chips/hd1", :slow) }
+      if i < 2 { return put_version(keyed, "chips/hd1", :slow) }
       wait_for_saves(2, since)
-      team.save("chips/hd1", :later)
+      put_version(team, "chips/hd1", :later)
     }))
 
-    if replies[2].status() == 204 { expect team.version_of("chips/hd1") == :later }
+    if replies[2].status() == 204 { expect version_of(team, "chips/hd1") == :later }
 
     // Neither of the two overtakes the other.
     if replies[..2].any(is_overtaken) { expect replies[2].status() == 204 }
@@ -151,12 +150,12 @@ test "a repeat that's under way beside its first try doesn't undo a later save e
 
 test "deleted names are forgotten, once no save can need them" {
   with_server(() => {
-    team = new_team(join("ann"))
+    team = set_up_team(join("ann"))
     for prefix in ["old", "new"] {
       wait(2h)
       for n in 0..200 {
-        expect team.save("boards/{prefix}{n}", :first).status() == 204
-        expect team.client.delete("{team.path}/boards/{prefix}{n}").status() == 204
+        expect put_version(team, "boards/{prefix}{n}", :first).status() == 204
+        expect team.delete("boards/{prefix}{n}").status() == 204
       }
     }
 
@@ -168,27 +167,26 @@ test "deleted names are forgotten, once no save can need them" {
 test "a save that a post overtakes succeeds, and is done just once" {
   path = each("chips/hd1", "boards/kiosk")
   with_server(() => {
-    ann = join("ann")
-    team = new_team(ann)
-    keyed = Team { ..team, client: ann.with_header("idempotency-key", "one") }
+    team = set_up_team(join("ann"))
+    keyed = team.with_header("idempotency-key", "one")
     since = checkpoint()
     (saved, _) = simulate(
       only: [:slow],
       () => tasks.all(
-        () => keyed.save(path, :slow),
+        () => put_version(keyed, path, :slow),
         () => {
           wait_for_saves(1, since)
-          ann.post("{team.path}/boards/kiosk/modes", full_hd)
+          team.post("kiosk", 1920, 1080)
         },
       ),
     )
 
     // A transaction that's held up for seconds is rolled back with 503.
     expect saved.status() is 204 | 503
-    expect keyed.save(path, :slow).status() == 204 and team.version_of(path) == :slow
+    expect put_version(keyed, path, :slow).status() == 204 and version_of(team, path) == :slow
 
     // The repeat of a save that took a turn isn't done again.
-    expect team.save(path, :later).status() == 204
-    expect keyed.save(path, :slow).status() == 204 and team.version_of(path) == :later
+    expect put_version(team, path, :later).status() == 204
+    expect put_version(keyed, path, :slow).status() == 204 and version_of(team, path) == :later
   })
 }
