@@ -13,6 +13,15 @@ test "a name can be taken only once" {
   })
 }
 
+test "names that only look alike are different, but those that differ in case aren't" {
+  with_server(() => {
+    // The second begins with a Cyrillic letter.
+    statuses =
+      ["ann", "\u{430}nn", "Ann"].map(name => anonymous().post("/join", login_of(name)).status())
+    expect statuses == [200, 200, 409]
+  })
+}
+
 test "a session needs the password, and ends at logout" {
   with_server(() => {
     _ = scenes.join("ann")

@@ -1,8 +1,9 @@
 import keys
 import tasks
 import server/scenarios { kill, start }
-import ./samples { hd1 }
+import ./samples { dc1, hd1, kiosk }
 import ./scenes { add_team, join, with_server }
+import ./team_scenes { Team, conflict_in, with_kiosk }
 
 with scenarios
 with Keys, keys.KeyChecks = scenes.database_keys()
@@ -69,5 +70,41 @@ test "of two chips that race for a team's last place, one gets it" {
     statuses = tasks.map_index(2, i => ann.put("{team}/chips/last{i}", hd1).status())
     expect statuses.sorted() == [204, 409]
     expect ann.put("{team}/chips/c1", hd1).status() == 204
+  })
+}
+
+// With dc1, these are as many chips as a team can have.
+fn add_199_chips(team: Team) -> List<Text> {
+  added = List.filled_by(199, n => "c{n.zero_pad(3)}")
+  for name in added { team.save("chips/{name}", dc1) }
+  added
+}
+
+test "a full team is told why it can't add a chip, or delete one that's in use" {
+  with_kiosk(team => {
+    _ = add_199_chips(team)
+    expect conflict_in(team.put("chips/extra", dc1)) == "too_many_chips"
+    team.save("chips/dc1", dc1)
+    expect conflict_in(team.delete("chips/dc1")) == "chip_in_use"
+  })
+}
+
+test "a full team's chips are listed in two pages" {
+  with_kiosk(team => {
+    listed = (add_199_chips(team) + ["dc1"]).map(name => ListedChip { name })
+    first = team.get("chips")
+    expect first.json_at("items") == json.encode(listed[..100])
+
+    second = team.get("chips?after={first.text_at("next")}")
+    expect second.json_at("items") == json.encode(listed[100..])
+    expect json.parse(second.body).at("next").opt_text() is none
+  })
+}
+
+test "a chip or a board whose name isn't allowed gets 404" {
+  with_kiosk(team => {
+    expect team.put("chips/DC1", dc1).status() == 404
+    expect team.put("boards/{"a".repeat(65)}", kiosk).status() == 404
+    team.save("boards/{"a".repeat(64)}", kiosk)
   })
 }

@@ -15,6 +15,10 @@ fn misfit_in(reply: Reply) -> Text {
     .trim_suffix(" would no longer fit. Delete it first.")
 }
 
+fn dc1_with_totals(across: Int, down: Int) -> Text {
+  dc1_with("\{\"horizontal\":\{\"total\":{across}\},\"vertical\":\{\"total\":{down}\}\}")
+}
+
 test "a change that would leave a mode with no timing is refused, until the mode is deleted" {
   with_team(team => {
     team.save("chips/fast", dc1.replace("[4,8,22]", "[4]"))
@@ -53,6 +57,20 @@ test "the mode that's named is one that doesn't fit, even if it's neither the wi
     expect misfit_in(team.put("chips/dc1", narrow)) == "801x480 at 60 Hz on the board lcd"
     expect misfit_in(team.put("chips/dc1", dc1_with(`{"vertical":{"total":600}}`)))
       == "640x600 at 60 Hz on the board lcd"
+  })
+}
+
+test "the widest and the tallest mode are each named by their own size, and may just fit" {
+  with_team(team => {
+    expect team.post("bare", 1024, 300).status() == 200
+    tallest = `{"width":640,"height":600,"refresh_hz":59.94}`
+    expect team.client.post("{team.path}/boards/bare/modes", tallest).status() == 200
+
+    expect misfit_in(team.put("chips/dc1", dc1_with_totals(1087, 614)))
+      == "1024x300 at 60 Hz on the board bare"
+    expect misfit_in(team.put("chips/dc1", dc1_with_totals(1088, 613)))
+      == "640x600 at 59.94 Hz on the board bare"
+    team.save("chips/dc1", dc1_with_totals(1088, 614))
   })
 }
 

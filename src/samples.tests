@@ -18,6 +18,9 @@ pub const lcd: Str = `{"chip":"dc1","pixel_clock_hz":{"min":26400000,"max":46800
 
 pub fn lcd_within(limit: Str) -> Text { with_member(lcd, "max_error_millihertz", limit) }
 
+// README's board.
+pub const kiosk: Text = lcd_within("100")
+
 // ## A chip for full HD
 
 // It can drive 1080p60 exactly, with its standard totals of 2200 by 1125.

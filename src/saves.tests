@@ -1,11 +1,11 @@
-// A save is held up at each of its steps in turn, while later requests go on.
+// Saves beside other requests. A simulation holds the save up at each of its steps in turn.
 import keys
 import tasks
 import server/scenarios { Checkpoint, Reply, TestClient, becomes_true, checkpoint, wait }
 import server/test_db
-import ./samples { hd1 }
+import ./samples { dc1, dc1_with, hd1, lcd_within }
 import ./scenes { join, with_server }
-import ./team_scenes { Team }
+import ./team_scenes { Team, with_kiosk }
 
 with scenarios
 with Keys, keys.KeyChecks = scenes.database_keys()
@@ -188,5 +188,44 @@ test "a save that a post overtakes succeeds, and is done just once" {
     // The repeat of a save that took a turn isn't done again.
     expect put_version(team, path, :later).status() == 204
     expect put_version(keyed, path, :slow).status() == 204 and version_of(team, path) == :later
+  })
+}
+
+test "of two saves that are under way, the first to finish wins" {
+  first = dc1_with(`{"horizontal":{"total":65534}}`)
+  second = dc1_with(`{"horizontal":{"total":65533}}`)
+  with_kiosk(team => {
+    // A chip's save waits for the turns that its boards had when it began.
+    replies = tasks.map_index(2, i => {
+      wait(1s * i)
+      scenes.run_sql("""
+        insert into turn (team_id, chip, board, ends_at)
+        select team_id, chip, name, now() + {2s} from board
+        """)
+      team.put("chips/dc1", if i == 0 { first } else { second })
+    })
+
+    expect replies[0].status() == 204 and is_overtaken(replies[1])
+    expect team.get("chips/dc1").body == first
+    team.save("chips/dc1", second)
+    expect team.get("chips/dc1").body == second
+  })
+}
+
+test "a save ignores If-None-Match and If-Match" {
+  with_kiosk(team => {
+    changes = [
+      (team.with_header("if-none-match", "*"), "[22]", "50"),
+      (team.with_header("if-match", `"nope"`), "[8,22]", "60"),
+    ]
+    for (conditional, dividers, limit) in changes {
+      chip = dc1.replace("[4,8,22]", dividers)
+      conditional.save("chips/dc1", chip)
+      expect team.get("chips/dc1").body == chip
+
+      conditional.save("boards/kiosk", lcd_within(limit))
+      expect team.get("boards").json_at("items")
+        == "[{lcd_within("{limit}.000").replace(`{"chip"`, `{"name":"kiosk","chip"`)}]"
+    }
   })
 }

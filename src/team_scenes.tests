@@ -1,6 +1,6 @@
 // Helpers for scenes in which a team works on its chips, boards and modes.
 import server/scenarios { Reply, TestClient }
-import ./samples { bare, dc1, lcd, lcd_within }
+import ./samples { bare, dc1, kiosk, lcd, lcd_within }
 import ./scenes { add_team, join, with_server }
 
 // Its methods take paths that are under the team's own.
@@ -17,6 +17,16 @@ pub fn with_team(scene: fn(Team)) {
     team.save("chips/dc1", dc1)
     team.save("boards/bare", bare)
     team.save("boards/lcd", lcd)
+    scene(team)
+  })
+}
+
+// The team has just README's chip and board.
+pub fn with_kiosk(scene: fn(Team)) {
+  with_server(() => {
+    team = new_team(join("ann"))
+    team.save("chips/dc1", dc1)
+    team.save("boards/kiosk", kiosk)
     scene(team)
   })
 }
