@@ -267,9 +267,11 @@ LastPosts is tables.OfTenant {
 
 pub fn last_posts(builder: Builder) -> sql.Rows<LastPosts> { readable<LastPosts>(builder.team) }
 
-// This is all that a key can write to.
-pub fn modes_to_add_to(builder: Builder) -> (sql.Writable<Modes>, sql.Writable<LastPosts>) {
-  (writable<Modes>(builder.team), writable<LastPosts>(builder.team))
+// These two are all that a key can write to.
+pub fn modes_to_add_to(builder: Builder) -> sql.Writable<Modes> { writable<Modes>(builder.team) }
+
+pub fn last_posts_to_renew(builder: Builder) -> sql.Writable<LastPosts> {
+  writable<LastPosts>(builder.team)
 }
 
 pub type LastChanges {}

@@ -103,13 +103,9 @@ claim before access.remove_engineer(_, owner, _) inside http.run_route { owner.i
 claim before access.invitations(owner, _) inside http.run_route { owner.is_checked() }
 claim before access.cancel_invitations(_, owner) inside http.run_route { owner.is_checked() }
 
-// Each change to a chip or a board is recorded, so that no save which is under way can undo it. The
-// record comes first, or a save and a deletion could each hold the row that the other needs.
-claim before access.editable_chips(_) inside http.run_route { last_change.is_recorded() }
-claim before access.editable_boards(_) inside http.run_route { last_change.is_recorded() }
-
 // The exceptions are that a key may add a mode, and that a new password ends its invitations.
 claim never uses access.modes_to_add_to except [modes.add_mode]
+claim never uses access.last_posts_to_renew except [modes.add_mode]
 claim never uses access.end_own_invitations except [accounts.change_password]
 
 // No other route can change a password, and leave those invitations open.
@@ -129,6 +125,17 @@ claim never uses api_keys_sql.revoke_scoped_keys
 claim never uses api_keys_sql.revoke_tenant_keys
 claim never uses members_sql.remove_tenant
 
+// Each change to a chip or a board is recorded, so that no save which is under way can undo it. The
+// record comes first, or a save and a deletion could each hold the row that the other needs.
+claim before access.editable_chips(_) inside http.run_route { last_change.is_recorded() }
+claim before access.editable_boards(_) inside http.run_route { last_change.is_recorded() }
+
+// Each new mode renews its board's last post, so that no chip's save can miss it. `add_mode` claims
+// that of whatever `insert_mode` adds, and the only other write to modes is the one that deletes.
+claim never uses modes.insert_mode except [modes.add_mode]
+claim never uses access.modes_to_add_to except [modes.insert_mode]
+claim never uses access.editable_modes except [modes.delete_mode]
+
 // A new way to write needs a rule above, or it could go round them.
 claim never uses access.writable except [
   access.editable_chips,
@@ -140,6 +147,7 @@ claim never uses access.writable except [
   access.end_own_invitations,
   access.editable_modes,
   access.modes_to_add_to,
+  access.last_posts_to_renew,
   access.last_changes,
   access.editable_turns,
   access.new_team,

@@ -10,6 +10,7 @@ import server/sheets
 import server/verbs { Verbs }
 import ./access { Builder, Engineer }
 import ./boards
+import ./last_post
 import ./names { BoardName }
 import ./sheet
 import ./solutions
@@ -72,25 +73,36 @@ fn save_mode(builder: Builder, board: BoardName, target: Target, solved_for: Har
 fn add_mode(edit tx: Tx, builder: Builder, board: BoardName, target: Target, solved_for: Hardware) {
   claim before access.modes_to_add_to(_) { is_hardware_of(board, solved_for) }
 
+  // A new mode renews its board's last post in the same transaction, or a chip's save could miss
+  // it.
+  claim after insert_mode(_, by, added_to, _) returned true {
+    any last_post.renew(_, renewer, renewed) returned _ {
+      renewer.team_id() == by.team_id() and renewed == added_to
+    }
+  }
+
   if boards.hardware_of(edit tx, builder, board) != solved_for { fail HardwareChanged {} }
 
-  (modes, last_posts) = access.modes_to_add_to(builder)
+  if not insert_mode(edit tx, builder, board, target) { return }
+  last_post.renew(edit tx, builder, board)
+
+  modes = access.modes(builder)
+  count = row.required(tx.one<Int>("select count(*) from {modes} where board = {board}"))
+  if count > max_modes_per_board { fail error.conflict(code: "too_many_modes") }
+}
+
+// Returns false if the board already has that target.
+fn insert_mode(edit tx: Tx, builder: Builder, board: BoardName, target: Target) -> Bool {
+  claim if succeeds {
+    last Tx.execute_and_count returned rows and result == (rows != 0)
+  }
+
   added = tx.execute_and_count("""
-    insert into {modes} (board, width, height, refresh_hz)
+    insert into {access.modes_to_add_to(builder)} (board, width, height, refresh_hz)
     values ({board}, {target.width}, {target.height}, {target.refresh_hz})
     on conflict (team_id, board, width, height, refresh_hz) do nothing
     """)
-
-  if added == 0 { return }
-
-  // A chip's save goes by this number to tell that a board has a new mode. None is used twice.
-  tx.execute("""
-    insert into {last_posts} (board) values ({board})
-    on conflict (team_id, board) do update set number = excluded.number
-    """)
-
-  count = row.required(tx.one<Int>("select count(*) from {modes} where board = {board}"))
-  if count > max_modes_per_board { fail error.conflict(code: "too_many_modes") }
+  added != 0
 }
 
 data WhichMode is http.Query { width: ActiveLength, height: ActiveLength, refresh_hz: TargetHz }

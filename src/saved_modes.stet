@@ -19,6 +19,7 @@ import ./boards { Board }
 import ./chips
 import ./cleared { Cleared, have_timings }
 import ./fit
+import ./last_post
 import ./modes
 import ./names { BoardName, ChipName }
 import ./timing { Chip, Hardware, Target }
@@ -236,8 +237,6 @@ fn is_cleared(user: User, chip: Chip, clearances: Clearances) -> Bool {
     and done.cleared.hardware == user.board.with_chip(chip)
 }
 
-data LastPost is Row { board: Text, number: Int }
-
 // A join would be slow whenever Postgres's statistics are out of date.
 fn users_of(edit tx: Tx, builder: Builder, among: sql.Rows<Boards>, chip: ChipName) -> List<User> {
   claim if succeeds {
@@ -246,8 +245,7 @@ fn users_of(edit tx: Tx, builder: Builder, among: sql.Rows<Boards>, chip: ChipNa
 
   found = tx.all<Board>("select * from {among} where chip = {chip} order by name")
   names = found.map(board => board.name)
-  posts = tx.all<LastPost>("select * from {access.last_posts(builder)} where board = any({names})")
-  numbers = Map.of(posts, post => (post.board, post.number))
+  numbers = last_post.numbers_of(edit tx, builder, names)
   found.map(board => User { board, last_post: numbers.get(board.name) })
 }
 
