@@ -11,6 +11,13 @@ import server/verbs { Verbs }
 import ./access
 import ./database
 
+const logout_route = "POST /logout"
+const logout_all_route = "POST /logout/all"
+
+// A thief can use up an account's idempotency keys, so logging out mustn't need any. Each logout
+// takes a login, which bounds the keys that it leaves.
+pub const exempt_from_key_limit: List<Text> = [logout_route, logout_all_route]
+
 pub fn add_routes(edit router: http.Router<Text>) {
   // server/members limits sign-ups and wrong passwords itself.
   router.with(members.slow, group => {
@@ -19,8 +26,8 @@ pub fn add_routes(edit router: http.Router<Text>) {
     group.write("POST /password", change_password)
   })
 
-  router.write("POST /logout", log_out)
-  router.write("POST /logout/all", log_out_everywhere)
+  router.write(logout_route, log_out)
+  router.write(logout_all_route, log_out_everywhere)
 }
 
 // Sessions and keys are both bearer tokens.

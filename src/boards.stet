@@ -5,12 +5,12 @@ import sql { Row }
 import server/db { Page, Tx }
 import server/http { SignedIn }
 import server/owned
-import server/row
 import server/verbs { Verbs }
 import ./access { Builder, Engineer }
 import ./chips
 import ./last_change
 import ./names { BoardName, ChipName }
+import ./quota
 import ./saved_modes { Clearances }
 import ./saves { Save }
 import ./timing { Chip, ClockRange, Hardware, MaxErrorMillihertz, Maximums }
@@ -108,12 +108,10 @@ pub fn write(
     tx.one<Text>("select name from {access.chips(engineer.as_builder())} where name = {new.chip}")
   _ = error.check_field("chip", chip, "isn't one of the team's chips")
 
-  // Counting conflicts with the save of any other board, so it's only done for a new one.
   boards = access.editable_boards(engineer)
-  others = row.required(tx.one<Int>("""
-    select count(*) from {boards} where not exists (select 1 from {boards} own where own.name = {board})
-    """))
-  if others >= max_boards_per_team { fail error.conflict(code: "too_many_boards") }
+  if not quota.has_room_for(edit tx, board, boards, max_boards_per_team) {
+    fail error.conflict(code: "too_many_boards")
+  }
 
   tx.execute("""
     insert into {boards} (name, chip, pixel_clock_hz, maximums, max_error_millihertz)

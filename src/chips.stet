@@ -5,11 +5,11 @@ import sql { Row }
 import server/db { Page, Tx }
 import server/http { SignedIn }
 import server/owned
-import server/row
 import server/verbs { Verbs }
 import ./access { Chips, Engineer }
 import ./last_change
 import ./names { ChipName }
+import ./quota
 import ./saved_modes { Clearances }
 import ./saves { Save }
 import ./timing {
@@ -83,12 +83,10 @@ pub fn write(edit tx: Tx, engineer: Engineer, chip: ChipName, new: Chip, clearan
   // library would pause all teams' writes to let it finish.
   claim never uses access.modes
 
-  // Counting conflicts with the save of any other chip, so it's only done for a new one.
   chips = access.editable_chips(engineer)
-  others = row.required(tx.one<Int>("""
-    select count(*) from {chips} where not exists (select 1 from {chips} own where own.name = {chip})
-    """))
-  if others >= max_chips_per_team { fail error.conflict(code: "too_many_chips") }
+  if not quota.has_room_for(edit tx, chip, chips, max_chips_per_team) {
+    fail error.conflict(code: "too_many_chips")
+  }
 
   maximums = new.maximums.map(given => json.AsText(given))
   tx.execute("""

@@ -192,7 +192,9 @@ fn main() {
         accounts.identify,
         http.json_errors,
         add_routes,
-        order: retries.CountingKeys {},
+        order: retries.CountingKeys {
+          exempt_routes: accounts.exempt_from_key_limit + modes.exempt_from_key_limit,
+        },
       )
     }
   })

@@ -22,9 +22,14 @@ const max_modes_per_board = 250
 // With nothing cached, a full board of the widest searches takes over ten seconds.
 const sheet_limits = http.Options { time_limit: 120s }
 
+const post_route = "POST /teams/:team/boards/:board/modes"
+
+// A post keeps no idempotency key, and a build script may send any number of them.
+pub const exempt_from_key_limit: List<Text> = [post_route]
+
 pub fn add_routes(edit router: http.Router<Text>) {
   router.with(access.builder_routes, group => {
-    group.write("POST /teams/:team/boards/:board/modes", solve_mode)
+    group.write(post_route, solve_mode)
     group.with(
       sheet_limits,
       slow => slow.read_with_access("GET /teams/:team/boards/:board/modes.csv", download_modes),

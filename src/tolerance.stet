@@ -146,7 +146,7 @@ proof fn frame_is_timing(hardware: Hardware, target: Target, frame: Frame) {
     and ticks_per_frame(filled) == search.ticks_of(frame)
 }
 
-// ## The rules, in the ticket's words
+// ## What it means to be within the limit
 
 spec fn can_be_met(hardware: Hardware, target: Target) -> Bool {
   any choice: Timing {
