@@ -31,6 +31,7 @@ import ./solutions
 import ./solver
 import ./teams
 import ./timing { Timing }
+import ./verify
 
 // ## Rules about every route, including any that are added later
 
@@ -53,7 +54,7 @@ claim before modes.add_mode(_, _, _, target, hardware) inside http.run_route {
 
 // Only these two search, and they do it on a helper thread. So no search holds a transaction open,
 // keeps a core from other requests or is stopped for its CPU time.
-claim never uses reach.find_frame except [saved_modes.search]
+claim never uses reach.find_frame except [verify.search]
 claim never uses solver.solve except [solutions.timing_for]
 
 // A sheet's targets are read in the same snapshot as its chip and limits. So are those that a

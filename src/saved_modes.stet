@@ -7,22 +7,19 @@
 // Each check follows its write, so it sees the rows as they would be. A post reads what those
 // writes change, and writes what these checks read, so the database never commits both unless one
 // has seen the other.
-import cores
 import error
-import json
 import sql { Row }
 import tasks
 import server/db { Tx }
-import server/http
 import ./access { Boards, Builder }
 import ./boards { Board }
 import ./chips
-import ./cleared { Cleared, have_timings }
 import ./fit
 import ./last_post
 import ./modes
 import ./names { BoardName, ChipName }
-import ./timing { Chip, Hardware, Target }
+import ./timing { Chip, Target }
+import ./verify { NotVerified, Verified, have_timings }
 
 // A board that uses a chip. While its last post stays the same, it has gained no mode.
 data User { board: Board, last_post: Int? }
@@ -30,20 +27,17 @@ data User { board: Board, last_post: Int? }
 // A board, and the targets to check for it, as they were at one moment.
 data Found { user: User, targets: List<Target> }
 
-pub type Clearance { found: Found, cleared: Cleared }
+pub type Clearance { found: Found, cleared: Verified }
   claim have_timings(@cleared.hardware, @found.targets)
 
 // These are kept by the board's name.
 pub type Clearances = Map<Text, Clearance>
 
-// The transaction found a board or a mode that hasn't been cleared for the hardware as it now is.
-pub data NotCleared {}
-
 // ## Before the transaction
 
 // Takes the board as it's about to be saved. If its chip is missing, the transaction says so.
 pub fn clear_board(builder: Builder, board: Board, edit clearances: Clearances) {
-  if board.max_error_millihertz is none { return }
+  if not verify.needs_search(board.max_error_millihertz) { return }
 
   // A board's transaction reads the modes themselves, so it has no use for the last post.
   user = User { board, last_post: none }
@@ -89,30 +83,8 @@ fn clear(found: Found, chip: Chip, clearances: Clearances) -> Clearance {
   }
 
   (board, targets) = (found.user.board, found.targets)
-  hardware = board.with_chip(chip)
-  earlier: read Cleared? = clearances.get(board.name)?.cleared
-  done = {
-    if hardware.max_error_millihertz is none or targets.is_empty() {
-      cleared.by_size(hardware, targets)
-    } else {
-      search(hardware, targets, earlier)
-    }
-  } catch cleared.NoTiming { target } {
-    fail refusal(board.name, target)
-  }
-
-  Clearance { found, cleared: done }
-}
-
-// If the solver is busy, this waits for as long as the request may take.
-fn search(hardware: Hardware, targets: [Target], earlier: read Cleared?) -> Cleared {
-  loop {
-    if cores.compute(() => cleared.by_search(hardware, targets, earlier)) is some(done) {
-      return done
-    }
-
-    if tasks.sleep(100ms) is not :woke { fail error.unavailable("a save ran out of time") }
-  }
+  earlier: read Verified? = clearances.get(board.name)?.cleared
+  Clearance { found, cleared: verify.ahead(board.name, board.with_chip(chip), targets, earlier) }
 }
 
 // Gives each board its modes, or just their groups if it has no limit on the error and those all
@@ -132,7 +104,7 @@ fn find_targets(edit tx: Tx, builder: Builder, chip: Chip, users: [User]) -> Lis
   }
 
   all_boards = users.map(user => user.board)
-  unlimited = all_boards.filter(board => board.max_error_millihertz is none)
+  unlimited = all_boards.filter(board => not verify.needs_search(board.max_error_millihertz))
   groups = list_groups(edit tx, builder, unlimited.map(board => board.name))
 
   names = all_boards.filter(board => not has_room(board, chip, groups)).map(board => board.name)
@@ -144,9 +116,7 @@ fn find_targets(edit tx: Tx, builder: Builder, chip: Chip, users: [User]) -> Lis
 }
 
 fn has_room(board: Board, chip: Chip, groups: [Listed]) -> Bool {
-  hardware = board.with_chip(chip)
-  hardware.max_error_millihertz is none
-    and targets_for(board, groups).all(largest => fit.fits(hardware, largest))
+  verify.passes_by_size(board.with_chip(chip), targets_for(board, groups))
 }
 
 data Listed is Row { board: Text, target: Target }
@@ -196,18 +166,8 @@ pub fn check_board(edit tx: Tx, builder: Builder, board: BoardName, clearances: 
   }
 
   hardware = boards.hardware_of(edit tx, builder, board)
-  check_targets(board, hardware, modes.targets_of(edit tx, builder, board), clearances)
-}
-
-fn check_targets(board: Str, hardware: Hardware, targets: [Target], clearances: Clearances) {
-  claim if succeeds { have_timings(hardware, targets) }
-  claim if fails error.Error { .. } { not have_timings(hardware, targets) }
-
-  if hardware.max_error_millihertz is none {
-    _ = cleared.by_size(hardware, targets) catch misfit { fail refusal(board, misfit.target) }
-  } else if not (clearances.get(board) is some(done) and done.cleared.covers(hardware, targets)) {
-    fail NotCleared {}
-  }
+  targets = modes.targets_of(edit tx, builder, board)
+  verify.in_transaction(board, hardware, targets, clearances.get(board)?.cleared)
 }
 
 pub fn check_chip(edit tx: Tx, builder: Builder, name: ChipName, clearances: Clearances) {
@@ -226,7 +186,7 @@ pub fn check_chip(edit tx: Tx, builder: Builder, name: ChipName, clearances: Cle
 
   chip = chips.load(edit tx, access.chips(builder), name)
   users = users_of(edit tx, builder, access.boards(builder), name)
-  if not users.all(user => is_cleared(user, chip, clearances)) { fail NotCleared {} }
+  if not users.all(user => is_cleared(user, chip, clearances)) { fail NotVerified {} }
 }
 
 // ## For both
@@ -247,24 +207,4 @@ fn users_of(edit tx: Tx, builder: Builder, among: sql.Rows<Boards>, chip: ChipNa
   names = found.map(board => board.name)
   numbers = last_post.numbers_of(edit tx, builder, names)
   found.map(board => User { board, last_post: numbers.get(board.name) })
-}
-
-fn refusal(board: Str, target: Target) -> error.Error {
-  hz = target.refresh_hz.text().without_trailing_zeros()
-  error.with_sentence(
-    error.conflict(code: "mode_would_not_fit"),
-    `The mode {mode} on the board {board} would no longer fit. Delete it first.`,
-    [("mode", "{target.width}x{target.height} at {hz} Hz"), ("board", board)],
-  )
-}
-
-// An error's own message is logged, so it can't have a board's name. This sends the sentence that
-// does. Routes that make those checks go in a group with these errors.
-pub fn errors(_: http.Request, e: error.Error) -> http.Response {
-  if e.client_code() != "mode_would_not_fit" { fail e }
-
-  (sentence, values) = e.sentence() else panic("that refusal has one")
-  var message = sentence
-  for (name, value) in values { message = message.replace("\{{name}\}", value) }
-  http.json(e.status, json.object().put("error", message).put("code", e.client_code()).finish())
 }

@@ -13,9 +13,11 @@ import ./boards { Board }
 import ./chips
 import ./last_change
 import ./names { BoardName, ChipName }
-import ./saved_modes { Clearances, NotCleared }
+import ./saved_modes { Clearances }
 import ./timing { Chip }
 import ./turns
+import ./verify { NotVerified }
+import ./would_not_fit
 
 pub type Save = chip(ChipName, Chip) | board(BoardName, Board)
 
@@ -30,7 +32,7 @@ pub fn add_route<A: record of Input>(
 ) {
   from read_save
 
-  router.with(limits, slow => slow.with_errors(saved_modes.errors, group => {
+  router.with(limits, slow => slow.with_errors(would_not_fit.errors, group => {
     group.writes(route.planned, call => {
       began = Clock.monotonic()
       engineer = admit(call)
@@ -81,12 +83,12 @@ fn commit<A: record of Input>(
   seen: last_change.Seen,
   clearances: Clearances,
 ) -> Response? {
-  verbs.change_once<http.Router<Text>, Engineer, A, (), NotCleared>(
+  verbs.change_once<http.Router<Text>, Engineer, A, (), NotVerified>(
     call,
     key,
     :optional,
     (engineer, tx) => save.write(edit tx, engineer, seen, clearances),
-  ) catch NotCleared(_) {
+  ) catch NotVerified(_) {
     none
   }
 }

@@ -9,13 +9,13 @@ fn exact_board(reference_hz: ReferenceHz) -> Hardware {
 
 fn at_hz(refresh_hz: TargetHz) -> Target { Target { width: 8, height: 1, refresh_hz } }
 
-test "only targets that have timings are cleared" {
+test "only targets that have timings are verified" {
   expect by_search(exact_board(8_000), [at_hz(50), at_hz(60), at_hz(70)], none) fails NoTiming {
     target: at_hz(60),
   }
 }
 
-test "a clearance covers neither a new target nor other hardware" {
+test "an earlier search covers neither a new target nor other hardware" {
   earlier = by_search(exact_board(8_000), [at_hz(50)], none)
   expect earlier.covers(exact_board(8_000), [at_hz(50)])
   expect not earlier.covers(exact_board(8_000), [at_hz(50), at_hz(100)])
