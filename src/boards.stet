@@ -9,7 +9,7 @@ import server/verbs { Verbs }
 import ./access { Builder, Engineer }
 import ./chips
 import ./last_change
-import ./names { BoardName, ChipName }
+import ./names { BoardName, ChipName, Item }
 import ./quota
 import ./saved_modes { Clearances }
 import ./saves { Save }
@@ -44,7 +44,7 @@ pub fn Board.with_chip(self, chip: Chip) -> Hardware {
 }
 
 // Fails with 404 if there's no such board.
-pub fn hardware_of(edit tx: Tx, builder: Builder, board: BoardName) -> Hardware {
+pub fn hardware_of(edit tx: Tx, builder: Builder, board: Str) -> Hardware {
   claim before chips.load(_, _, name) {
     last Tx.one<Board> returned some(found) and found.chip == name
   }
@@ -74,7 +74,7 @@ data NewBoard is Json {
 }
 
 fn read_save(board: BoardName, new: NewBoard) -> Save {
-  claim if succeeds { result is :board(name, _) and name == board }
+  claim if succeeds { result is :board(wanted) and wanted.name == board }
 
   if new.pixel_clock_hz?.min is some(least)
       and new.pixel_clock_hz?.max is some(most)
@@ -90,18 +90,12 @@ fn read_save(board: BoardName, new: NewBoard) -> Save {
     max_error_millihertz: new.max_error_millihertz,
   }
 
-  :board(board, wanted)
+  :board(wanted)
 }
 
-pub fn write(
-  edit tx: Tx,
-  engineer: Engineer,
-  board: BoardName,
-  new: Board,
-  clearances: Clearances,
-) {
+pub fn write(edit tx: Tx, engineer: Engineer, new: Board, clearances: Clearances) {
   claim if succeeds {
-    after Tx.execute returned _ { saved_modes.check_board(_, _, board, _) returned _ }
+    after Tx.execute returned _ { saved_modes.check_board(_, _, new.name, _) returned _ }
   }
 
   chip =
@@ -109,21 +103,21 @@ pub fn write(
   _ = error.check_field("chip", chip, "isn't one of the team's chips")
 
   boards = access.editable_boards(engineer)
-  if not quota.has_room_for(edit tx, board, boards, max_boards_per_team) {
+  if not quota.has_room_for(edit tx, new.name, boards, max_boards_per_team) {
     fail error.conflict(code: "too_many_boards")
   }
 
   tx.execute("""
     insert into {boards} (name, chip, pixel_clock_hz, maximums, max_error_millihertz)
-    values ({board}, {new.chip}, {new.pixel_clock_hz}, {new.maximums}, {new.max_error_millihertz})
+    values ({new.name}, {new.chip}, {new.pixel_clock_hz}, {new.maximums}, {new.max_error_millihertz})
     on conflict (team_id, name) do update
     set chip = excluded.chip, pixel_clock_hz = excluded.pixel_clock_hz,
       maximums = excluded.maximums, max_error_millihertz = excluded.max_error_millihertz
     """)
-  saved_modes.check_board(edit tx, engineer.as_builder(), board, clearances)
+  saved_modes.check_board(edit tx, engineer.as_builder(), new.name, clearances)
 }
 
 fn delete_board(engineer: Engineer, edit tx: Tx, board: BoardName) {
-  last_change.record_deletion(edit tx, engineer, last_change.Item { kind: :board, name: board })
+  last_change.record_deletion(edit tx, engineer, Item { kind: :board, name: board })
   tx.must_change("delete from {access.editable_boards(engineer)} where name = {board}")
 }

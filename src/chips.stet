@@ -8,7 +8,7 @@ import server/owned
 import server/verbs { Verbs }
 import ./access { Chips, Engineer }
 import ./last_change
-import ./names { ChipName }
+import ./names { ChipName, Item }
 import ./quota
 import ./saved_modes { Clearances }
 import ./saves { Save }
@@ -128,6 +128,6 @@ fn delete_chip(engineer: Engineer, edit tx: Tx, chip: ChipName) {
     fail error.conflict("A board still uses that chip.", code: "chip_in_use")
   }
 
-  last_change.record_deletion(edit tx, engineer, last_change.Item { kind: :chip, name: chip })
+  last_change.record_deletion(edit tx, engineer, Item { kind: :chip, name: chip })
   tx.must_change("delete from {access.editable_chips(engineer)} where name = {chip}")
 }

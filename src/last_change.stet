@@ -3,14 +3,9 @@
 // Each change to a chip or a board leaves a number that's never used again. The contents wouldn't
 // do, since a change may leave them as they were, and a deletion leaves none.
 import error
-import sql { Row }
 import server/db { Tx }
 import ./access { Engineer }
-
-pub type Kind = chip | board
-pub Kind is Row
-
-pub data Item { kind: Kind, name: Text }
+import ./names { Item }
 
 // The item's last change before a save began, if it has one.
 pub type Seen { item: Item, number: Int? }

@@ -139,7 +139,7 @@ fn download_modes(caller: SignedIn<Text>, team: Text, board: BoardName) -> http.
   sheets.download("{board}-modes.csv", sheet.write(solve_all(builder.team_id(), hardware, targets)))
 }
 
-pub fn targets_of(edit tx: Tx, builder: Builder, board: BoardName) -> List<Target> {
+pub fn targets_of(edit tx: Tx, builder: Builder, board: Str) -> List<Target> {
   claim if succeeds { last Tx.all<Target> returned result }
 
   tx.all<Target>(

@@ -156,7 +156,7 @@ fn list_groups(edit tx: Tx, builder: Builder, names: [Text]) -> List<Listed> {
 
 // ## In the transaction
 
-pub fn check_board(edit tx: Tx, builder: Builder, board: BoardName, clearances: Clearances) {
+pub fn check_board(edit tx: Tx, builder: Builder, board: Str, clearances: Clearances) {
   claim if succeeds {
     any boards.hardware_of(_, _, read) returned hardware {
       read == board and any modes.targets_of(_, _, listed) returned targets {

@@ -3,7 +3,6 @@
 // Its searches come before its transaction, which commits only if they cover the rows as they then
 // are. If they don't, the save takes a turn, searches what has changed, and tries again.
 import error
-import type_parts
 import server/db { Tx }
 import server/http { Call, Input, Response, SignedIn }
 import server/repeats
@@ -11,15 +10,16 @@ import server/verbs
 import ./access { Builder, Engineer }
 import ./boards { Board }
 import ./chips
+import ./engineer_route { Route, admit }
 import ./last_change
-import ./names { BoardName, ChipName }
+import ./names { ChipName, Item }
 import ./saved_modes { Clearances }
 import ./timing { Chip }
 import ./turns
 import ./verify { NotVerified }
 import ./would_not_fit
 
-pub type Save = chip(ChipName, Chip) | board(BoardName, Board)
+pub type Save = chip(ChipName, Chip) | board(Board)
 
 const limits = http.Options { time_limit: 120s }
 
@@ -38,116 +38,93 @@ pub fn add_route<A: record of Input>(
       engineer = admit(call)
       save = read_save(..call.inputs<A>())
       seen = last_change.look(engineer, save.item(), began)
-      carry_out<A>(call, engineer, save, seen)
+      carry_out<A>(Sent { call, key: repeats.key_sent(call), seen }, engineer, save)
     })
   }))
 }
 
-inline fn carry_out<A: record of Input>(
-  call: Call<SignedIn<Text>>,
-  engineer: Engineer,
-  save: Save,
-  seen: last_change.Seen,
-) -> Response {
-  key = repeats.key_sent(call)
+// What stays the same from one try of a save to the next.
+data Sent { call: read Call<SignedIn<Text>>, key: repeats.Key?, seen: last_change.Seen }
+
+inline fn carry_out<A: record of Input>(sent: Sent, engineer: Engineer, save: Save) -> Response {
   var clearances = Clearances()
 
   // A repeat gets its first reply, whatever a search would say now.
-  if key is not none {
-    turns.wait_to_save(engineer.as_builder(), save.place())
-    if commit<A>(call, key, save, seen, clearances) is some(reply) { return reply }
+  if sent.key is not none and wait_and_commit<A>(sent, engineer, save, clearances) is some(reply) {
+    return reply
   }
 
   save.clear(engineer.as_builder(), edit clearances)
-  turns.wait_to_save(admit(call).as_builder(), save.place())
-  if commit<A>(call, key, save, seen, clearances) is some(reply) { return reply }
-
-  // Posts go on for one more try. That leaves them to wait only while their own modes are cleared.
-  turns.in_turn(
-    admit(call),
-    save.place(),
-    turn => loop {
-      admitted = admit(call)
-      turn.keep_during(admitted, () => save.clear(admitted.as_builder(), edit clearances))
-      if commit<A>(call, key, save, seen, clearances) is some(reply) { return reply }
-      turn.hold_posts(admit(call))
-    },
-  )
+  wait_and_commit<A>(sent, admit(sent.call), save, clearances)
+    else finish_in_turn<A>(sent, save, edit clearances)
 }
 
-// Returns none, and changes nothing, if a mode still needs a search.
-fn commit<A: record of Input>(
-  call: Call<SignedIn<Text>>,
-  key: repeats.Key?,
+// Lets any save that has a turn go first.
+inline fn wait_and_commit<A: record of Input>(
+  sent: Sent,
+  engineer: Engineer,
   save: Save,
-  seen: last_change.Seen,
   clearances: Clearances,
 ) -> Response? {
+  turns.wait_to_save(engineer.as_builder(), save.chip_name(), save.item())
+  commit<A>(sent, save, clearances)
+}
+
+// Posts go on for one more try. That leaves them to wait only while their own modes are verified.
+inline fn finish_in_turn<A: record of Input>(
+  sent: Sent,
+  save: Save,
+  edit clearances: Clearances,
+) -> Response {
+  turns.in_turn(admit(sent.call), save.chip_name(), save.item(), turn => {
+    loop {
+      engineer = admit(sent.call)
+      turn.keep_during(engineer, () => save.clear(engineer.as_builder(), edit clearances))
+      if commit<A>(sent, save, clearances) is some(reply) { return reply }
+      turn.hold_posts(admit(sent.call))
+    }
+  })
+}
+
+// Returns none, and changes nothing, if a mode still has to be verified.
+fn commit<A: record of Input>(sent: Sent, save: Save, clearances: Clearances) -> Response? {
   verbs.change_once<http.Router<Text>, Engineer, A, (), NotVerified>(
-    call,
-    key,
+    sent.call,
+    sent.key,
     :optional,
-    (engineer, tx) => save.write(edit tx, engineer, seen, clearances),
+    (engineer, tx) => {
+      last_change.record_save(edit tx, engineer, sent.seen)
+      save.write(edit tx, engineer, clearances)
+    },
   ) catch NotVerified(_) {
     none
   }
 }
 
-fn Save.item(self) -> last_change.Item {
+fn Save.item(self) -> Item {
   match self {
-    :chip(name, _) => last_change.Item { kind: :chip, name }
-    :board(name, _) => last_change.Item { kind: :board, name }
+    :chip(name, _) => Item { kind: :chip, name }
+    :board(board) => Item { kind: :board, name: board.name }
   }
 }
 
-fn Save.place(self) -> turns.Place {
+fn Save.chip_name(self) -> Text {
   match self {
-    :chip(name, _) => turns.Place { chip: name, board: none }
-    :board(name, board) => turns.Place { chip: board.chip, board: name }
+    :chip(name, _) => name
+    :board(board) => board.chip
   }
 }
 
 fn Save.clear(self, builder: Builder, edit clearances: Clearances) {
   match self {
     :chip(name, chip) => saved_modes.clear_chip(builder, name, chip, edit clearances)
-    :board(_, board) => saved_modes.clear_board(builder, board, edit clearances)
+    :board(board) => saved_modes.clear_board(builder, board, edit clearances)
   }
 }
 
-fn Save.write(
-  self,
-  edit tx: Tx,
-  engineer: Engineer,
-  seen: last_change.Seen,
-  clearances: Clearances,
-) {
-  last_change.record_save(edit tx, engineer, seen)
+fn Save.write(self, edit tx: Tx, engineer: Engineer, clearances: Clearances) {
   match self {
     :chip(name, chip) => chips.write(edit tx, engineer, name, chip, clearances)
-    :board(name, board) => boards.write(edit tx, engineer, name, board, clearances)
-  }
-}
-
-// An Engineer stops working if their role changes, so they're admitted again after a search.
-fn admit(call: Call<SignedIn<Text>>) -> Engineer {
-  db.snapshot(tx => Engineer.admit(call.verified(), call.inputs<access.InTeam>(), edit tx))
-}
-
-// A method and a path. It doesn't compile unless each `:name` is the team or one of the inputs, A.
-pub type Route<A> { planned: read http.Planned<http.Writes, SignedIn<Text>> }
-
-pub Route<A: record of Input> is FromLiteral<()> {
-  fn plan(pieces: [Str], _known: [type_parts.Nothing?]) -> http.Planned<http.Writes, SignedIn<Text>>
-      fails type_parts.Refused {
-    http.plan<http.Writes, Text, SignedIn<Text>>(
-      pieces[0],
-      Engineer.checks,
-      http.taken_by<A>,
-      http.taken_by<access.InTeam>,
-    )
-  }
-
-  fn fill(plan: http.Planned<http.Writes, SignedIn<Text>>, .._holes: ()) -> Route<A> {
-    Route { planned: plan }
+    :board(board) => boards.write(edit tx, engineer, board, clearances)
   }
 }

@@ -11,12 +11,12 @@ with scenarios
 with Keys, keys.KeyChecks = scenes.database_keys()
 
 // The team begins with the chips hd1 and spare, and with the board kiosk on hd1.
-table Item  | path: Str      | neighbor: Str {
-  used_chip | "chips/hd1"    | "boards/hd1"
-  spare     | "chips/spare"  | "chips/hd1"
-  new_chip  | "chips/new"    | "boards/new"
-  board     | "boards/kiosk" | "chips/hd1"
-  new_board | "boards/new"   | "boards/kiosk"
+table Subject | path: Str      | neighbor: Str {
+  used_chip   | "chips/hd1"    | "boards/hd1"
+  spare       | "chips/spare"  | "chips/hd1"
+  new_chip    | "chips/new"    | "boards/new"
+  board       | "boards/kiosk" | "chips/hd1"
+  new_board   | "boards/new"   | "boards/kiosk"
 }
 
 // Each version has a number of its own, which is easy to find in a reply.
@@ -70,23 +70,23 @@ fn is_overtaken(reply: Reply) -> Bool {
   reply.status() == 409 and reply.text_at("code") == "changed_meanwhile"
 }
 
-fn race(item: Item, steps: [Step]) {
+fn race(subject: Subject, steps: [Step]) {
   with_server(() => {
     ann = join("ann")
     (team, other) = (set_up_team(ann), set_up_team(ann))
-    (before, since) = (version_of(team, item.path), checkpoint())
+    (before, since) = (version_of(team, subject.path), checkpoint())
 
     (slow, replies) = simulate(
       only: [:slow],
       () => tasks.all(
-        () => put_version(team, item.path, :slow),
+        () => put_version(team, subject.path, :slow),
         () => {
           wait_for_saves(1, since)
           steps.map(step => match step {
-            :save(version) => put_version(team, item.path, version)
-            :delete => team.delete(item.path)
-            :save_neighbor => put_version(team, item.neighbor, :later)
-            :save_in_other_team => put_version(other, item.path, :later)
+            :save(version) => put_version(team, subject.path, version)
+            :delete => team.delete(subject.path)
+            :save_neighbor => put_version(team, subject.neighbor, :later)
+            :save_in_other_team => put_version(other, subject.path, :later)
             :post => team.post("kiosk", 1920, 1080)
           })
         },
@@ -105,29 +105,29 @@ fn race(item: Item, steps: [Step]) {
     }
 
     expect slow.status() is 204 | 503 or (is_overtaken(slow) and is_changed)
-    expect version_of(team, item.path) == expected
+    expect version_of(team, subject.path) == expected
   })
 }
 
 test "a save never undoes a later save, even one that changed nothing" {
-  race(each(Item.used_chip, :new_chip, :board), [:save(:first)])
+  race(each(Subject.used_chip, :new_chip, :board), [:save(:first)])
 }
 
-test "a save never undoes a later deletion" { race(each(Item.spare, :board), [:delete]) }
+test "a save never undoes a later deletion" { race(each(Subject.spare, :board), [:delete]) }
 
 test "a save is overtaken even if what it names ends up as it began" {
-  (item, steps) = each(
-    (Item.board, [Step.delete, :save(:first)]),
-    (Item.new_chip, [Step.save(:later), :delete]),
-    (Item.new_board, [Step.save(:later), :delete]),
+  (subject, steps) = each(
+    (Subject.board, [Step.delete, :save(:first)]),
+    (Subject.new_chip, [Step.save(:later), :delete]),
+    (Subject.new_board, [Step.save(:later), :delete]),
   )
 
-  race(item, steps)
+  race(subject, steps)
 }
 
 test "nothing else overtakes a save" {
   // A chip that's in use can't be deleted, and nor can a board that isn't there yet.
-  race(each(Item.used_chip, :new_board), [:delete, :save_neighbor, :save_in_other_team, :post])
+  race(each(Subject.used_chip, :new_board), [:delete, :save_neighbor, :save_in_other_team, :post])
 }
 
 test "a repeat that's under way beside its first try doesn't undo a later save either" {

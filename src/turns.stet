@@ -1,4 +1,5 @@
 // Lets a save that has been overtaken finish, by having the work that could overtake it wait.
+// Each turn is on one chip, which is the one that's being saved, or that the saved board will use.
 //
 // A turn is a row and not a lock, so waiting for one holds no connection that another team needs.
 // Nothing but progress depends on it, since each save's transaction makes its own checks.
@@ -8,9 +9,7 @@ import tasks
 import server/db
 import server/row
 import ./access { Builder, Engineer, Turns }
-
-// The chip that's being saved, or else the board that is and the chip that it will use.
-pub data Place { chip: Text, board: Text? }
+import ./names { Item }
 
 pub type Turn { id: Int }
 
@@ -22,14 +21,16 @@ const lasts_for = 5s
 // Runs `f` in a turn, which holds up saves.
 pub inline fn in_turn<R: Owned>(
   engineer: Engineer,
-  place: Place,
+  chip: Str,
+  saved: Item,
   f: fn(Turn) -> R fails error.Error,
 ) -> R {
   turns = access.editable_turns(engineer)
+  board: Text? = if saved.kind is :board { saved.name } else { none }
   id = db.beside_the_request(() => db.transaction(tx => {
     tx.execute("delete from {turns} where ends_at <= now()")
     row.required(tx.execute_one<Int>("""
-      insert into {turns} (chip, board, ends_at) values ({place.chip}, {place.board}, now() + {lasts_for})
+      insert into {turns} (chip, board, ends_at) values ({chip}, {board}, now() + {lasts_for})
       returning id
       """))
   }))
@@ -79,9 +80,9 @@ fn try_to(statement: sql.Statement) {
 
 // A chip waits for its boards, and a board for its chip. A save never waits for one of the same
 // chip or board, which it's meant to replace.
-pub fn wait_to_save(builder: Builder, place: Place) {
-  is_board = place.board is not none
-  wait_for(access.turns(builder).where("chip = {place.chip} and (board is null) = {is_board}"))
+pub fn wait_to_save(builder: Builder, chip: Str, saved: Item) {
+  is_board = saved.kind is :board
+  wait_for(access.turns(builder).where("chip = {chip} and (board is null) = {is_board}"))
 }
 
 pub fn wait_to_post(builder: Builder, board: Str) {
