@@ -9,10 +9,8 @@ import server/verbs { Verbs }
 import ./access { Builder, Engineer }
 import ./chips
 import ./last_change
-import ./names { BoardName, ChipName, Item }
+import ./names { BoardName, Item }
 import ./quota
-import ./saved_modes { Clearances }
-import ./saves { Save }
 import ./timing { Chip, ClockRange, Hardware, MaxErrorMillihertz, Maximums }
 
 const max_boards_per_team = 1_000
@@ -22,7 +20,6 @@ pub fn add_routes(edit router: http.Router<Text>) {
     access.builder_routes,
     group => group.read_with_access("GET /teams/:team/boards", list_boards),
   )
-  saves.add_route(edit router, "PUT /teams/:team/boards/:board", read_save)
   router.change("DELETE /teams/:team/boards/:board", delete_board)
 }
 
@@ -66,38 +63,8 @@ fn list_boards(caller: SignedIn<Text>, team: Text, paging: owned.Wanted<100>) ->
   db.page<Board>(access.boards(builder), "name", paging.page())
 }
 
-data NewBoard is Json {
-  chip: ChipName,
-  pixel_clock_hz: ClockRange? = none,
-  maximums: Maximums? = none,
-  max_error_millihertz: MaxErrorMillihertz? = none,
-}
-
-fn read_save(board: BoardName, new: NewBoard) -> Save {
-  claim if succeeds { result is :board(wanted) and wanted.name == board }
-
-  if new.pixel_clock_hz?.min is some(least)
-      and new.pixel_clock_hz?.max is some(most)
-      and least > most {
-    fail error.with_field(error.bad_request("can't be above max"), "pixel_clock_hz.min")
-  }
-
-  wanted = Board {
-    name: board,
-    chip: new.chip,
-    pixel_clock_hz: new.pixel_clock_hz.map(given => json.AsText(given)),
-    maximums: new.maximums.map(given => json.AsText(given)),
-    max_error_millihertz: new.max_error_millihertz,
-  }
-
-  :board(wanted)
-}
-
-pub fn write(edit tx: Tx, engineer: Engineer, new: Board, clearances: Clearances) {
-  claim if succeeds {
-    after Tx.execute returned _ { saved_modes.check_board(_, _, new.name, _) returned _ }
-  }
-
+// This leaves the board's modes for board_save.stet to check.
+pub fn write(edit tx: Tx, engineer: Engineer, new: Board) {
   chip =
     tx.one<Text>("select name from {access.chips(engineer.as_builder())} where name = {new.chip}")
   _ = error.check_field("chip", chip, "isn't one of the team's chips")
@@ -114,7 +81,6 @@ pub fn write(edit tx: Tx, engineer: Engineer, new: Board, clearances: Clearances
     set chip = excluded.chip, pixel_clock_hz = excluded.pixel_clock_hz,
       maximums = excluded.maximums, max_error_millihertz = excluded.max_error_millihertz
     """)
-  saved_modes.check_board(edit tx, engineer.as_builder(), new.name, clearances)
 }
 
 fn delete_board(engineer: Engineer, edit tx: Tx, board: BoardName) {

@@ -10,11 +10,7 @@ import ./access { Chips, Engineer }
 import ./last_change
 import ./names { ChipName, Item }
 import ./quota
-import ./saved_modes { Clearances }
-import ./saves { Save }
-import ./timing {
-  AxisMaximums, AxisMinimums, Chip, Divider, Dividers, Maximums, Minimums, ReferenceHz,
-}
+import ./timing { Chip, Dividers, Maximums, Minimums, ReferenceHz }
 
 const max_chips_per_team = 200
 
@@ -24,7 +20,6 @@ pub fn add_routes(edit router: http.Router<Text>) {
     group.read_with_access("GET /teams/:team/chips/:chip", show_chip)
   })
 
-  saves.add_route(edit router, "PUT /teams/:team/chips/:chip", read_save)
   router.change("DELETE /teams/:team/chips/:chip", delete_chip)
 }
 
@@ -66,23 +61,8 @@ fn show_chip(caller: SignedIn<Text>, team: Text, chip: ChipName) -> Chip {
   db.snapshot(tx => load(edit tx, access.chips(builder), chip))
 }
 
-fn read_save(chip: ChipName, new: Chip) -> Save {
-  claim if succeeds { result is :chip(name, _) and name == chip }
-
-  check_maximums("maximums.horizontal", new.maximums?.horizontal, new.minimums.horizontal)
-  check_maximums("maximums.vertical", new.maximums?.vertical, new.minimums.vertical)
-  :chip(chip, Chip { ..new, dividers: in_order(new.dividers) })
-}
-
-pub fn write(edit tx: Tx, engineer: Engineer, chip: ChipName, new: Chip, clearances: Clearances) {
-  claim if succeeds {
-    after Tx.execute returned _ { saved_modes.check_chip(_, _, chip, _) returned _ }
-  }
-
-  // A chip may have 250,000 modes. A transaction that read them would lose to every post, and the
-  // library would pause all teams' writes to let it finish.
-  claim never uses access.modes
-
+// This leaves the boards' modes for chip_save.stet to check.
+pub fn write(edit tx: Tx, engineer: Engineer, chip: ChipName, new: Chip) {
   chips = access.editable_chips(engineer)
   if not quota.has_room_for(edit tx, chip, chips, max_chips_per_team) {
     fail error.conflict(code: "too_many_chips")
@@ -96,29 +76,6 @@ pub fn write(edit tx: Tx, engineer: Engineer, chip: ChipName, new: Chip, clearan
     set reference_hz = excluded.reference_hz, dividers = excluded.dividers,
       minimums = excluded.minimums, maximums = excluded.maximums
     """)
-  saved_modes.check_chip(edit tx, engineer.as_builder(), chip, clearances)
-}
-
-fn check_maximums(field: Str, maximums: AxisMaximums?, minimums: AxisMinimums) {
-  check_maximum("{field}.front_porch", maximums?.front_porch, minimums.front_porch)
-  check_maximum("{field}.sync", maximums?.sync, minimums.sync)
-  check_maximum("{field}.back_porch", maximums?.back_porch, minimums.back_porch)
-}
-
-fn check_maximum(field: Str, maximum: Int?, minimum: Int) {
-  if maximum is some(most) and most < minimum {
-    fail error.with_field(error.bad_request("can't be below its minimum of {minimum}"), field)
-  }
-}
-
-// A repeated divider would only repeat its search.
-fn in_order(dividers: Dividers) -> List<Divider> {
-  claim timing.has_same_entries(result, dividers)
-  claim every at in 1..result.size { result[at - 1] < result[at] }
-
-  var ordered = dividers.sorted()
-  ordered.dedup()
-  ordered
 }
 
 fn delete_chip(engineer: Engineer, edit tx: Tx, chip: ChipName) {

@@ -17,7 +17,9 @@ import server/session_sql
 import server/tables
 import ./access
 import ./accounts
+import ./board_save
 import ./boards
+import ./chip_save
 import ./chips
 import ./database
 import ./last_change
@@ -25,7 +27,6 @@ import ./modes
 import ./reach
 import ./retries
 import ./roster
-import ./saved_modes
 import ./script_keys
 import ./solutions
 import ./solver
@@ -59,7 +60,7 @@ claim never uses solver.solve except [solutions.timing_for]
 
 // A sheet's targets are read in the same snapshot as its chip and limits. So are those that a
 // change is checked against, which share its transaction.
-claim before modes.targets_of(_, _, board) inside db.snapshot, saved_modes.check_board {
+claim before modes.targets_of(_, _, board) inside db.snapshot, board_save.check_modes {
   boards.hardware_of(_, _, board) returned _
 }
 
@@ -162,7 +163,9 @@ fn add_routes(edit router: http.Router<Text>) {
   teams.add_routes(edit router)
   roster.add_routes(edit router)
   chips.add_routes(edit router)
+  chip_save.add_routes(edit router)
   boards.add_routes(edit router)
+  board_save.add_routes(edit router)
   modes.add_routes(edit router)
   script_keys.add_routes(edit router)
   router.health("/healthz", () => true)

@@ -7,7 +7,6 @@
 // Each check follows its write, so it sees the rows as they would be. A post reads what those
 // writes change, and writes what these checks read, so the database never commits both unless one
 // has seen the other.
-import error
 import sql { Row }
 import tasks
 import server/db { Tx }
@@ -34,23 +33,6 @@ pub type Clearance { found: Found, cleared: Verified }
 pub type Clearances = Map<Text, Clearance>
 
 // ## Before the transaction
-
-// Takes the board as it's about to be saved. If its chip is missing, the transaction says so.
-pub fn clear_board(builder: Builder, board: Board, edit clearances: Clearances) {
-  if not verify.needs_search(board.max_error_millihertz) { return }
-
-  // A board's transaction reads the modes themselves, so it has no use for the last post.
-  user = User { board, last_post: none }
-  (chip, all_found) = db.snapshot(tx => {
-    loaded = chips.load(edit tx, access.chips(builder), board.chip)
-    found = find_targets(edit tx, builder, loaded, [user])
-    (loaded, found)
-  }) catch error.Error { status: 404, .. } {
-    return
-  }
-
-  for found in all_found { clearances[board.name] = clear(found, chip, clearances) }
-}
 
 // Other requests wait for the core, and may wait for the connection, while these are read.
 const boards_per_read = 20
@@ -119,6 +101,10 @@ fn has_room(board: Board, chip: Chip, groups: [Listed]) -> Bool {
   verify.passes_by_size(board.with_chip(chip), targets_for(board, groups))
 }
 
+pub fn modes_of(edit tx: Tx, builder: Builder, board: Board) -> List<Target> {
+  targets_for(board, list_modes(edit tx, builder, [board.name]))
+}
+
 data Listed is Row { board: Text, target: Target }
 
 fn targets_for(board: Board, rows: [Listed]) -> List<Target> {
@@ -155,20 +141,6 @@ fn list_groups(edit tx: Tx, builder: Builder, names: [Text]) -> List<Listed> {
 }
 
 // ## In the transaction
-
-pub fn check_board(edit tx: Tx, builder: Builder, board: Str, clearances: Clearances) {
-  claim if succeeds {
-    any boards.hardware_of(_, _, read) returned hardware {
-      read == board and any modes.targets_of(_, _, listed) returned targets {
-        listed == board and have_timings(hardware, targets)
-      }
-    }
-  }
-
-  hardware = boards.hardware_of(edit tx, builder, board)
-  targets = modes.targets_of(edit tx, builder, board)
-  verify.in_transaction(board, hardware, targets, clearances.get(board)?.cleared)
-}
 
 pub fn check_chip(edit tx: Tx, builder: Builder, name: ChipName, clearances: Clearances) {
   claim if succeeds {

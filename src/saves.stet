@@ -1,34 +1,44 @@
 // The steps of a save of a chip or a board.
 //
-// Its searches come before its transaction, which commits only if they cover the rows as they then
-// are. If they don't, the save takes a turn, searches what has changed, and tries again.
+// It verifies the saved modes before its transaction, which commits only if that covers the rows as
+// they then are. If it doesn't, the save takes a turn, verifies what has changed, and tries again.
 import error
 import server/db { Tx }
 import server/http { Call, Input, Response, SignedIn }
 import server/repeats
 import server/verbs
 import ./access { Builder, Engineer }
-import ./boards { Board }
-import ./chips
 import ./engineer_route { Route, admit }
 import ./last_change
-import ./names { ChipName, Item }
-import ./saved_modes { Clearances }
-import ./timing { Chip }
+import ./names { Item }
 import ./turns
 import ./verify { NotVerified }
 import ./would_not_fit
 
-pub type Save = chip(ChipName, Chip) | board(Board)
+// What those steps need from chip_save.stet and board_save.stet.
+pub trait Save: Owned {
+  item(self) -> Item
+
+  // The chip that's being saved, or that the board will use.
+  chip_name(self) -> Text
+
+  // Verifies the modes that the save affects, and keeps the result for `write`.
+  verify_modes(edit self, builder: Builder) fails error.Error
+
+  // This ends with a check of the modes, which sees the rows as they would be. A post reads what
+  // this writes, and writes what that check reads. So the database never commits both, unless one
+  // has seen the other.
+  write(self, edit tx: Tx, engineer: Engineer) fails error.Error | NotVerified
+}
 
 const limits = http.Options { time_limit: 120s }
 
 // `read_save` takes the request's inputs, as a handler does. The library's `change_after` won't do,
 // since it can't go back from its transaction to search again.
-pub fn add_route<A: record of Input>(
+pub fn add_route<A: record of Input, S: Save>(
   edit router: http.Router<Text>,
   route: Route<A>,
-  read_save: pure fn(..A) -> Save fails error.Error,
+  read_save: pure fn(..A) -> S fails error.Error,
 ) {
   from read_save
 
@@ -36,9 +46,9 @@ pub fn add_route<A: record of Input>(
     group.writes(route.planned, call => {
       began = Clock.monotonic()
       engineer = admit(call)
-      save = read_save(..call.inputs<A>())
+      var save = read_save(..call.inputs<A>())
       seen = last_change.look(engineer, save.item(), began)
-      carry_out<A>(Sent { call, key: repeats.key_sent(call), seen }, engineer, save)
+      carry_out<A>(Sent { call, key: repeats.key_sent(call), seen }, engineer, edit save)
     })
   }))
 }
@@ -46,85 +56,53 @@ pub fn add_route<A: record of Input>(
 // What stays the same from one try of a save to the next.
 data Sent { call: read Call<SignedIn<Text>>, key: repeats.Key?, seen: last_change.Seen }
 
-inline fn carry_out<A: record of Input>(sent: Sent, engineer: Engineer, save: Save) -> Response {
-  var clearances = Clearances()
-
+inline fn carry_out<A: record of Input>(
+  sent: Sent,
+  engineer: Engineer,
+  edit save: any Save,
+) -> Response {
   // A repeat gets its first reply, whatever a search would say now.
-  if sent.key is not none and wait_and_commit<A>(sent, engineer, save, clearances) is some(reply) {
+  if sent.key is not none and wait_and_commit<A>(sent, engineer, save) is some(reply) {
     return reply
   }
 
-  save.clear(engineer.as_builder(), edit clearances)
-  wait_and_commit<A>(sent, admit(sent.call), save, clearances)
-    else finish_in_turn<A>(sent, save, edit clearances)
+  save.verify_modes(engineer.as_builder())
+  wait_and_commit<A>(sent, admit(sent.call), save) else finish_in_turn<A>(sent, edit save)
 }
 
 // Lets any save that has a turn go first.
 inline fn wait_and_commit<A: record of Input>(
   sent: Sent,
   engineer: Engineer,
-  save: Save,
-  clearances: Clearances,
+  save: any Save,
 ) -> Response? {
   turns.wait_to_save(engineer.as_builder(), save.chip_name(), save.item())
-  commit<A>(sent, save, clearances)
+  commit<A>(sent, save)
 }
 
 // Posts go on for one more try. That leaves them to wait only while their own modes are verified.
-inline fn finish_in_turn<A: record of Input>(
-  sent: Sent,
-  save: Save,
-  edit clearances: Clearances,
-) -> Response {
+inline fn finish_in_turn<A: record of Input>(sent: Sent, edit save: any Save) -> Response {
   turns.in_turn(admit(sent.call), save.chip_name(), save.item(), turn => {
     loop {
       engineer = admit(sent.call)
-      turn.keep_during(engineer, () => save.clear(engineer.as_builder(), edit clearances))
-      if commit<A>(sent, save, clearances) is some(reply) { return reply }
+      turn.keep_during(engineer, () => save.verify_modes(engineer.as_builder()))
+      if commit<A>(sent, save) is some(reply) { return reply }
       turn.hold_posts(admit(sent.call))
     }
   })
 }
 
 // Returns none, and changes nothing, if a mode still has to be verified.
-fn commit<A: record of Input>(sent: Sent, save: Save, clearances: Clearances) -> Response? {
+fn commit<A: record of Input>(sent: Sent, save: any Save) -> Response? {
   verbs.change_once<http.Router<Text>, Engineer, A, (), NotVerified>(
     sent.call,
     sent.key,
     :optional,
     (engineer, tx) => {
       last_change.record_save(edit tx, engineer, sent.seen)
-      save.write(edit tx, engineer, clearances)
+      save.write(edit tx, engineer)
     },
   ) catch NotVerified(_) {
     none
-  }
-}
-
-fn Save.item(self) -> Item {
-  match self {
-    :chip(name, _) => Item { kind: :chip, name }
-    :board(board) => Item { kind: :board, name: board.name }
-  }
-}
-
-fn Save.chip_name(self) -> Text {
-  match self {
-    :chip(name, _) => name
-    :board(board) => board.chip
-  }
-}
-
-fn Save.clear(self, builder: Builder, edit clearances: Clearances) {
-  match self {
-    :chip(name, chip) => saved_modes.clear_chip(builder, name, chip, edit clearances)
-    :board(board) => saved_modes.clear_board(builder, board, edit clearances)
-  }
-}
-
-fn Save.write(self, edit tx: Tx, engineer: Engineer, clearances: Clearances) {
-  match self {
-    :chip(name, chip) => chips.write(edit tx, engineer, name, chip, clearances)
-    :board(board) => boards.write(edit tx, engineer, board, clearances)
   }
 }
