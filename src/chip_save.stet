@@ -3,9 +3,9 @@ import error
 import server/db { Tx }
 import server/http
 import ./access { Builder, Engineer }
+import ./chip_boards { VerifiedBoards }
 import ./chips
 import ./names { ChipName, Item }
-import ./saved_modes { Clearances }
 import ./saves { Save }
 import ./timing { AxisMaximums, AxisMinimums, Chip, Divider, Dividers }
 
@@ -13,7 +13,7 @@ pub fn add_routes(edit router: http.Router<Text>) {
   saves.add_route(edit router, "PUT /teams/:team/chips/:chip", read_save)
 }
 
-type ChipSave { name: ChipName, chip: Chip, clearances: Clearances = Map() }
+type ChipSave { name: ChipName, chip: Chip, boards: VerifiedBoards = VerifiedBoards() }
 
 // ## Reading the request
 
@@ -53,13 +53,11 @@ ChipSave is Save {
   fn item(self) -> Item { Item { kind: :chip, name: @name } }
   fn chip_name(self) -> Text { @name }
 
-  fn verify_modes(edit self, builder: Builder) {
-    saved_modes.clear_chip(builder, @name, @chip, edit @clearances)
-  }
+  fn verify_modes(edit self, builder: Builder) { @boards.catch_up(builder, @name, @chip) }
 
   fn write(self, edit tx: Tx, engineer: Engineer) {
     claim if succeeds {
-      after Tx.execute returned _ { saved_modes.check_chip(_, _, @name, _) returned _ }
+      after Tx.execute returned _ { VerifiedBoards.confirm(_, _, _, @name) returned _ }
     }
 
     // A chip may have 250,000 modes. A transaction that read them would lose to every post, and the
@@ -67,6 +65,6 @@ ChipSave is Save {
     claim never uses access.modes
 
     chips.write(edit tx, engineer, @name, @chip)
-    saved_modes.check_chip(edit tx, engineer.as_builder(), @name, @clearances)
+    @boards.confirm(edit tx, engineer.as_builder(), @name)
   }
 }

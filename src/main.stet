@@ -132,6 +132,10 @@ claim never uses members_sql.remove_tenant
 claim before access.editable_chips(_) inside http.run_route { last_change.is_recorded() }
 claim before access.editable_boards(_) inside http.run_route { last_change.is_recorded() }
 
+// A chip or a board is only written by a save's own transaction, which ends by checking the modes.
+claim never uses chips.write except [chip_save.ChipSave.write]
+claim never uses boards.write except [board_save.BoardSave.write]
+
 // Each new mode renews its board's last post, so that no chip's save can miss it. `add_mode` claims
 // that of whatever `insert_mode` adds, and the only other write to modes is the one that deletes.
 claim never uses modes.insert_mode except [modes.add_mode]
