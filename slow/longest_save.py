@@ -2,19 +2,17 @@
 # A chip of 1,000 hard boards needs more than its two minutes, unless the machine is very fast. README
 # says what to do then.
 import json
-import time
 from concurrent.futures import ThreadPoolExecutor
 
 from service import HARD_CHIP, call, hard_board, join_with_hard_boards, read_boards, require_psql, send, start
+from work import timed
 
 require_psql()
 server = start()
 try:
     session, team = join_with_hard_boards("ann", 1_000)
     changed = {**HARD_CHIP, "maximums": {"horizontal": {"total": 65_534}}}
-    began = time.monotonic()
-    status, text = send(session, "PUT", f"{team}/chips/dc1", changed, timeout=130)
-    took = time.monotonic() - began
+    (status, text), took = timed(send, session, "PUT", f"{team}/chips/dc1", changed, timeout=130)
     print(f"saving the chip got {status} in {took:.0f} s")
     assert status == 204 or (status == 503 and took >= 120), text
     assert json.loads(call(session, "GET", f"{team}/chips/dc1")) == (changed if status == 204 else HARD_CHIP)

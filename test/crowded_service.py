@@ -4,11 +4,9 @@
 import itertools
 import json
 import os
-import threading
-import time
-from concurrent.futures import ThreadPoolExecutor
 
 from service import MINIMUMS, add_boards, call, join_with_team, require_psql, run_sql, start
+from work import repeating, timed
 
 OTHER_TEAMS = int(os.environ.get("OTHER_TEAMS", 1))
 BOARDS = 1_000
@@ -28,43 +26,28 @@ def join_with_kiosks(name, count, widths):
     return session, team
 
 
-def post_own():
+def post_own(session, team, board):
     target = {"width": 400, "height": 460, "refresh_hz": 60}
-    timing = json.loads(call(ann, "POST", f"{anns_team}/boards/b{next(next_board) % BOARDS}/modes", target))
+    timing = json.loads(call(session, "POST", f"{team}/boards/b{board}/modes", target))
     totals = (timing["horizontal"]["total"], timing["vertical"]["total"])
     assert (timing["divider"], totals, timing["error_millihertz"]) == (22, (720, 625), 0), timing
 
 
-def post_strangers():
+def post_strangers(session, team):
     target = {"width": 800, "height": 480, "refresh_hz": 60}
-    assert json.loads(call(bo, "POST", f"{bos_team}/boards/b0/modes", target))["error_millihertz"] == 6.401
+    assert json.loads(call(session, "POST", f"{team}/boards/b0/modes", target))["error_millihertz"] == 6.401
 
 
-def seconds_for(f):
-    began = time.monotonic()
-    f()
-    return time.monotonic() - began
-
-
-def longest_of(post, rate, done):
-    longest = seconds_for(post)
-    while not done.wait(1 / rate):
-        longest = max(longest, seconds_for(post))
-    return longest
-
-
-def save_during_posts(rate):
-    """Returns the longest that the other team waited."""
-    done, chip = threading.Event(), {**CHIP, "maximums": {"horizontal": {"total": 4096}}}
-    with ThreadPoolExecutor(2) as pool:
-        own, strangers = pool.submit(longest_of, post_own, rate, done), pool.submit(longest_of, post_strangers, 20, done)
-        try:
-            took = seconds_for(lambda: call(ann, "PUT", f"{anns_team}/chips/dc1", chip))
-        finally:
-            done.set()
+def save_during_posts(own, stranger, boards, rate):
+    """Each team is a session and a path. Returns the longest that the stranger waited."""
+    session, team = own
+    chip = {**CHIP, "maximums": {"horizontal": {"total": 4096}}}
+    with repeating(lambda _: post_own(*own, next(boards)), pause=1 / rate) as own_posts:
+        with repeating(lambda _: post_strangers(*stranger), pause=1 / 20) as strangers_posts:
+            took = timed(call, session, "PUT", f"{team}/chips/dc1", chip).seconds
     print(f"at {rate} posts a second, the save took {took:.2f} s,", end=" ")
-    print(f"its team's posts {own.result():.3f} s, and a stranger's {strangers.result():.3f} s")
-    return strangers.result()
+    print(f"its team's posts {max(own_posts):.3f} s, and a stranger's {max(strangers_posts):.3f} s")
+    return max(strangers_posts)
 
 
 require_psql()
@@ -73,12 +56,12 @@ try:
     run_sql("alter table mode set (autovacuum_enabled = false)")
     for n in range(OTHER_TEAMS):
         join_with_kiosks(f"old{n}", BOARDS, range(551, 801))
-    bo, bos_team = join_with_kiosks("bo", 1, [])
+    bo = join_with_kiosks("bo", 1, [])
     run_sql("analyze board, chip, mode")
-    ann, anns_team = join_with_kiosks("ann", BOARDS, range(571, 801))
-    next_board = itertools.count()
+    ann = join_with_kiosks("ann", BOARDS, range(571, 801))
+    boards = itertools.cycle(range(BOARDS))
 
     # A busy machine may hold up any one request, but a save that held others up would do so each time.
-    assert min([save_during_posts(rate) for rate in [1, 10, 100]]) < 0.5
+    assert min([save_during_posts(ann, bo, boards, rate) for rate in [1, 10, 100]]) < 0.5
 finally:
     server.kill()

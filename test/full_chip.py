@@ -1,12 +1,12 @@
 #!/usr/bin/env python3
 # Saves a chip that a team's 1,000 full boards all use, alone and while scripts go on posting. It does
 # so again once each board has a limit on the error, when every mode needs a search.
+import itertools
 import json
-import threading
-import time
 from concurrent.futures import ThreadPoolExecutor
 
 from service import SLOWEST_CHIP, call, join_with_team, read_sheet, require_psql, run_sql, send, start
+from work import repeating, timed
 
 BOARDS, MODES, SCRIPTS = 1_000, 250, 4
 LIMITS = {"pixel_clock_hz": {"max": 10**8}, "maximums": {"horizontal": {"total": 1200}}}
@@ -19,39 +19,30 @@ def fill_boards():
         from board, generate_series(1, {MODES - 1}) n""")
 
 
-def post(board):
+def post(session, team, board):
     call(session, "POST", f"{team}/boards/b{board}/modes", {"width": 800, "height": 480, "refresh_hz": 60})
 
 
-def post_until(done, script):
-    """Each of these posts writes a row that the chip's check reads."""
-    posts = 0
-    while not done.is_set():
-        board = (posts * SCRIPTS + script) % BOARDS
-        post(board)
-        call(session, "DELETE", f"{team}/boards/b{board}/modes?width=800&height=480&refresh_hz=60")
-        posts += 1
-    return posts
-
-
-def save_chip(most_lines, **changes):
-    began = time.monotonic()
+def save_chip(session, team, most_lines, **changes):
     chip = {**SLOWEST_CHIP, "maximums": {"vertical": {"total": most_lines}}, **changes}
-    status, text = send(session, "PUT", f"{team}/chips/dc1", chip)
-    print(f"saving the chip got {status} in {time.monotonic() - began:.2f} s")
+    (status, text), took = timed(send, session, "PUT", f"{team}/chips/dc1", chip)
+    print(f"saving the chip got {status} in {took:.2f} s")
     return status, text
 
 
-def save_chip_during_posts(most_lines):
-    done = threading.Event()
-    with ThreadPoolExecutor(SCRIPTS) as pool:
-        scripts = [pool.submit(post_until, done, script) for script in range(SCRIPTS)]
-        try:
-            status, text = save_chip(most_lines)
-            assert status == 204, text
-        finally:
-            done.set()
-        print(f"{sum(script.result() for script in scripts)} modes were posted meanwhile")
+def save_chip_during_posts(session, team, most_lines):
+    boards_of = [itertools.cycle(range(script, BOARDS, SCRIPTS)) for script in range(SCRIPTS)]
+
+    def post_and_delete(script):
+        """Each of these posts writes a row that the chip's check reads."""
+        board = next(boards_of[script])
+        post(session, team, board)
+        call(session, "DELETE", f"{team}/boards/b{board}/modes?width=800&height=480&refresh_hz=60")
+
+    with repeating(post_and_delete, SCRIPTS) as posts:
+        status, text = save_chip(session, team, most_lines)
+        assert status == 204, text
+    print(f"{len(posts)} modes were posted meanwhile")
 
 
 require_psql()
@@ -64,14 +55,14 @@ try:
     fill_boards()
 
     tallest = 480 + BOARDS - 1
-    save_chip_during_posts(tallest + 1)
+    save_chip_during_posts(session, team, tallest + 1)
     with ThreadPoolExecutor(SCRIPTS) as pool:
-        list(pool.map(post, range(BOARDS)))
+        list(pool.map(lambda board: post(session, team, board), range(BOARDS)))
 
     # Only the last board's modes are too tall.
-    status, text = save_chip(tallest - 1)
+    status, text = save_chip(session, team, tallest - 1)
     assert status == 409 and f"x{tallest} at 60 Hz on the board b{BOARDS - 1} " in json.loads(text)["error"], text
-    assert save_chip(tallest)[0] == 204
+    assert save_chip(session, team, tallest)[0] == 204
 
     rows = read_sheet(session, f"{team}/boards/b{BOARDS - 1}")
     assert len(rows) == MODES
@@ -84,10 +75,10 @@ try:
     for board in range(BOARDS):
         limit = worst if board == BOARDS - 1 else 10_000
         call(session, "PUT", f"{team}/boards/b{board}", {"chip": "dc1", **LIMITS, "max_error_millihertz": limit})
-    save_chip_during_posts(tallest + 1)
+    save_chip_during_posts(session, team, tallest + 1)
 
     others = [divider for divider in SLOWEST_CHIP["dividers"] if divider != int(worst_row["divider"])]
-    status, text = save_chip(tallest, dividers=others)
+    status, text = save_chip(session, team, tallest, dividers=others)
     assert status == 409 and f" on the board b{BOARDS - 1} " in json.loads(text)["error"], text
     assert all(float(row["error_millihertz"]) <= worst for row in read_sheet(session, f"{team}/boards/b{BOARDS - 1}"))
 finally:

@@ -3,11 +3,11 @@
 # its limits allow.
 import json
 import math
-import time
 from concurrent.futures import ThreadPoolExecutor
 from fractions import Fraction
 
 from service import PASSWORD, SLOWEST_CHIP, call, chip_with, join_with_team, read_sheet, send, slow_target, start
+from work import timed
 
 MODES = 250
 
@@ -29,9 +29,8 @@ def check_row(row, chip):
 
 
 def download(key, board, chip):
-    began = time.monotonic()
-    rows = read_sheet(key, board)
-    print(f"a sheet of {len(rows)} modes took {time.monotonic() - began:.2f} s")
+    rows, took = timed(read_sheet, key, board)
+    print(f"a sheet of {len(rows)} modes took {took:.2f} s")
     for row in rows:
         check_row(row, chip)
     return rows

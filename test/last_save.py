@@ -5,14 +5,11 @@ import json
 import time
 from concurrent.futures import ThreadPoolExecutor
 
-from service import HARD_CHIP, call, hard_board, join_with_hard_boards, read_boards, require_psql, send, start
+from service import (
+    HARD_CHIP, call, hard_board, join_with_hard_boards, outcome_of, read_boards, require_psql, send, start,
+)
 
 EASY_CHIP = {**HARD_CHIP, "dividers": [8209, 8210]}
-
-
-def outcome_of(*request):
-    status, text = send(*request)
-    return json.loads(text)["code"] if status == 409 else status
 
 
 def replace_slow_chip(pool):

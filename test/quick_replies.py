@@ -2,9 +2,8 @@
 # A remembered timing comes back much sooner than a new one, so an outsider who guesses a team's
 # table and modes mustn't be answered from what that team has solved. A scene can't show this, since
 # a search takes none of its time.
-import time
-
 from service import SLOWEST_CHIP, call, chip_with, join_with_team, read_sheet, slow_target, start
+from work import timed
 
 
 def add_unsolved_board(session, team):
@@ -18,21 +17,15 @@ def add_unsolved_board(session, team):
     return board
 
 
-def seconds_to_download(session, board):
-    began = time.monotonic()
-    read_sheet(session, board)
-    return time.monotonic() - began
-
-
 server = start()
 try:
     ann, anns_team = join_with_team("ann")
     bo, bos_team = join_with_team("bo")
     anns_board, bos_board = add_unsolved_board(ann, anns_team), add_unsolved_board(bo, bos_team)
 
-    solved = seconds_to_download(ann, anns_board)
-    remembered = min(seconds_to_download(ann, anns_board) for _ in range(5))
-    guessed = seconds_to_download(bo, bos_board)
+    solved = timed(read_sheet, ann, anns_board).seconds
+    remembered = min(timed(read_sheet, ann, anns_board).seconds for _ in range(5))
+    guessed = timed(read_sheet, bo, bos_board).seconds
     print(f"solved in {solved:.3f} s, remembered in {remembered:.3f} s, guessed in {guessed:.3f} s")
 
     # Solving takes a few hundred times as long as remembering, which leaves room for a busy machine.

@@ -7,7 +7,7 @@ import time
 from concurrent.futures import ThreadPoolExecutor
 from urllib.parse import urlencode
 
-from service import PASSWORD, call, chip_with, join_with_team, read_sheet, send, start
+from service import PASSWORD, call, chip_with, join_with_team, outcome_of, read_sheet, send, start
 
 ROUNDS = 40
 
@@ -66,18 +66,13 @@ def race_posts_with_limits(pool, name, usual_board, on_chip, on_board, code):
     usual = {chip: chip_with(594_000_000, [4, 8, 22], 16), board: usual_board}
     target = {"width": 1024, "height": 600, "refresh_hz": 60}
 
-    def outcome_after(delay, method, path, body):
-        time.sleep(max(0, delay))
-        status, text = send(session, method, path, body)
-        return json.loads(text)["code"] if status == 409 else status
-
     for n in range(5 * ROUNDS):
         for path, body in usual.items():
             call(session, "PUT", path, body)
         path, lead = [chip, board][n % 2], (n % 25 - 12) / 4000
         limited = {**usual[path], **(on_chip if path == chip else on_board)}
-        posting = pool.submit(outcome_after, -lead, "POST", f"{board}/modes", target)
-        saving = pool.submit(outcome_after, lead, "PUT", path, limited)
+        posting = pool.submit(outcome_of, session, "POST", f"{board}/modes", target, delay=max(0, -lead))
+        saving = pool.submit(outcome_of, session, "PUT", path, limited, delay=max(0, lead))
         outcome = (posting.result(), saving.result(), len(read_sheet(session, board)))
         assert outcome in [(200, "mode_would_not_fit", 1), (code, 204, 0)], outcome
         call(session, "DELETE", board)

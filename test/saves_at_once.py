@@ -11,6 +11,7 @@ from service import (
     HARD_CHIP, MINIMUMS, add_boards, call, hard_board, join_with_hard_boards, join_with_team, read_boards,
     require_psql, send, start,
 )
+from work import timed
 
 
 def save_hard_chip_and_boards(pool):
@@ -59,8 +60,6 @@ server = start()
 try:
     with ThreadPoolExecutor(5) as pool:
         for case in [save_hard_chip_and_boards, save_full_chip_and_every_board]:
-            began = time.monotonic()
-            case(pool)
-            print(f"{case.__name__} took {time.monotonic() - began:.1f} s")
+            print(f"{case.__name__} took {timed(case, pool).seconds:.1f} s")
 finally:
     server.kill()

@@ -47,6 +47,13 @@ def call(token, method, path, body=None):
     return text
 
 
+def outcome_of(*request, delay=0):
+    """Sends the request after `delay` seconds. Returns the code of a 409, or any other status."""
+    time.sleep(delay)
+    status, text = send(*request)
+    return json.loads(text)["code"] if status == 409 else status
+
+
 def join_with_team(name):
     """Returns a new account's session, and the path of a team that it owns."""
     session = json.loads(call(None, "POST", "/join", {"name": name, "password": PASSWORD}))["token"]

@@ -1,10 +1,9 @@
 #!/usr/bin/env python3
 # Whatever a thief keeps doing with a stolen session, its owner ends it at the first try.
-import threading
 import time
-from concurrent.futures import ThreadPoolExecutor
 
 from service import chip_with, join_with_team, log_in, send, start
+from work import repeating
 
 THIEVES = 8
 GUESS = "a wrong guess"
@@ -19,12 +18,11 @@ ABUSES = [
 ]
 
 
-def repeat_until(done, *request):
-    while not done.is_set():
-        try:
-            send(*request, timeout=1)
-        except TimeoutError:
-            pass  # A guess may wait for its turn.
+def abuse(request):
+    try:
+        send(*request, timeout=1)
+    except TimeoutError:
+        pass  # A guess may wait for its turn.
 
 
 server = start()
@@ -32,16 +30,10 @@ try:
     # All of the owners log in first, since their address is the thieves' too.
     victims = [(*join_with_team(f"ann{n}"), log_in(f"ann{n}")) for n in range(len(ABUSES))]
     for (stolen, team, own), (method, path, body) in zip(victims, ABUSES):
-        request, done = (stolen, method, path.format(team=team), body), threading.Event()
-        with ThreadPoolExecutor(THIEVES) as pool:
-            thieves = [pool.submit(repeat_until, done, *request) for _ in range(THIEVES)]
-            try:
-                time.sleep(1)
-                assert send(own, "POST", "/logout/all")[0] == 204, path
-                assert send(*request)[0] == 401, path
-            finally:
-                done.set()
-            for thief in thieves:
-                thief.result()
+        request = (stolen, method, path.format(team=team), body)
+        with repeating(lambda _: abuse(request), THIEVES):
+            time.sleep(1)
+            assert send(own, "POST", "/logout/all")[0] == 204, path
+            assert send(*request)[0] == 401, path
 finally:
     server.kill()
