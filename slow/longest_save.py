@@ -4,12 +4,11 @@
 import json
 from concurrent.futures import ThreadPoolExecutor
 
-from service import HARD_CHIP, call, hard_board, join_with_hard_boards, read_boards, require_psql, send, start
+from service import HARD_CHIP, call, hard_board, join_with_hard_boards, read_boards, require_psql, running_server, send
 from work import timed
 
-require_psql()
-server = start()
-try:
+@running_server()
+def main():
     session, team = join_with_hard_boards("ann", 1_000)
     changed = {**HARD_CHIP, "maximums": {"horizontal": {"total": 65_534}}}
     (status, text), took = timed(send, session, "PUT", f"{team}/chips/dc1", changed, timeout=130)
@@ -23,5 +22,7 @@ try:
         list(pool.map(lambda n: call(session, "PUT", f"{team}/boards/b{n}", moved), range(1_000)))
     assert {board["chip"] for board in read_boards(session, team)} == {"dc2"}
     call(session, "DELETE", f"{team}/chips/dc1")
-finally:
-    server.kill()
+
+
+require_psql()
+main()

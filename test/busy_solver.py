@@ -8,20 +8,9 @@ from collections import Counter
 from concurrent.futures import ThreadPoolExecutor
 from pathlib import Path
 
-from service import PORT, SLOWEST_CHIP, call, chip_with, join_with_team, read_sheet, send, slow_target, start
+from service import PORT, SLOWEST_CHIP, call, chip_with, join_with_team, read_sheet, running_server, send, slow_target
 
 DOWNLOADS, POSTS, SAVES = 300, 40, 40
-
-
-def start_on_one_core():
-    """Starts a server that the same load is too much for on any machine."""
-    if not hasattr(os, "sched_setaffinity"):
-        return start()
-    cores = os.sched_getaffinity(0)
-    os.sched_setaffinity(0, [max(cores)])
-    server = start()
-    os.sched_setaffinity(0, cores)
-    return server
 
 
 def begin_download(session, board):
@@ -31,8 +20,9 @@ def begin_download(session, board):
     return connection
 
 
-server = start_on_one_core()
-try:
+# With one core, the same load is too much for the server on any machine.
+@running_server(on_one_core=True)
+def main():
     session, team = join_with_team("ann")
     call(session, "PUT", f"{team}/chips/dc1", chip_with(1, [1], 0))
     kiosk, *others = [f"{team}/boards/b{n}" for n in range(1 + DOWNLOADS)]
@@ -75,5 +65,6 @@ try:
     assert set(statuses.values()) <= {200, 503}
     if len(solved) == POSTS:
         Path(os.environ["SKIP_FILE"]).write_text("the solver was never busy")
-finally:
-    server.kill()
+
+
+main()

@@ -5,7 +5,7 @@ import itertools
 import json
 import os
 
-from service import MINIMUMS, add_boards, call, join_with_team, require_psql, run_sql, start
+from service import MINIMUMS, add_boards, call, join_with_team, require_psql, run_sql, running_server
 from work import repeating, timed
 
 OTHER_TEAMS = int(os.environ.get("OTHER_TEAMS", 1))
@@ -50,9 +50,8 @@ def save_during_posts(own, stranger, boards, rate):
     return max(strangers_posts)
 
 
-require_psql()
-server = start()
-try:
+@running_server()
+def main():
     run_sql("alter table mode set (autovacuum_enabled = false)")
     for n in range(OTHER_TEAMS):
         join_with_kiosks(f"old{n}", BOARDS, range(551, 801))
@@ -63,5 +62,7 @@ try:
 
     # A busy machine may hold up any one request, but a save that held others up would do so each time.
     assert min([save_during_posts(ann, bo, boards, rate) for rate in [1, 10, 100]]) < 0.5
-finally:
-    server.kill()
+
+
+require_psql()
+main()

@@ -5,7 +5,7 @@ import itertools
 import json
 from concurrent.futures import ThreadPoolExecutor
 
-from service import SLOWEST_CHIP, call, join_with_team, read_sheet, require_psql, run_sql, send, start
+from service import SLOWEST_CHIP, call, join_with_team, read_sheet, require_psql, run_sql, running_server, send
 from work import repeating, timed
 
 BOARDS, MODES, SCRIPTS = 1_000, 250, 4
@@ -45,9 +45,8 @@ def save_chip_during_posts(session, team, most_lines):
     print(f"{len(posts)} modes were posted meanwhile")
 
 
-require_psql()
-server = start()
-try:
+@running_server()
+def main():
     session, team = join_with_team("ann")
     call(session, "PUT", f"{team}/chips/dc1", SLOWEST_CHIP)
     for board in range(BOARDS):
@@ -81,5 +80,7 @@ try:
     status, text = save_chip(session, team, tallest, dividers=others)
     assert status == 409 and f" on the board b{BOARDS - 1} " in json.loads(text)["error"], text
     assert all(float(row["error_millihertz"]) <= worst for row in read_sheet(session, f"{team}/boards/b{BOARDS - 1}"))
-finally:
-    server.kill()
+
+
+require_psql()
+main()

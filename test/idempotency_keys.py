@@ -6,7 +6,7 @@ import uuid
 from collections import Counter
 from concurrent.futures import ThreadPoolExecutor
 
-from service import PASSWORD, call, chip_with, join_with_team, log_in, send, start
+from service import PASSWORD, call, chip_with, join_with_team, log_in, running_server, send
 
 ALLOWANCE = 10_000
 
@@ -15,8 +15,8 @@ def status_with_key(session, request):
     return send(session, *request, idempotency_key=uuid.uuid4().hex)[0]
 
 
-server = start()
-try:
+@running_server()
+def main():
     ann, team = join_with_team("ann")
     bo, bos_team = join_with_team("bo")
     chip = chip_with(594_000_000, [4], 4)
@@ -55,5 +55,6 @@ try:
         assert status_with_key(session, ("POST", path)) == 204, path
         assert send(session, "GET", "/teams")[0] == 401
     assert send(ann, "GET", "/teams")[0] == 401
-finally:
-    server.kill()
+
+
+main()

@@ -5,11 +5,15 @@ import json
 import math
 from concurrent.futures import ThreadPoolExecutor
 from fractions import Fraction
+from urllib.parse import urlencode
 
-from service import PASSWORD, SLOWEST_CHIP, call, chip_with, join_with_team, read_sheet, send, slow_target, start
+from service import (
+    PASSWORD, SLOWEST_CHIP, call, chip_with, join_with_team, read_sheet, running_server, send, slow_target,
+)
 from work import timed
 
 MODES = 250
+LARGEST_TARGET = {"width": 65535, "height": 65535, "refresh_hz": 10000}
 
 
 def check_row(row, chip):
@@ -36,48 +40,56 @@ def download(key, board, chip):
     return rows
 
 
-server = start()
-try:
-    session, team = join_with_team("ann")
-    new_key = {"label": "ci", "password": PASSWORD}
-    key = json.loads(call(session, "POST", f"{team}/keys", new_key))["key"]
-
-    board = f"{team}/boards/kiosk"
-    call(session, "PUT", f"{team}/chips/dc1", SLOWEST_CHIP)
-    call(session, "PUT", board, {"chip": "dc1"})
-    targets = [slow_target(height) for height in range(1, MODES)]
-    targets.append({"width": 65535, "height": 65535, "refresh_hz": 10000})
+def fill_board(key, board):
+    """Returns the board's sheet, which has to agree with the replies."""
+    targets = [slow_target(height) for height in range(1, MODES)] + [LARGEST_TARGET]
     with ThreadPoolExecutor(8) as pool:
         replies = list(pool.map(lambda target: call(key, "POST", f"{board}/modes", target), targets))
 
-    remembered = download(key, board, SLOWEST_CHIP)
-    assert len(remembered) == MODES
-    for reply, row in zip(map(json.loads, replies), remembered):
+    rows = download(key, board, SLOWEST_CHIP)
+    assert len(rows) == MODES
+    for reply, row in zip(map(json.loads, replies), rows):
         choice = [reply["divider"], reply["horizontal"]["total"], reply["vertical"]["total"]]
         assert choice == [int(row[name]) for name in ["divider", "h_total", "v_total"]], row
+        assert f"{reply['error_millihertz']:.3f}" == row["error_millihertz"], row
+    return rows
 
-    # A new process remembers nothing, so it has to solve the whole sheet in one request.
-    server.kill()
-    server.wait()
-    server = start()
-    assert download(key, board, SLOWEST_CHIP) == remembered
 
-    # The board takes a limit on the error just if every row is within it, and no timing changes.
-    call(session, "DELETE", f"{board}/modes?width=65535&height=65535&refresh_hz=10000")
-    remembered.pop()
-    worst = max(Fraction(row["error_millihertz"]) for row in remembered)
+def limit_error(session, key, board, rows):
+    """The board takes a limit on the error just if every row is within it, and no timing changes."""
+    *kept, largest = rows
+    call(session, "DELETE", f"{board}/modes?{urlencode(LARGEST_TARGET)}")
+    worst = max(Fraction(row["error_millihertz"]) for row in kept)
     for limit, expected in [(worst - Fraction(1, 1000), 409), (worst, 204)]:
         status, text = send(session, "PUT", board, {"chip": "dc1", "max_error_millihertz": float(limit)})
         assert status == expected, text
-    assert download(key, board, SLOWEST_CHIP) == remembered
-    status, text = send(key, "POST", f"{board}/modes", targets[-1])
-    assert status == 409 and f" {json.loads(replies[-1])['error_millihertz']:.3f} " in text, text
+    assert download(key, board, SLOWEST_CHIP) == kept
+    status, text = send(key, "POST", f"{board}/modes", LARGEST_TARGET)
+    assert status == 409 and f" {largest['error_millihertz']} " in text, text
     call(session, "PUT", board, {"chip": "dc1"})
-    call(key, "POST", f"{board}/modes", targets[-1])
+    call(key, "POST", f"{board}/modes", LARGEST_TARGET)
 
-    # These give the longest frames that there can be.
-    longest = chip_with(1, [65535], 65535)
-    call(session, "PUT", f"{team}/chips/dc1", longest)
-    assert len(download(key, board, longest)) == MODES
-finally:
-    server.kill()
+
+def main():
+    with running_server():
+        session, team = join_with_team("ann")
+        new_key = {"label": "ci", "password": PASSWORD}
+        key = json.loads(call(session, "POST", f"{team}/keys", new_key))["key"]
+
+        board = f"{team}/boards/kiosk"
+        call(session, "PUT", f"{team}/chips/dc1", SLOWEST_CHIP)
+        call(session, "PUT", board, {"chip": "dc1"})
+        rows = fill_board(key, board)
+
+    # A new process remembers nothing, so it has to solve the whole sheet in one request.
+    with running_server():
+        assert download(key, board, SLOWEST_CHIP) == rows
+        limit_error(session, key, board, rows)
+
+        # These give the longest frames that there can be.
+        longest = chip_with(1, [65535], 65535)
+        call(session, "PUT", f"{team}/chips/dc1", longest)
+        assert len(download(key, board, longest)) == MODES
+
+
+main()

@@ -6,7 +6,7 @@ import time
 from concurrent.futures import ThreadPoolExecutor
 
 from service import (
-    HARD_CHIP, call, hard_board, join_with_hard_boards, outcome_of, read_boards, require_psql, send, start,
+    HARD_CHIP, call, hard_board, join_with_hard_boards, outcome_of, read_boards, require_psql, running_server, send,
 )
 
 EASY_CHIP = {**HARD_CHIP, "dividers": [8209, 8210]}
@@ -39,11 +39,12 @@ def delete_slow_board(pool):
     assert read_boards(session, team) == []
 
 
-require_psql()
-server = start()
-try:
+@running_server()
+def main():
     with ThreadPoolExecutor(1) as pool:
         delete_slow_board(pool)
         replace_slow_chip(pool)
-finally:
-    server.kill()
+
+
+require_psql()
+main()

@@ -2,7 +2,7 @@
 # A remembered timing comes back much sooner than a new one, so an outsider who guesses a team's
 # table and modes mustn't be answered from what that team has solved. A scene can't show this, since
 # a search takes none of its time.
-from service import SLOWEST_CHIP, call, chip_with, join_with_team, read_sheet, slow_target, start
+from service import SLOWEST_CHIP, call, chip_with, join_with_team, read_sheet, running_server, slow_target
 from work import timed
 
 
@@ -17,8 +17,8 @@ def add_unsolved_board(session, team):
     return board
 
 
-server = start()
-try:
+@running_server()
+def main():
     ann, anns_team = join_with_team("ann")
     bo, bos_team = join_with_team("bo")
     anns_board, bos_board = add_unsolved_board(ann, anns_team), add_unsolved_board(bo, bos_team)
@@ -31,5 +31,6 @@ try:
     # Solving takes a few hundred times as long as remembering, which leaves room for a busy machine.
     assert solved > 10 * remembered, "a team's own timings aren't remembered"
     assert guessed > 10 * remembered, "an outsider can tell that their guess was right"
-finally:
-    server.kill()
+
+
+main()

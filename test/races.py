@@ -7,7 +7,7 @@ import time
 from concurrent.futures import ThreadPoolExecutor
 from urllib.parse import urlencode
 
-from service import PASSWORD, call, chip_with, join_with_team, outcome_of, read_sheet, send, start
+from service import PASSWORD, call, chip_with, join_with_team, outcome_of, read_sheet, running_server, send
 
 ROUNDS = 40
 
@@ -105,8 +105,8 @@ def race_everything():
         list(pool.map(act, range(100 * ROUNDS)))
 
 
-server = start()
-try:
+@running_server()
+def main():
     with ThreadPoolExecutor(2) as pool:
         race_invitations_with_new_passwords(pool)
         race_demotions(pool)
@@ -116,5 +116,6 @@ try:
         too_slow = {"pixel_clock_hz": {"max": 27_000_000}}
         race_posts_with_limits(pool, "ed", near, {"dividers": [22]}, too_slow, "error_too_large")
     race_everything()
-finally:
-    server.kill()
+
+
+main()

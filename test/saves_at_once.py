@@ -9,7 +9,7 @@ from concurrent.futures import ThreadPoolExecutor
 
 from service import (
     HARD_CHIP, MINIMUMS, add_boards, call, hard_board, join_with_hard_boards, join_with_team, read_boards,
-    require_psql, send, start,
+    require_psql, running_server, send,
 )
 from work import timed
 
@@ -55,11 +55,12 @@ def save_full_chip_and_every_board(pool):
     assert [listed["max_error_millihertz"] for listed in read_boards(session, team)] == [1.5] * 1_000
 
 
-require_psql()
-server = start()
-try:
+@running_server()
+def main():
     with ThreadPoolExecutor(5) as pool:
         for case in [save_hard_chip_and_boards, save_full_chip_and_every_board]:
             print(f"{case.__name__} took {timed(case, pool).seconds:.1f} s")
-finally:
-    server.kill()
+
+
+require_psql()
+main()

@@ -9,19 +9,35 @@ import socket
 import subprocess
 import sys
 import time
-from contextlib import closing
+from contextlib import closing, contextmanager
 from pathlib import Path
 
 PORT = int(os.environ["PORT"])
 PASSWORD = "a long password for tests"
 
 
-def start():
-    server = subprocess.Popen([os.environ["PROGRAM"]])
+@contextmanager
+def running_server(on_one_core=False):
+    """Runs the server for as long as a `with` block, or a function that this decorates."""
+    server = subprocess.Popen([os.environ["PROGRAM"]], preexec_fn=keep_to_one_core if on_one_core else None)
+    try:
+        wait_until_listening(server)
+        yield
+    finally:
+        server.kill()
+        server.wait()
+
+
+def keep_to_one_core():
+    if hasattr(os, "sched_setaffinity"):
+        os.sched_setaffinity(0, [max(os.sched_getaffinity(0))])
+
+
+def wait_until_listening(server):
     while server.poll() is None:
         try:
             socket.create_connection(("127.0.0.1", PORT)).close()
-            return server
+            return
         except ConnectionRefusedError:
             time.sleep(0.05)
     raise AssertionError("the server didn't start")

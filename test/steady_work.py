@@ -4,7 +4,7 @@
 import itertools
 import time
 
-from service import HARD_CHIP, call, hard_board, join_with_hard_boards, require_psql, run_sql, start
+from service import HARD_CHIP, call, hard_board, join_with_hard_boards, require_psql, run_sql, running_server
 from work import repeating, timed
 
 WORKERS = 3
@@ -48,9 +48,8 @@ def save_during(session, team, work, workers, path, body):
     print(f"{path} was saved in {took:.2f} s during {work.__name__}")
 
 
-require_psql()
-server = start()
-try:
+@running_server()
+def main():
     session, team = join_with_hard_boards("ann", WORKERS + 1)
     run_sql(f"delete from mode where width < 551 + {WORKERS}")  # This leaves room for the posts.
     board = f"boards/b{WORKERS}"
@@ -62,5 +61,7 @@ try:
     for n in range(WORKERS + 1):
         call(session, "PUT", f"{team}/boards/b{n}", {"chip": "dc1"})
     save_during(session, team, change_chip, 1, board, hard_board())
-finally:
-    server.kill()
+
+
+require_psql()
+main()

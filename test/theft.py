@@ -2,7 +2,7 @@
 # Whatever a thief keeps doing with a stolen session, its owner ends it at the first try.
 import time
 
-from service import chip_with, join_with_team, log_in, send, start
+from service import chip_with, join_with_team, log_in, running_server, send
 from work import repeating
 
 THIEVES = 8
@@ -25,8 +25,8 @@ def abuse(request):
         pass  # A guess may wait for its turn.
 
 
-server = start()
-try:
+@running_server()
+def main():
     # All of the owners log in first, since their address is the thieves' too.
     victims = [(*join_with_team(f"ann{n}"), log_in(f"ann{n}")) for n in range(len(ABUSES))]
     for (stolen, team, own), (method, path, body) in zip(victims, ABUSES):
@@ -35,5 +35,6 @@ try:
             time.sleep(1)
             assert send(own, "POST", "/logout/all")[0] == 204, path
             assert send(*request)[0] == 401, path
-finally:
-    server.kill()
+
+
+main()
