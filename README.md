@@ -1,9 +1,13 @@
 # Mode-Line Timing Solver
 
-An HTTP service on Postgres for bringing up display controllers. A team saves its chip's divider
-table and porch minimums, and any limits of the chip and the panel. A build script posts a resolution
-and a refresh rate, and gets the divider, porches and sync widths with the smallest refresh error
-within those. A board's modes download as one CSV sheet.
+This is an HTTP service for engineers who are bringing up a display controller, and need timings for
+an odd panel. Such a chip makes its pixel clock by dividing a fixed reference, so only a few clocks
+exist, and most refresh rates can only be approached.
+
+A team saves each *chip* with its own divider table and porch minimums, and each *board* with the chip
+that it uses and its panel's limits. A build script then posts a *mode*, which is a resolution and a
+refresh rate. It gets back the *timing* with the smallest refresh error: a divider, porches and sync
+widths. The service keeps each board's modes in Postgres, and gives them all as one CSV sheet.
 
 ## Running it
 
@@ -13,12 +17,12 @@ Build it with `stet build`, and give it a database on Postgres 14 or later. It c
 
 It listens on `HOST` and `PORT`, which default to 127.0.0.1 and 8080. Once it's deployed, list the
 names that it's called by in `HOSTS`. Any number of copies can share the database. When you upgrade,
-stop the older copies first, since one that's still serving goes by its own rules on who may do what,
-and knows nothing of limits or of saves that are under way.
+stop the older copies first, since one that's still serving goes by its own rules.
 
 ## An example
 
-An engineer signs up, and sets up a team, a chip, a board with its panel's limits, and a key.
+An engineer signs up, and sets up a team, a chip, a board with its panel's limits, and a key. These
+commands need Python 3 and curl 7.82 or later.
 
 ```sh
 url=http://127.0.0.1:8080
@@ -62,6 +66,9 @@ divider × horizontal total × vertical total. `error_millihertz` is its distanc
 rounded up to three places, so 0 means an exact match. On a board with no
 `max_error_millihertz`, a target that can't be reached still gets its best timing, however far off.
 
+If timings tie on the error, the faster refresh wins, then the larger divider, then the fewer lines.
+The porches share any spare length equally, and the back porch gets any odd pixel or line.
+
 ## Limits
 
 Without limits, a fast clock can win with a lot of blanking. The target above would get 148.5 MHz and
@@ -74,16 +81,19 @@ a frame of 5000 by 495. Every limit is optional, and includes its end.
 | `pixel_clock_hz.min` and `.max` | A board | 1 Hz to 10 GHz |
 | `max_error_millihertz` | A board | 0 to 10,000,000, with up to three decimal places |
 
-- Where the chip and the board both give a maximum, the lower one counts. A sync width stays at its
-  minimum unless it has a maximum and both porches are at theirs.
-- If no timing is within the clock range and the maximums, a post gets 409 with the `code` `no_clock`, `no_horizontal_fit`
-  or `no_vertical_fit`, and saves nothing.
-- If the best timing is too fast or too slow by more than `max_error_millihertz`, the post gets 409
-  `error_too_large`, and saves nothing. The message gives that error, which on the board above is
-  11740.891 for 800x480 at 75 Hz. This limit never changes which timing is best.
+- Where the chip and the board both give a maximum, the lower one counts. Once one porch is at its
+  maximum, the other takes the rest. A sync width stays at its minimum unless it has a maximum and both
+  porches are at theirs.
+- If no timing is within the clock range and the maximums, a post gets 409 and saves nothing. Its
+  `code` is the first that applies of `no_clock`, `no_horizontal_fit` and `no_vertical_fit`.
+- Otherwise, if the best timing is too fast or too slow by more than `max_error_millihertz`, the post
+  gets 409 `error_too_large`, and saves nothing. The message gives that error as a reply would, such as
+  11740.891 for 800x480 at 75 Hz on the board above. With a limit of 0, only an exact match will do.
 - Saving replaces the whole chip or board, so send every limit each time. The modes are then solved
-  again. If one would have no timing, or none within `max_error_millihertz`, the save gets 409
-  `mode_would_not_fit`, which names the mode and its board. Delete that mode to go ahead.
+  again, so to keep their old timings, save a new table as another chip.
+- If a save would leave a mode with no timing, or none within `max_error_millihertz`, it gets 409
+  `mode_would_not_fit`, and changes nothing. The message names one such mode and its board. Delete
+  that mode to go ahead.
 
 ## Saving while others work
 
@@ -130,6 +140,8 @@ pages, so pass its `next` as `?after=` for the rest.
 | `DELETE …/boards/:board/modes?width=&height=&refresh_hz=` | Engineer | Take a mode off the board |
 | `GET /healthz` | Anyone | Say whether the server is up |
 
+NOTES.md has the quotas, and the finer rules on keys, invitations and refusals.
+
 An owner is an engineer too. Names of teams, chips and boards have 1 to 64 of `a-z`, `0-9`, `-` and
 `_`. A reference is up to 10 GHz, and a table has 1 to 256 dividers. A divider, width or height is 1
 to 65,535, and a minimum is 0 to 65,535. A target is 1 to 10,000 Hz, with up to three decimal places.
@@ -144,124 +156,68 @@ They can use up your account's password guesses, and then even the right passwor
 4. Change your password with `POST /password`. If their guesses have left a wait, that gets 429 until
    it's over. The change also ends your keys and invitations.
 
-## What's proved, and what's tested
+## What's proved, and what's only tested
 
-### The solver
+`stet prove` proves a rule for every input. The proofs trust Stet's libraries and Postgres, and can't
+see what a SQL statement does. So it's only tested that what you send is stored and found again, that
+the cache gives back what it was given, and that a reply reaches you with the right status and words.
 
-These are **proved**, in src/solver.stet, for every chip, board and target in those ranges:
-- It always finishes. It refuses only if no timing is admissible, and with the first reason that applies.
-- A timing's divider is in the table, and its exact pixel clock is in the board's range.
-- No porch, sync width or total is above a maximum of the chip or the board.
-- The horizontal total is a multiple of eight, and at least the width plus the minimums.
-- Every porch and sync width meets its minimum, and with the active length they add up to the total.
-- The porches share the spare length, and the back one gets any odd one, until one is full. A sync
-  width is above its minimum only if it has a maximum and both porches are full.
-- No other admissible timing has a strictly smaller error. NOTES.md says which are admissible.
-- A tie goes to the faster refresh, then the larger divider, then the fewer lines.
-- The refresh is the exact ratio, and the error is the exact one, rounded up by less than 0.001 mHz.
-- The same chip, limits and target give the same timing, whatever the table's order or repeats.
+**You get the best timing.** It's proved that a timing uses a divider from your table, meets your
+minimums, breaks no limit, and has a horizontal total that's a multiple of eight. No other timing that
+the rules above allow has a smaller error, and ties and spare length go as described. The refresh is
+exact, and the error is rounded up by less than 0.001 mHz. The same request against the same table
+and limits gives the same timing, and the limit on the error never changes which one that is.
 
-### The limit on the error
+**A mode is turned down only if it can't be met.** It's proved that the solver always finishes, and
+refuses just when no timing is within your limits, for the first reason that applies. A post that it
+refuses saves nothing. It's only tested that nothing else turns a good post away.
 
-These are **proved**, in src/tolerance.stet, src/reach.stet and src/solver.stet:
-- The limit never changes a timing, and no timing is given whose exact error is above it.
-- A target is refused as too far off exactly when some timing is admissible, but none is near enough.
-  The refusal holds the best timing's error.
-- Saving a chip or a board checks its modes by a quicker search. That passes a mode exactly when
-  solving it would give a timing.
+**Replies and sheets are up to date.** It's proved that each is worked out for the chip and limits that
+were read for that request. A sheet has a row for each mode that was read with them, with every number
+under its own heading.
 
-It's only **tested** that each of the solver's refusals, here and above, reaches you with the right
-status, code and message, and that a post isn't refused when it shouldn't be.
+**A saved mode always has a timing.** It's proved that a mode is saved only under the chip and limits
+that it was solved for, and that a board is saved only if all the modes found for it still have timings.
+The same is proved of a chip, though where a board has no limit on the error, its largest sizes stand
+for its modes. A chip's save checks the modes in advance, so it's also proved that every route which
+adds a mode marks the board as changed, and that the save never relies on a check made before the
+mark that it finds. Storing the mark, and finding all the modes or their largest sizes, are only
+tested. So are posts and saves that race, and which mode a refusal names.
 
-### From the database to a reply or a sheet
+**A save neither undoes nor loses to other work.** It's proved that every route records a change before
+it writes a chip or a board. It's only tested that this stops an earlier save, that a good save
+succeeds while its team keeps working, and that other teams don't wait for it.
 
-These are **proved**, in src/modes.stet, src/solutions.stet and src/sheet.stet:
-- A reply is the cache's answer for the posted target, and the chip and limits just read for the board.
-- A post saves its mode only once it has its timing, so one that the solver turns away saves nothing.
-  The transaction that saves it has read the same chip and limits that it was solved for.
-- A sheet has its header, and then one row for each target read for the board, in the order read.
-  Each row has the cache's answer for the board's chip and limits, with every number under its own heading.
-- A sheet's chip, limits and targets are read in one snapshot.
-- The cache is asked by the whole chip, limits and target, and is only ever given the solver's answer
-  for them, if that's within the limit on the error. Neither a question nor an answer loses anything
-  by being kept as JSON.
+**Teams are kept apart.** It's proved that a request reaches a team's data and remembered timings only
+after its caller has been let into that team. The exceptions are finding the caller's own teams and
+invitations, counting the teams that they've created, and looking up an invitation's code. It's only
+tested that an outsider's replies show nothing of what a team has saved, and come no sooner for what
+it has solved. An outsider can tell that the service is busy.
 
-Those proofs begin with what's read from the database, and stop at Stet's libraries. So it's only
-**tested** that a chip or a board is saved with the table and limits that you sent, that the SQL
-finds the right rows, that the cache returns what it was given, and that a reply or a sheet is sent
-as it was made. src/model.tests compares the server with a plain model, across restarts.
+**Each caller can do only what their role allows.** It's proved that only a member changes chips,
+boards or keys, and that a key changes modes only by the code that adds one. Only an owner changes
+members or invitations, apart from creating a team, accepting an invitation or changing a password.
+Inviting someone or setting a role needs a password too, and it's checked on every call that it was
+that owner's. It's only tested that a team always has an owner, that guesses are limited, and that
+sessions, keys and invitations end when they should, even during a race or a theft.
 
-### Saved modes
+**The service holds up.** Ranges and quotas are checked as each request comes in. It's only tested that
+quotas hold in a race, that an answered mode survives a crash, and that some 3,000 generated requests
+cause no panic or 500.
 
-These are **proved**, in src/boards.stet, src/chips.stet, src/saved_modes.stet, src/cleared.stet,
-src/fit.stet and src/main.stet:
-- A board is saved only if each mode that its transaction found has a timing within all the limits.
-- A chip is saved only if the same holds, for each board that its transaction found, of the modes that
-  were found for that board beforehand, while it had the same limits and the same last post.
-- For a board with no limit on the error, a chip's save may check just the largest width and height in
-  each group of modes whose widths differ by multiples of eight. If that size fits, so does the group.
-- Using an earlier search's results never changes whether a mode passes.
-- A chip's transaction reads no modes, and a save searches only in the one function that uses a helper
-  thread.
-- No request writes a chip or a board without first calling the code that records a change.
+## Running the checks
 
-That every saved mode always has a timing also rests on finding the modes, and on Postgres's
-serializable transactions. Nor is it proved that a good save succeeds. So these are only **tested**:
-- That a save finds all of its boards and modes, and groups them rightly. Also that a board's last post
-  is read with its modes, and gets a new number with each new one.
-- That `mode_would_not_fit` names a mode that wouldn't, and that the save then changes nothing.
-- That posts, chips and boards which are saved at once leave no mode without a timing, in simulated
-  races. test/races.py also races them on the built program.
-- That no save undoes a later save or deletion, and that nothing else gives it `changed_meanwhile`.
-  src/saves.tests holds a save up at each of its steps, and test/last_save.py runs slow ones.
-- That a save succeeds while its team keeps posting, saving or keeping the solver busy, and that only
-  the work which could overtake it waits. test/crowded_service.py times another team's posts.
+    stet prove --thorough
+    stet test --thorough --scripts
 
-### Teams and roles
+The scripts in test/ run the built program at its largest sizes, where it takes about this long:
 
-These are **proved** or checked by the compiler, in src/main.stet and src/access.stet, for every route:
-- A request opens a team's tables only after it has itself been let into that team, by a
-  membership, a key or an invitation's code, or by creating the team. There are four exceptions:
-  listing the caller's own teams, finding which of those have their invitations, counting those that
-  they've created, and looking a code up.
-- A request asks the cache only in the name of a team that it has been let into.
-- Only a member's session can change chips or boards, or manage keys. Only an owner can change
-  members or invitations, apart from creating a team, accepting an invitation or changing a password.
-- Apart from those three, and the two functions that remove an engineer and cancel invitations, a
-  write to members or invitations comes only after the library has accepted a password. That it was
-  this owner's password is checked on every call.
-- Only one route can change a password.
-- A key can change modes only by the code that adds one. What that code does is only tested.
+| Job | Time |
+|-|-|
+| Solving the slowest mode | 40 ms |
+| Downloading a full sheet of those, with nothing remembered | 10 to 15 s |
+| Saving a chip that 1,000 full boards use | 0.3 s, or under 1 s during posts |
+| Saving a chip whose table is crafted to be hard to search | 0.15 s for each full board |
 
-Those proofs trust the libraries to find who is signed in, to check a password, to look up a
-membership, its role or a key, and to limit each statement to its team. They don't show that a reply
-never depends on another team's data. So these are only **tested**:
-- That no route shows or changes another team's data, and that an outsider gets the same replies
-  and sheets whatever chips, boards and modes a team has saved.
-- That a reply comes no sooner because another team has solved the same chip and target. Teams do
-  share the processor and the cache's room, so an outsider can tell that the service is busy.
-- That each role and key can do what it should, and that adding a mode removes no other.
-- That an owner can't be removed, that a refused request changes nothing, and the limit on guesses.
-- That `POST /logout/all` ends every session of the account and nothing else, whatever a thief is
-  sending. test/theft.py tries that on the built program.
-- When a key, a session or an invitation ends, and that a team always has an owner.
-  src/roster_model.tests compares members and invitations with a plain model.
-- That a new password ends its account's invitations, even one that's being made or accepted at that
-  moment, and through crashes. test/races.py also races making one on the built program.
-
-### The rest
-
-Ranges and quotas are **checked at run time**, as each request comes in. Postgres checks that a
-board's chip is one of its own team's. These are **tested**:
-- Every quota, with callers that race for the last place, and the limit on idempotency keys.
-- That a mode which was answered is kept through crashes and lost replies, and that a script gets 503
-  while the database is down.
-- That none of some 3,000 generated requests makes the server panic or answer 500.
-- The largest table and board, on the built program. Its widest search takes about 40 ms, and a full
-  sheet of those takes 10 to 15 s when nothing is cached.
-- Saving a chip that 1,000 full boards use, on the built program. That takes about 0.3 s, and under a
-  second while scripts post to those boards, even if they all limit the error. With a table that's
-  crafted to be hard to search, it takes about 0.15 s for each board.
-
-slow/run.sh has two checks that take minutes, so the gate leaves them out. One saves a chip beside five
+After `stet build`, slow/run.sh runs two more checks, which take minutes. One saves a chip beside five
 million modes of other teams, and the other uses up a save's two minutes.
