@@ -180,13 +180,13 @@ under its own heading.
 that it was solved for, and that a board is saved only if all the modes found for it still have timings.
 The same is proved of a chip, though where a board has no limit on the error, its largest sizes stand
 for its modes. A chip's save checks the modes in advance, so it's also proved that every route which
-adds a mode marks the board as changed, and that the save never relies on a check made before the
-mark that it finds. Storing the mark, and finding all the modes or their largest sizes, are only
-tested. So are posts and saves that race, and which mode a refusal names.
+adds a mode has the board marked as changed, and that the save goes ahead only if each board still has
+the limits and the mark that it was checked with. Storing the mark, and finding all the modes or their
+largest sizes, are only tested. So are posts and saves that race, and which mode a refusal names.
 
-**A save neither undoes nor loses to other work.** It's proved that every route records a change before
-it writes a chip or a board. It's only tested that this stops an earlier save, that a good save
-succeeds while its team keeps working, and that other teams don't wait for it.
+**A save neither undoes nor loses to other work.** It's proved that no route writes a chip or a board
+without first calling the code that records a change. It's only tested that this stops an earlier save,
+that a good save succeeds while its team keeps working, and that other teams don't wait for it.
 
 **Teams are kept apart.** It's proved that a request reaches a team's data and remembered timings only
 after its caller has been let into that team. The exceptions are finding the caller's own teams and

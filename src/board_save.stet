@@ -8,10 +8,10 @@ import ./boards { Board }
 import ./chips
 import ./modes
 import ./names { BoardName, ChipName, Item }
+import ./saved_modes
 import ./saves { Save }
 import ./timing { ClockRange, MaxErrorMillihertz, Maximums }
 import ./verify { Verified, have_timings }
-import ./saved_modes
 
 pub fn add_routes(edit router: http.Router<Text>) {
   saves.add_route(edit router, "PUT /teams/:team/boards/:board", read_save)

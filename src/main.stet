@@ -132,7 +132,7 @@ claim never uses members_sql.remove_tenant
 claim before access.editable_chips(_) inside http.run_route { last_change.is_recorded() }
 claim before access.editable_boards(_) inside http.run_route { last_change.is_recorded() }
 
-// A chip or a board is only written by a save's own transaction, which ends by checking the modes.
+// Only a save's own transaction calls these two, and it ends by checking the modes.
 claim never uses chips.write except [chip_save.ChipSave.write]
 claim never uses boards.write except [board_save.BoardSave.write]
 
